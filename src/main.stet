@@ -1,0 +1,3 @@
+import ./spans
+
+fn main() {}

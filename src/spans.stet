@@ -1,0 +1,76 @@
+// Stretches of time, and how a step count is divided when its stretch is cut.
+
+// 0001-01-01 and 9999-01-01. In between, every time zone can name the day and the one after it.
+const earliest = Moment.from_seconds(-62_135_596_800)
+const latest = Moment.from_seconds(253_370_764_800)
+
+pub type Instant = Moment where earliest <= it < latest, "must be in the years 1 to 9998"
+pub type Steps = Int where 0 <= it
+
+// A span includes its start but not its end, so two that only touch share no moment.
+pub data Span { start: Instant, end: Instant } where start < end
+
+pub fn Span.length(self) -> Duration { @end - @start }
+
+pub fn Span.contains(self, inner: Span) -> Bool { @start <= inner.start and inner.end <= @end }
+
+pub spec fn covers(span: Span, moment: Moment) -> Bool { span.start <= moment < span.end }
+
+pub spec fn overlap(a: Span, b: Span) -> Bool { a.start < b.end and b.start < a.end }
+
+// `overlap` means what the rules mean by it.
+pub proof fn overlap_is_sharing_a_moment(a: Span, b: Span) {
+  claim overlap(a, b) == any moment: Moment { covers(a, moment) and covers(b, moment) }
+  prove if overlap(a, b) {
+    covers(a, max(a.start, b.start)) and covers(b, max(a.start, b.start))
+  }
+}
+
+// The steps that were counted over a span. They're taken to be spread evenly.
+pub data Count { span: Span, steps: Steps }
+
+// The whole steps that had been taken by this moment.
+fn Count.steps_by(self, moment: Instant) -> Steps {
+  require @span.start <= moment <= @span.end
+
+  @steps.mul_div((moment - @span.start).micros(), @span.length().micros(), :floor)
+    else panic("a share is at most the whole")
+}
+
+// The steps that fall in one part of the span. Rounding the running count, and not each share, is
+// what makes the shares add up. It also means that a share depends only on its own two ends, so a
+// new cut elsewhere doesn't change an entry that's already uploaded.
+pub fn Count.share(self, part: Span) -> Steps {
+  require @span.contains(part)
+
+  // A share is less than one step away from the exact proportion.
+  spec whole = @span.length().micros()
+  claim (result - 1) * whole < @steps * part.length().micros() < (result + 1) * whole
+
+  before = @steps_by(part.start)
+  after = @steps_by(part.end)
+  prove before * whole <= @steps * (part.start - @span.start).micros() < before * whole + whole
+  prove after * whole <= @steps * (part.end - @span.start).micros() < after * whole + whole
+  prove @steps * part.length().micros()
+    == @steps * (part.end - @span.start).micros() - @steps * (part.start - @span.start).micros()
+  after - before
+}
+
+// Whether each part begins where the one before it ends, and together they make up the whole.
+pub spec fn tile(parts: [Span], whole: Span) -> Bool {
+  parts.size > 0
+    and parts[0].start == whole.start
+    and parts[parts.size - 1].end == whole.end
+    and (every part in parts { whole.contains(part) })
+    and every i in 1..parts.size { parts[i - 1].end == parts[i].start }
+}
+
+// However an interval is cut, its pieces add up to its whole step count.
+pub proof fn shares_add_up(count: Count, parts: [Span]) {
+  require tile(parts, count.span)
+  claim parts.sum(part => count.share(part)) == count.steps
+
+  prove every n in 1..=parts.size {
+    parts[..n].sum(part => count.share(part)) == count.steps_by(parts[n - 1].end)
+  }
+}
