@@ -1,3 +1,3 @@
-import ./spans
+import ./sweep
 
 fn main() {}

@@ -1,7 +1,7 @@
 // Stretches of time, and how a step count is divided when its stretch is cut.
 
 // 0001-01-01 and 9999-01-01. In between, every time zone can name the day and the one after it.
-const earliest = Moment.from_seconds(-62_135_596_800)
+pub const earliest = Moment.from_seconds(-62_135_596_800)
 const latest = Moment.from_seconds(253_370_764_800)
 
 pub type Instant = Moment where earliest <= it < latest, "must be in the years 1 to 9998"
