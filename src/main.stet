@@ -1,3 +1,4 @@
+import ./calendar
 import ./sweep
 
 fn main() {}
