@@ -1,4 +1,3 @@
-import ./calendar
-import ./sweep
+import ./timeline
 
 fn main() {}

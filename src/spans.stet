@@ -65,6 +65,23 @@ pub spec fn tile(parts: [Span], whole: Span) -> Bool {
     and every i in 1..parts.size { parts[i - 1].end == parts[i].start }
 }
 
+pub proof fn tiles_leave_no_gap(parts: [Span], whole: Span) {
+  require tile(parts, whole)
+  claim every moment: Moment {
+    if covers(whole, moment) {
+      any part in parts { covers(part, moment) }
+    }
+  }
+
+  prove every n in 0..parts.size {
+    every moment: Moment {
+      if whole.start <= moment < parts[n].end {
+        any part in parts { covers(part, moment) }
+      }
+    }
+  }
+}
+
 // However an interval is cut, its pieces add up to its whole step count.
 pub proof fn shares_add_up(count: Count, parts: [Span]) {
   require tile(parts, count.span)

@@ -1,0 +1,115 @@
+// Turns overlapping records into one timeline.
+import zone { Zone }
+import ./calendar
+import ./spans { Count, Span, covers, overlap }
+import ./sweep
+
+// Names a record. `start` is by the device's own clock, so a new offset doesn't change it.
+pub data Source { device: Text, start: Moment }
+
+// The count's span is in true time. The most preferred device has rank 0.
+pub data Record { source: Source, rank: Size, count: Count }
+
+// A part of a record, which lies within one of the customer's days.
+pub data Piece { source: Source, count: Count }
+
+// Whether the piece has its share of the record, and no more preferred device recorded any of it.
+pub spec fn comes_from(piece: Piece, record: Record, records: [Record]) -> Bool {
+  piece.source == record.source
+    and record.count.span.contains(piece.count.span)
+    and piece.count.steps == record.count.share(piece.count.span)
+    and every rival in records {
+      if rival.rank < record.rank { not overlap(rival.count.span, piece.count.span) }
+    }
+}
+
+pub spec fn are_in_order(pieces: [Piece]) -> Bool {
+  every j in 0..pieces.size {
+    every i in 0..j { pieces[i].count.span.end <= pieces[j].count.span.start }
+  }
+}
+
+pub spec fn is_in_a_piece(moment: Moment, pieces: [Piece]) -> Bool {
+  any piece in pieces { covers(piece.count.span, moment) }
+}
+
+// `reserved` is the time that's counted already, by entries that aren't ours to change.
+pub fn build(records: [Record], reserved: [Span], home: Zone) -> List<Piece> {
+  claim are_in_order(result)
+  claim every piece in result {
+    any record in records { comes_from(piece, record, records) }
+  }
+
+  claim every piece in result {
+    every span in reserved { not overlap(span, piece.count.span) }
+  }
+
+  // No recorded moment is left out.
+  claim every record in records {
+    every moment: Moment {
+      if covers(record.count.span, moment) {
+        is_in_a_piece(moment, result) or any span in reserved { covers(span, moment) }
+      }
+    }
+  }
+
+  ranked = best_first(records)
+  candidates = reserved + ranked.map(record => record.count.span)
+  prove every i in 0..ranked.size { candidates[reserved.size + i] == ranked[i].count.span }
+  stretches = sweep.winning_stretches(candidates)
+
+  var pieces = List<Piece>()
+  for done, stretch in stretches {
+    invariant are_in_order(pieces)
+    invariant every piece in pieces {
+      done > 0 and piece.count.span.end <= stretches[done - 1].span.end
+    }
+
+    invariant every i in 0..done {
+      every moment: Moment {
+        if stretches[i].winner >= reserved.size and covers(stretches[i].span, moment) {
+          is_in_a_piece(moment, pieces)
+        }
+      }
+    }
+
+    if stretch.winner < reserved.size { continue }
+    add_pieces(edit pieces, ranked[stretch.winner - reserved.size], stretch.span, home)
+  }
+
+  pieces
+}
+
+fn add_pieces(edit pieces: List<Piece>, record: Record, stretch: Span, home: Zone) {
+  require record.count.span.contains(stretch)
+  claim every moment: Moment {
+    if is_in_a_piece(moment, old pieces) or covers(stretch, moment) {
+      is_in_a_piece(moment, pieces)
+    }
+  }
+
+  parts = calendar.cut_at_midnights(stretch, home)
+  proof spans.tiles_leave_no_gap(parts, stretch)
+  spec before = pieces
+  pieces += parts.map(span => Piece {
+    source: record.source,
+    count: Count { span, steps: record.count.share(span) },
+  })
+
+  prove every i in 0..before.size { pieces[i] == before[i] }
+  prove every i in 0..parts.size { pieces[before.size + i].count.span == parts[i] }
+}
+
+// Among one device's records, a longer one or a higher count is taken to be an update of the other.
+// Every tie is settled by the records themselves, so the order that they arrive in doesn't matter.
+fn best_first(records: [Record]) -> List<Record> {
+  records.sorted_by(
+    record => (
+      record.rank,
+      -record.count.span.length(),
+      record.count.span.start,
+      -record.count.steps,
+      record.source.start,
+    )
+  )
+}

@@ -1,0 +1,79 @@
+import ./helpers { counted, minute, minutes }
+import ./spans { Steps }
+
+type Device = watch | clip | phone
+
+fn Device.recorded(self, start: Int, end: Int, steps: Steps) -> Record {
+  source = Source { device: @name, start: minute(start) }
+  Record { source, rank: Int(self), count: counted(start, end, steps) }
+}
+
+fn timeline(records: [Record], reserved: [Span] = []) -> List<(Text, Count)> {
+  build(records, reserved, Zone.new_utc()).map(piece => (piece.source.device, piece.count))
+}
+
+test "the preferred device gets its stretch, and the other keeps its share of the rest" {
+  expect timeline([Device.phone.recorded(0, 30, 3000), Device.watch.recorded(10, 20, 1200)]) == [
+    ("phone", counted(0, 10, 1000)),
+    ("watch", counted(10, 20, 1200)),
+    ("phone", counted(20, 30, 1000)),
+  ]
+}
+
+test "a preferred device wins even with no steps" {
+  expect timeline([Device.phone.recorded(0, 10, 900), Device.watch.recorded(0, 10, 0)])
+    == [("watch", counted(0, 10, 0))]
+}
+
+test "reserved time is left out, even where it overlaps itself" {
+  expect timeline([Device.watch.recorded(0, 40, 400)], [minutes(15, 30), minutes(10, 20)])
+    == [("watch", counted(0, 10, 100)), ("watch", counted(30, 40, 100))]
+}
+
+test "a walk across midnight is divided between the days" {
+  expect timeline([Device.watch.recorded(-10, 20, 100)])
+    == [("watch", counted(-10, 0, 33)), ("watch", counted(0, 20, 67))]
+}
+
+test "a record that's sent again counts once, in its longest and highest form" {
+  first = Device.watch.recorded(0, 10, 500)
+  expect timeline([first, first]) == [("watch", counted(0, 10, 500))]
+  expect timeline([first, Device.watch.recorded(0, 10, 520)]) == [("watch", counted(0, 10, 520))]
+  expect timeline([first, Device.watch.recorded(0, 20, 600)]) == [("watch", counted(0, 20, 600))]
+}
+
+type Minute = Int where 0 <= it < 8
+
+// These fall on both sides of a midnight.
+fn near_midnight(drawn: [(Device, Minute, Minute, u16)]) -> List<Record> {
+  drawn.map(((device, start, extra, steps)) => device.recorded(start - 6, start - 5 + extra, steps))
+}
+
+test "the order of the records doesn't matter" (drawn: List<(Device, Minute, Minute, u16)>) {
+  records = near_midnight(drawn)
+  expect timeline(records) == timeline(records.reversed())
+}
+
+test "each minute comes from the best device that has it" (
+  drawn: List<(Device, Minute, Minute, u16)>,
+) {
+  records = near_midnight(drawn)
+  pieces = timeline(records)
+  for start in -6..10 {
+    span = minutes(start, start + 1)
+    best = records.filter(record => record.count.span.contains(span)).min_by(record => record.rank)
+    owners = pieces.filter(piece => piece.1.span.contains(span)).map(piece => piece.0)
+    expect owners == if best is some(record) { [record.source.device] } else { List<Text>() }
+  }
+}
+
+test "what's kept of a record and what's left out add up to it" (
+  steps: Steps,
+  a: Minute,
+  b: Minute,
+) {
+  walk = [Device.watch.recorded(-7, 12, steps)]
+  hole = minutes(a - 6, a - 5 + b)
+  rest = [minutes(-7, a - 6), minutes(a - 5 + b, 12)]
+  expect (timeline(walk, [hole]) + timeline(walk, rest)).sum(piece => piece.1.steps) == steps
+}
