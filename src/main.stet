@@ -1,3 +1,3 @@
-import ./timeline
+import ./records
 
 fn main() {}

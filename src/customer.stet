@@ -1,0 +1,58 @@
+// What's known of a customer: their time zone, their devices and those devices' clocks.
+import json { Json }
+import tzdata
+import web
+import zone { Zone }
+
+// The id becomes part of an address, where `..` would reach someone else's entries.
+pub type Id = Text where web.path_safe(it) == it, "can't be used in an address"
+
+type DeviceName = Text where not it.is_blank(), "can't be blank"
+
+// From `since` on, by the device's own clock, that clock was this far ahead. With no `since`, the
+// offset holds from the beginning.
+pub data ClockOffset { since: Moment? = none, seconds_ahead: Int }
+
+pub data Device { name: DeviceName, clock_offsets: List<ClockOffset> = [] }
+
+// The most preferred device comes first.
+pub data Customer { id: Id, home: Zone, devices: List<Device> }
+
+data Profile is Json { id: Id, time_zone: Text, devices: List<Device> }
+
+pub type Problem = unknown_zone(Text) | repeated_device(Text) | conflicting_offsets(Text)
+
+Problem is Shown {
+  fn text(self) -> LogLine {
+    match self {
+      :unknown_zone(name) => "there's no time zone called {name}"
+      :repeated_device(name) => "the device {name} is listed twice"
+      :conflicting_offsets(name) => "the device {name} has two clock offsets for the same time"
+    }
+  }
+}
+
+// A misspelled field is refused, since skipping it would leave a clock uncorrected.
+pub fn parse(contents: [u8]) -> Customer {
+  profile = json.decode_strict<Profile>(contents)
+  home = tzdata.load(profile.time_zone) else fail Problem.unknown_zone(profile.time_zone)
+  for device in profile.devices {
+    if profile.devices.count(other => other.name == device.name) > 1 {
+      fail Problem.repeated_device(device.name)
+    }
+
+    beginnings = Set.of(device.clock_offsets.map(offset => offset.beginning()))
+    if beginnings.size < device.clock_offsets.size { fail Problem.conflicting_offsets(device.name) }
+  }
+
+  Customer { id: profile.id, home, devices: profile.devices }
+}
+
+fn ClockOffset.beginning(self) -> Int { @since?.micros() else Int.min_value() }
+
+// How far ahead the device's clock was when it showed this time.
+pub fn Device.clock_error(self, shown: Moment) -> Duration {
+  begun = @clock_offsets.filter(offset => offset.beginning() <= shown.micros())
+  latest = begun.max_by(offset => offset.beginning()) else return 0s
+  Duration.from_seconds(latest.seconds_ahead)
+}

@@ -1,0 +1,46 @@
+// Reads a CSV file of the devices' records, and corrects their clocks.
+import csv
+import ./customer { Device }
+import ./spans { Count, Instant, Span, Steps }
+import ./timeline { Record, Source }
+
+data Row is csv.Csv { device: Text, start: Instant, end: Instant, steps: Steps }
+
+pub table Problem | message: LogLine {
+  unknown_device  | "the device isn't in customer.json"
+  no_length       | "the end has to be after the start"
+  out_of_range    | "the corrected time isn't in the years 1 to 9998"
+}
+
+pub data BadRow { line: Int, problem: Problem }
+
+BadRow is Shown {
+  fn text(self) -> LogLine { "line {@line}: {@problem.message}" }
+}
+
+pub fn parse(text: Str, devices: [Device]) -> List<Record> {
+  var reader = csv.named_reader(text, ','), records = List<Record>()
+  while reader.next() {
+    row = reader.decode<Row>()
+    records.push(corrected(row, devices) catch problem {
+      fail BadRow { line: reader.line, problem }
+    })
+  }
+
+  records
+}
+
+// Both ends move by the offset at the start, so a record keeps its length.
+fn corrected(row: Row, devices: [Device]) -> Record {
+  rank = devices.find_where(device => device.name == row.device) else fail Problem.unknown_device
+  if row.end <= row.start { fail Problem.no_length }
+
+  ahead = devices[rank].clock_error(row.start)
+  start = Instant.of(row.start - ahead) else fail Problem.out_of_range
+  end = Instant.of(row.end - ahead) else fail Problem.out_of_range
+  Record {
+    source: Source { device: row.device, start: row.start },
+    rank,
+    count: Count { span: Span { start, end }, steps: row.steps },
+  }
+}
