@@ -1,3 +1,4 @@
 import ./records
+import ./service
 
 fn main() {}

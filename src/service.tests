@@ -1,0 +1,57 @@
+import error
+import ./helpers { counted, minute }
+
+const times = `"start":"2027-01-05T00:00:00.000Z","end":"2027-01-05T00:10:00.000Z","steps":700`
+const source = `"device":"watch","record_start":"2027-01-05T00:00:00.000Z"`
+const ours = `{"id":"1","origin":"step-history-uploader",` + times + "," + source + "}"
+const typed = `{"id":"2","origin":"manual",` + times + "," + source + "}"
+
+fn for_ann() -> Service {
+  api = web.Client { site: web.site("https://steps.example"), retry: web.Retry {} }
+  Service { api, customer: "ann" }
+}
+
+fn walk() -> Piece {
+  Piece { source: Source { device: "watch", start: minute(0) }, count: counted(0, 10, 700) }
+}
+
+fn page(entries: [Str], cursor: Str = "null") -> Text {
+  "\{\"entries\": [{entries.join(",")}], \"next_cursor\": {cursor}\}"
+}
+
+fn list(pages: [Text]) -> Holdings {
+  var http = web.FakeHttp { replies: pages.map(body => web.reply(200, body)) }
+  with Http = edit http { for_ann().list() }
+}
+
+test "the list is read to its end, and an entry that it repeats counts once" {
+  holdings = list([page([ours], `"a"`), page([], `"b"`), page([ours, typed])])
+  expect holdings.uploads == [Upload { id: "1", piece: walk() }]
+  expect holdings.others
+    == [OtherEntry { origin: "manual", start: minute(0), end: minute(10), steps: 700 }]
+}
+
+test "a list that can't be trusted is refused" {
+  expect list([page([], `"a"`), page([], `"a"`)]) fails BadAnswer.endless_list
+  expect list([page([ours.replace(`"id":"1",`, "")])]) fails BadAnswer.entry_without_id
+  expect list([page([ours.replace(`"1"`, `""`)])]) fails BadAnswer.malformed_entry("")
+  expect list([page([ours.replace("device", "other")])]) fails BadAnswer.malformed_entry("1")
+  expect list([page([typed.replace("05T00:10", "04T00:10")])]) fails BadAnswer.malformed_entry("2")
+  expect list([`{}`]) fails error.Error { .. }
+}
+
+test "an entry that may have been added isn't sent again" {
+  var http = web.FakeHttp { replies: [web.reply(each(500, 502, 503, 504)), web.reply(201)] }
+  with Http = edit http { expect for_ann().add(walk()) fails error.Error { .. } }
+  expect http.sent.size == 1
+}
+
+test "a delete that's only queued or not found isn't taken as done" {
+  var http = web.FakeHttp { replies: [web.reply(202), web.reply(404), web.reply(204)] }
+  upload = Upload { id: "1", piece: walk() }
+  with Http = edit http {
+    expect for_ann().delete(upload) fails BadAnswer.unconfirmed(202)
+    expect for_ann().delete(upload) fails error.Error { cause: :missing, .. }
+    for_ann().delete(upload)
+  }
+}
