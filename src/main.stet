@@ -1,4 +1,4 @@
 import ./records
-import ./service
+import ./repair
 
 fn main() {}

@@ -1,0 +1,131 @@
+// Brings the service's entries in line with the timeline, in an order that's safe to stop at.
+import ./service { Service, Upload }
+import ./spans { overlap }
+import ./timeline { Piece, are_in_order }
+
+pub type Plan {
+  pub readonly kept: List<Upload>,
+  pub readonly stale: List<Upload>,
+  pub readonly missing: List<Piece>,
+}
+  claim are_in_order(@missing)
+  claim every j in 0..@stale.size {
+    every i in 0..j {
+      @stale[i].piece.count.span.start <= @stale[j].piece.count.span.start
+    }
+  }
+  claim every upload in @kept {
+    every piece in @missing { not overlap(upload.piece.count.span, piece.count.span) }
+  }
+
+// A piece with no steps isn't worth an entry.
+pub fn Plan.new(uploads: [Upload], wanted: [Piece]) -> Plan {
+  proved require are_in_order(wanted)
+
+  // Every upload is either kept or deleted.
+  claim every upload in uploads { result.kept.has(upload) or result.stale.has(upload) }
+
+  // Afterward, the service has the timeline's pieces and no others.
+  claim every upload in result.kept { uploads.has(upload) and wanted.has(upload.piece) }
+  claim every piece in result.missing { wanted.has(piece) }
+  claim every piece in wanted {
+    piece.count.steps == 0
+      or result.missing.has(piece)
+      or any upload in result.kept { upload.piece == piece }
+  }
+
+  // What's there isn't sent again, and what's right is only deleted if it's a second copy.
+  claim every piece in result.missing {
+    every upload in uploads { upload.piece != piece }
+  }
+
+  claim every upload in result.stale {
+    upload.piece.count.steps == 0
+      or not wanted.has(upload.piece)
+      or any twin in result.kept { twin.piece == upload.piece }
+  }
+
+  var unmatched = Set.of(wanted), kept = List<Upload>(), stale = List<Upload>()
+  for done, upload in uploads {
+    invariant every piece in unmatched { wanted.has(piece) }
+    invariant every piece in wanted {
+      unmatched.has(piece) or any twin in kept { twin.piece == piece }
+    }
+
+    invariant every each_kept in kept {
+      uploads.has(each_kept) and wanted.has(each_kept.piece) and not unmatched.has(each_kept.piece)
+    }
+
+    invariant every seen in uploads[..done] { kept.has(seen) or stale.has(seen) }
+    invariant every seen in uploads[..done] {
+      seen.piece.count.steps == 0 or not unmatched.has(seen.piece)
+    }
+
+    invariant every seen in stale { seen.piece.count.steps == 0 or not unmatched.has(seen.piece) }
+
+    if upload.piece.count.steps > 0 and unmatched.swap_remove(upload.piece) {
+      kept.push(upload)
+    } else {
+      stale.push(upload)
+    }
+  }
+
+  stale.sort_by(upload => upload.piece.count.span.start)
+  Plan {
+    kept,
+    stale,
+    missing: wanted.filter(piece => piece.count.steps > 0 and unmatched.has(piece)),
+  }
+}
+
+pub fn Plan.change_count(self) -> Int { @stale.size + @missing.size }
+
+// Works forward in time, and deletes each stale entry as late as it can, so a repair that's cut
+// short leaves only a small hole. It stops at the first call that isn't confirmed.
+pub fn Plan.carry_out(self, remote: Service) {
+  // Whatever overlaps a new entry is gone before that entry is sent.
+  claim before Service.add(_, piece) {
+    every upload in @stale {
+      if overlap(upload.piece.count.span, piece.count.span) { Service.delete(_, upload) returned _ }
+    }
+  }
+
+  claim before Service.add(_, piece) {
+    Service.add never failed
+      and every Service.add(_, earlier) returned _ {
+        not overlap(earlier.count.span, piece.count.span)
+      }
+  }
+
+  // It makes the plan's changes and no others.
+  claim before Service.add(_, piece) { @missing.has(piece) }
+  claim before Service.delete(_, upload) { @stale.has(upload) }
+  claim if succeeds {
+    every piece in @missing { Service.add(_, piece) returned _ }
+  }
+
+  claim if succeeds {
+    every upload in @stale { Service.delete(_, upload) returned _ }
+  }
+
+  var deleted = 0
+  for added, piece in @missing {
+    invariant 0 <= deleted <= @stale.size
+    invariant every i in 0..deleted { Service.delete(_, @stale[i]) returned _ }
+    invariant every i in 0..added { Service.add(_, @missing[i]) returned _ }
+    invariant every Service.add(_, earlier) returned _ {
+      any i in 0..added { earlier == @missing[i] }
+    }
+
+    while deleted < @stale.size and @stale[deleted].piece.count.span.start < piece.count.span.end {
+      invariant every i in 0..deleted { Service.delete(_, @stale[i]) returned _ }
+
+      remote.delete(@stale[deleted])
+      deleted += 1
+    }
+
+    remote.add(piece)
+  }
+
+  for upload in @stale[deleted..] { remote.delete(upload) }
+}
