@@ -1,4 +1,5 @@
 import ./records
 import ./repair
+import ./totals
 
 fn main() {}
