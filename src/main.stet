@@ -1,5 +1,50 @@
-import ./records
-import ./repair
-import ./totals
+// upload-steps FOLDER
+//
+// Uploads the records in a customer's folder as one timeline, and prints the daily totals.
+// STEPS_URL says where the service is, and STEPS_TOKEN is its token.
+import cli
+import io
+import ./history
+import ./service
+import ./sync
 
-fn main() {}
+// Uploads a customer's step records as one timeline, and repairs earlier uploads.
+data Options {
+  folder: cli.File,  // has customer.json and records/
+}
+
+Options is cli.Cli { folder as "FOLDER" }
+
+table Trouble | exit_code: u8 {
+  bad_input   | 1
+  bad_setting | 2
+  unfinished  | 3
+  output_lost | 4
+}
+
+data Failure { trouble: Trouble, message: LogLine }
+
+fn Trouble.because(self, take message: LogLine) -> Failure { Failure { trouble: self, message } }
+
+fn run(options: Options) {
+  known = history.read(options.folder.path()) catch e { fail Trouble.bad_input.because("{e}") }
+  remote = service.connect(known.customer.id) catch e { fail Trouble.bad_setting.because("{e}") }
+  outcome = sync.upload(remote, known) catch e {
+    fail Trouble.unfinished.because("the upload isn't finished: {e}")
+  }
+
+  plan = outcome.plan
+  Log.line("kept {plan.kept.size}, deleted {plan.stale.size}, added {plan.missing.size}")
+  io.write_stdout(outcome.totals) catch e {
+    fail Trouble.output_lost.because("can't print the totals: {e}")
+  }
+}
+
+fn main() -> u8 {
+  options = cli.read<Options>("upload-steps") catch e { return cli.report(e) }
+  run(options) catch failure {
+    return io.report(failure.trouble.exit_code, "upload-steps: {failure.message}")
+  }
+
+  0
+}

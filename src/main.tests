@@ -1,0 +1,121 @@
+// These tests run the real main against a fake service, on a simulated machine.
+import zone
+import server/scenarios { CommandResult, Peers, peer_address, run_command, write_file }
+import ./fake_service { Entry, FakeService }
+import ./helpers { minute }
+
+with scenarios
+with Peers = FakeService()
+
+const profile =
+  `{"id": "ann", "time_zone": "UTC", "devices": [{"name": "watch"}, {"name": "phone"}]}`
+
+// A line of a records file. Its times are minutes into 2027-01-05.
+fn row(device: Str, start: Int, end: Int, steps: Int) -> Text {
+  "{device},{minute(start)},{minute(end)},{steps}\n"
+}
+
+fn deliver(name: Str, rows: [Text]) {
+  write_file("ann/records/{name}", "device,start,end,steps\n{rows.join("")}")
+}
+
+// Ann's phone has recorded two walks, and nothing has been uploaded yet.
+fn with_ann(story: fn(), token: Str = "placeholder-token") {
+  settings: [Str] = ["STEPS_URL={peer_address("steps")}", "STEPS_TOKEN={token}"]
+  files: [(Str, [u8])] = [("ann/customer.json", profile), ("ann/records/.keep", "not records")]
+  scenarios.run(main, autostart: false, settings: settings, files: files, () => {
+    deliver("phone.csv", [row("phone", 0, 30, 3000), row("phone", 60, 70, 500)])
+    story()
+  })
+}
+
+fn upload() -> CommandResult { run_command("ann") }
+
+// What the service holds, in order of time.
+fn held() -> List<Text> {
+  Peers.entries.sorted_by(entry => entry.start).map(entry => {
+    times = "{zone.format("%R", entry.start)}-{zone.format("%R", entry.end)}"
+    "{times} {entry.device else entry.origin} {entry.steps}"
+  })
+}
+
+fn type_in(start: Int, end: Int, steps: Int, origin: Str = "manual") {
+  Peers.store(Entry { origin, start: minute(start), end: minute(end), steps })
+}
+
+const repaired: List<Text> = [
+  "00:00-00:10 phone 1000",
+  "00:10-00:20 watch 1200",
+  "00:20-00:30 phone 1000",
+  "01:00-01:10 phone 500",
+]
+
+fn deliver_late_watch() { deliver("watch.csv", [row("watch", 10, 20, 1200)]) }
+
+test "a late watch replaces only the entry that it overlaps" {
+  with_ann(() => {
+    expect upload() == CommandResult {
+      stdout: "2027-01-05    3500  phone 3500\n",
+      stderr: "kept 0, deleted 0, added 2\n",
+    }
+
+    untouched = Peers.entries[1]
+
+    deliver_late_watch()
+    expect upload() == CommandResult {
+      stdout: "2027-01-05    3700  phone 2500, watch 1200\n",
+      stderr: "kept 1, deleted 1, added 3\n",
+    }
+
+    expect held() == repaired and Peers.entries.has(untouched)
+
+    expect upload().stderr == "kept 4, deleted 0, added 0\n" and Peers.writes == 6
+  })
+}
+
+test "a clock offset that becomes known moves the entries, here across midnight" {
+  with_ann(() => {
+    expect upload().exit_code == 0
+    write_file(
+      "ann/customer.json",
+      profile.replace(`"phone"`, `"phone", "clock_offsets": [{"seconds_ahead": 600}]`),
+    )
+    expect upload().stdout == "2027-01-04    1000  phone 1000\n2027-01-05    2500  phone 2500\n"
+    expect held() == ["23:50-00:00 phone 1000", "00:00-00:20 phone 2000", "00:50-01:00 phone 500"]
+  })
+}
+
+test "days are the customer's own" {
+  with_ann(() => {
+    write_file("ann/customer.json", profile.replace("UTC", "Atlantic/Azores"))
+    expect upload().stdout == "2027-01-04    3000  phone 3000\n2027-01-05     500  phone 500\n"
+  })
+}
+
+test "uploads make room for what's typed in or sent by another app" {
+  with_ann(() => {
+    expect upload().exit_code == 0
+    type_in(20, 40, 777)
+    type_in(60, 70, 50, "treadmill")
+    expect upload().stdout == "2027-01-05    2827  phone 2000, typed in 777, via treadmill 50\n"
+    expect held()
+      == ["00:00-00:20 phone 2000", "00:20-00:40 manual 777", "01:00-01:10 treadmill 50"]
+  })
+}
+
+test "one bad row stops the run before anything is sent" {
+  with_ann(() => {
+    deliver("ring.csv", [row("watch", 0, 5, 1), row("ring", 0, 5, 1)])
+    stderr = "upload-steps: records/ring.csv: line 3: the device isn't in customer.json\n"
+    expect upload() == CommandResult { exit_code: 1, stderr }
+    expect run_command("bob").exit_code == 1 and run_command("").exit_code == 2
+    expect Peers.writes == 0
+  })
+}
+
+test "a wrong token is reported, and no totals are printed" {
+  with_ann(token: "wrong", story: () => {
+    run = upload()
+    expect run.exit_code == 3 and run.stdout == "" and run.stderr.contains("401")
+  })
+}
