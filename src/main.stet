@@ -7,11 +7,15 @@ import io
 import ./history
 import ./service
 import ./sync
+import ./turn
 
 // Uploads a customer's step records as one timeline, and repairs earlier uploads.
 data Options {
-  folder: cli.File,  // has customer.json and records/
+  folder: cli.File,               // has customer.json and records/
+  settle_time: SettleTime = 60s,  // how long after it's sent a call may still take effect
 }
+
+type SettleTime = Duration where it > 0s, "must be more than 0s"
 
 Options is cli.Cli { folder as "FOLDER" }
 
@@ -27,9 +31,15 @@ data Failure { trouble: Trouble, message: LogLine }
 fn Trouble.because(self, take message: LogLine) -> Failure { Failure { trouble: self, message } }
 
 fn run(options: Options) {
-  known = history.read(options.folder.path()) catch e { fail Trouble.bad_input.because("{e}") }
+  folder = options.folder.path()
+  our_turn = turn.wait_for(folder, options.settle_time) catch e {
+    fail Trouble.bad_input.because("{e}")
+  }
+
+  // Reading only now keeps a run that had to wait from undoing a newer one's work.
+  known = history.read(folder) catch e { fail Trouble.bad_input.because("{e}") }
   remote = service.connect(known.customer.id) catch e { fail Trouble.bad_setting.because("{e}") }
-  outcome = sync.upload(remote, known) catch e {
+  outcome = sync.upload(remote, known, our_turn) catch e {
     fail Trouble.unfinished.because("the upload isn't finished: {e}")
   }
 

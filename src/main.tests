@@ -1,6 +1,9 @@
 // These tests run the real main against a fake service, on a simulated machine.
+import tasks
 import zone
-import server/scenarios { CommandResult, Peers, peer_address, run_command, write_file }
+import server/scenarios {
+  CommandResult, Peers, peer_address, run_command, set_peer, set_peer_deadline, wait, write_file,
+}
 import ./fake_service { Entry, FakeService }
 import ./helpers { minute }
 
@@ -23,6 +26,7 @@ fn deliver(name: Str, rows: [Text]) {
 fn with_ann(story: fn(), token: Str = "placeholder-token") {
   settings: [Str] = ["STEPS_URL={peer_address("steps")}", "STEPS_TOKEN={token}"]
   files: [(Str, [u8])] = [("ann/customer.json", profile), ("ann/records/.keep", "not records")]
+  set_peer_deadline("steps", 60s)
   scenarios.run(main, autostart: false, settings: settings, files: files, () => {
     deliver("phone.csv", [row("phone", 0, 30, 3000), row("phone", 60, 70, 500)])
     story()
@@ -117,5 +121,50 @@ test "a wrong token is reported, and no totals are printed" {
   with_ann(token: "wrong", story: () => {
     run = upload()
     expect run.exit_code == 3 and run.stdout == "" and run.stderr.contains("401")
+  })
+}
+
+// ## Failures. The fake checks for overlaps at every call.
+
+// Another run finishes the repair, and no call that was still on its way spoils it afterward.
+fn expect_next_run_to_finish() {
+  run = upload()
+  expect run.exit_code == 0
+  expect run.stdout == "2027-01-05    4477  phone 2500, watch 1200, typed in 777\n"
+  wait(2m)
+  expect held() == repaired + ["02:00-02:10 manual 777"]
+}
+
+fn with_repair_due(story: fn()) {
+  with_ann(() => {
+    type_in(120, 130, 777)
+    expect upload().exit_code == 0
+    deliver_late_watch()
+    story()
+  })
+}
+
+test "whatever fails in a repair, the next run finishes it" {
+  with_repair_due(() => {
+    _ = simulate(() => upload())
+    expect_next_run_to_finish()
+  })
+}
+
+test "whatever fails in an upload, a better source can follow at once" {
+  with_ann(() => {
+    type_in(120, 130, 777)
+    _ = simulate(() => upload())
+    deliver_late_watch()
+    expect_next_run_to_finish()
+  })
+}
+
+test "several runs can start at once against a flaky service" {
+  with_repair_due(() => {
+    set_peer("steps", :flaky(30))
+    _ = simulate(only: [], () => tasks.map_index(3, _ => upload()))
+    set_peer("steps", :ok)
+    expect_next_run_to_finish()
   })
 }

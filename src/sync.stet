@@ -2,8 +2,10 @@
 import ./history { History }
 import ./repair { Plan }
 import ./service { Service }
+import ./spans { overlap }
 import ./timeline
 import ./totals
+import ./turn { Turn }
 
 // `totals` is the report of what the service holds once the plan has been carried out.
 pub data Outcome { plan: Plan, totals: Text }
@@ -18,8 +20,16 @@ fn survey(remote: Service, known: History) -> Outcome {
   }
 }
 
-pub fn upload(remote: Service, known: History) -> Outcome {
+pub fn upload(remote: Service, known: History, our_turn: Turn) -> Outcome {
+  // A new entry overlaps no upload that the service listed, unless that one's been deleted.
+  claim before Service.add(_, piece) {
+    last Service.list(_) returned holdings and every upload in holdings.uploads {
+      if overlap(upload.piece.count.span, piece.count.span) { Service.delete(_, upload) returned _ }
+    }
+  }
+
+  our_turn.settle()
   outcome = survey(remote, known)
-  outcome.plan.carry_out(remote)
+  if outcome.plan.change_count() > 0 { our_turn.write(() => outcome.plan.carry_out(remote)) }
   outcome
 }
