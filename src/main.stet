@@ -39,13 +39,11 @@ fn run(options: Options) {
   // Reading only now keeps a run that had to wait from undoing a newer one's work.
   known = history.read(folder) catch e { fail Trouble.bad_input.because("{e}") }
   remote = service.connect(known.customer.id) catch e { fail Trouble.bad_setting.because("{e}") }
-  outcome = sync.upload(remote, known, our_turn) catch e {
+  totals = sync.upload(remote, known, our_turn) catch e {
     fail Trouble.unfinished.because("the upload isn't finished: {e}")
   }
 
-  plan = outcome.plan
-  Log.line("kept {plan.kept.size}, deleted {plan.stale.size}, added {plan.missing.size}")
-  io.write_stdout(outcome.totals) catch e {
+  io.write_stdout(totals) catch e {
     fail Trouble.output_lost.because("can't print the totals: {e}")
   }
 }

@@ -4,7 +4,7 @@ import zone
 import server/scenarios {
   CommandResult, Peers, peer_address, run_command, set_peer, set_peer_deadline, wait, write_file,
 }
-import ./fake_service { Entry, FakeService }
+import ./fake_service { Entry, FakeService, Fault }
 import ./helpers { minute }
 
 with scenarios
@@ -60,7 +60,7 @@ test "a late watch replaces only the entry that it overlaps" {
   with_ann(() => {
     expect upload() == CommandResult {
       stdout: "2027-01-05    3500  phone 3500\n",
-      stderr: "kept 0, deleted 0, added 2\n",
+      stderr: "keeping 0, deleting 0, adding 2\n",
     }
 
     untouched = Peers.entries[1]
@@ -68,12 +68,12 @@ test "a late watch replaces only the entry that it overlaps" {
     deliver_late_watch()
     expect upload() == CommandResult {
       stdout: "2027-01-05    3700  phone 2500, watch 1200\n",
-      stderr: "kept 1, deleted 1, added 3\n",
+      stderr: "keeping 1, deleting 1, adding 3\n",
     }
 
     expect held() == repaired and Peers.entries.has(untouched)
 
-    expect upload().stderr == "kept 4, deleted 0, added 0\n" and Peers.writes == 6
+    expect upload().stderr == "keeping 4, deleting 0, adding 0\n" and Peers.writes == 6
   })
 }
 
@@ -165,6 +165,26 @@ test "several runs can start at once against a flaky service" {
     set_peer("steps", :flaky(30))
     _ = simulate(only: [], () => tasks.map_index(3, _ => upload()))
     set_peer("steps", :ok)
+    expect_next_run_to_finish()
+  })
+}
+
+test "a run goes on by itself for as long as it gets further" {
+  with_repair_due(() => {
+    Peers.fail_writes(:after_the_work)
+    expect upload().exit_code == 0
+    expect held() == repaired + ["02:00-02:10 manual 777"] and Peers.writes == 6
+  })
+}
+
+test "a run that gets nowhere gives up after three tries, and a refused one at once" {
+  (fault, tries) = each((Fault.before_the_work, 3), (Fault.refusal, 1))
+  with_repair_due(() => {
+    Peers.fail_writes(fault)
+    run = upload()
+    expect run.exit_code == 3 and run.stdout == "" and run.stderr.count("keeping") == tries
+
+    Peers.fail_writes(none)
     expect_next_run_to_finish()
   })
 }
