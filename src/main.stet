@@ -1,4 +1,4 @@
-// upload-steps FOLDER
+// upload-steps [--delete-missing] [--settle-time 60s] FOLDER
 //
 // Uploads the records in a customer's folder as one timeline, and prints the daily totals.
 // STEPS_URL says where the service is, and STEPS_TOKEN is its token.
@@ -12,6 +12,7 @@ import ./turn
 // Uploads a customer's step records as one timeline, and repairs earlier uploads.
 data Options {
   folder: cli.File,               // has customer.json and records/
+  delete_missing: Bool,           // delete the entries whose records are no longer in the folder
   settle_time: SettleTime = 60s,  // how long after it's sent a call may still take effect
 }
 
@@ -39,8 +40,12 @@ fn run(options: Options) {
   // Reading only now keeps a run that had to wait from undoing a newer one's work.
   known = history.read(folder) catch e { fail Trouble.bad_input.because("{e}") }
   remote = service.connect(known.customer.id) catch e { fail Trouble.bad_setting.because("{e}") }
-  totals = sync.upload(remote, known, our_turn) catch e {
-    fail Trouble.unfinished.because("the upload isn't finished: {e}")
+  totals = sync.upload(remote, known, our_turn, options.delete_missing) catch e {
+    fail match e {
+      sync.MissingRecord(missing) =>
+        Trouble.bad_input.because("{missing}. Put it back, or pass --delete-missing")
+      else => Trouble.unfinished.because("the upload isn't finished: {e}")
+    }
   }
 
   io.write_stdout(totals) catch e {

@@ -2,7 +2,8 @@
 import tasks
 import zone
 import server/scenarios {
-  CommandResult, Peers, peer_address, run_command, set_peer, set_peer_deadline, wait, write_file,
+  CommandResult, Peers, peer_address, remove_file, run_command, set_peer, set_peer_deadline, wait,
+  write_file,
 }
 import ./fake_service { Entry, FakeService, Fault }
 import ./helpers { minute }
@@ -104,6 +105,21 @@ test "uploads make room for what's typed in or sent by another app" {
     expect upload().stdout == "2027-01-05    2827  phone 2000, typed in 777, via treadmill 50\n"
     expect held()
       == ["00:00-00:20 phone 2000", "00:20-00:40 manual 777", "01:00-01:10 treadmill 50"]
+  })
+}
+
+test "a lost file erases nothing, unless that's asked for" {
+  with_ann(() => {
+    deliver_late_watch()
+    expect upload().exit_code == 0
+    remove_file("ann/records/watch.csv")
+
+    stderr = "upload-steps: the watch record that starts at 2027-01-05T00:10:00.000Z was uploaded, "
+      + "but isn't in records/. Put it back, or pass --delete-missing\n"
+    expect upload() == CommandResult { exit_code: 1, stderr } and held() == repaired
+
+    expect run_command("ann --delete-missing").exit_code == 0
+    expect held() == ["00:00-00:30 phone 3000", "01:00-01:10 phone 500"]
   })
 }
 

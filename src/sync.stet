@@ -2,17 +2,39 @@
 import error
 import ./history { History }
 import ./repair { Plan }
-import ./service { Service }
+import ./service { Service, Upload }
 import ./spans { overlap }
-import ./timeline
+import ./timeline { Record, Source }
 import ./totals
 import ./turn { Turn }
 
 // `report` has the totals of what the service holds once the plan has been carried out.
 data Survey { plan: Plan, report: Text }
 
-fn survey(remote: Service, known: History) -> Survey {
+pub data MissingRecord { source: Source }
+
+MissingRecord is Shown {
+  fn text(self) -> LogLine {
+    "the {@source.device} record that starts at {@source.start} was uploaded, but isn't in records/"
+  }
+}
+
+// A file that was moved or lost would otherwise erase that part of the customer's history.
+fn require_sources(uploads: [Upload], records: [Record]) {
+  claim succeeds == every upload in uploads {
+    any record in records { record.source == upload.piece.source }
+  }
+
+  sources = Set.of(records.map(record => record.source))
+  for upload in uploads {
+    if not sources.has(upload.piece.source) { fail MissingRecord { source: upload.piece.source } }
+  }
+}
+
+fn survey(remote: Service, known: History, delete_missing: Bool) -> Survey {
   holdings = remote.list()
+  if not delete_missing { require_sources(holdings.uploads, known.records) }
+
   home = known.customer.home
   wanted = timeline.build(known.records, holdings.others.filter_map(entry => entry.span()), home)
   Survey {
@@ -23,7 +45,7 @@ fn survey(remote: Service, known: History) -> Survey {
 
 // Returns the daily totals. After a call that's in doubt, it starts again from what the service
 // lists.
-pub fn upload(remote: Service, known: History, our_turn: Turn) -> Text {
+pub fn upload(remote: Service, known: History, our_turn: Turn, delete_missing: Bool) -> Text {
   // A new entry overlaps no upload that the service listed, unless that one's been deleted.
   claim before Service.add(_, piece) {
     last Service.list(_) returned holdings and every upload in holdings.uploads {
@@ -34,7 +56,7 @@ pub fn upload(remote: Service, known: History, our_turn: Turn) -> Text {
   var progress = Progress {}
   loop {
     our_turn.settle()
-    Survey { plan, report } = survey(remote, known)
+    Survey { plan, report } = survey(remote, known, delete_missing)
     progress.note(plan.change_count())
     Log.line("keeping {plan.kept.size}, deleting {plan.stale.size}, adding {plan.missing.size}")
     if plan.change_count() == 0 { return report }
