@@ -5,9 +5,13 @@
 import cli
 import io
 import ./history
+import ./repair
 import ./service
 import ./sync
 import ./turn
+
+// Nothing is changed on the service except by carrying out a plan.
+claim never uses network except [service.connect, service.Service.list, repair.Plan.carry_out]
 
 // Uploads a customer's step records as one timeline, and repairs earlier uploads.
 data Options {

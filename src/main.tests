@@ -176,6 +176,13 @@ test "whatever fails in an upload, a better source can follow at once" {
   })
 }
 
+test "two runs at once upload each entry once" {
+  with_ann(() => {
+    runs = simulate(only: [], () => tasks.map_index(2, _ => upload()))
+    expect runs.all(run => run.exit_code == 0) and Peers.writes == 2
+  })
+}
+
 test "several runs can start at once against a flaky service" {
   with_repair_due(() => {
     set_peer("steps", :flaky(30))
@@ -202,5 +209,80 @@ test "a run that gets nowhere gives up after three tries, and a refused one at o
 
     Peers.fail_writes(none)
     expect_next_run_to_finish()
+  })
+}
+
+// ## A model, which looks at one minute at a time
+
+type Minute = Int where 0 <= it < 6
+type Recorder = typed | watch | phone
+
+// It begins shortly before or after a midnight.
+data Walk { recorder: Recorder, position: Minute, extra_minutes: Minute, steps: u8 }
+
+fn Walk.start(self) -> Int { @position - 4 }
+fn Walk.length(self) -> Int { @extra_minutes + 1 }
+fn Walk.has(self, at: Int) -> Bool { @start() <= at < @start() + @length() }
+
+fn Walk.steps_in(self, at: Int) -> Int {
+  elapsed = at - @start()
+  Int(@steps) * (elapsed + 1) / @length() - Int(@steps) * elapsed / @length()
+}
+
+// Every typed entry counts. Without one, the best record does.
+fn counted_at(at: Int, walks: [Walk]) -> List<Walk> {
+  present = walks
+    .filter(walk => walk.has(at))
+    .sorted_by(walk => (Int(walk.recorder), -walk.length(), walk.start(), -Int(walk.steps)))
+  typed = present.filter(walk => walk.recorder == :typed)
+  if typed.is_empty() { present.first_items(1) } else { typed }
+}
+
+fn model_report(walks: [Walk]) -> Text {
+  var report = ""
+  for (date, first, end) in [("2027-01-04", -4, 0), ("2027-01-05", 0, 8)] {
+    var sources = Map<Text, Int>()
+    for at in first..end {
+      for walk in counted_at(at, walks) {
+        label = if walk.recorder == :typed { "typed in" } else { walk.recorder.name }
+        if walk.steps_in(at) > 0 { sources.get_or_insert(label, 0) += walk.steps_in(at) }
+      }
+    }
+
+    if sources.is_empty() { continue }
+    listed = sources.entry_list().sorted_by(source => (-source.value, source.key[..]))
+    total = "{sources.values().sum()}".pad_start(7)
+    report += "{date} {total}  {listed.map(source => "{source.key} {source.value}").join(", ")}\n"
+  }
+
+  report
+}
+
+test "however walks trickle in, the totals match the model and the service" (walks: List<Walk>) {
+  set_time_limit(120s)
+  with_ann(() => {
+    remove_file("ann/records/phone.csv")
+    for number, walk in walks {
+      end = walk.start() + walk.length()
+      if walk.recorder == :typed {
+        type_in(walk.start(), end, walk.steps)
+      } else {
+        deliver("{number}.csv", [row(walk.recorder.name, walk.start(), end, walk.steps)])
+      }
+
+      so_far = walks[..number + 1]
+      run = upload()
+      expect run.exit_code == 0 and run.stdout == model_report(so_far)
+
+      var total = 0
+      for at in -4..8 {
+        total += counted_at(at, so_far).sum(counted => counted.steps_in(at))
+      }
+
+      expect Peers.entries.sum(entry => entry.steps) == total
+    }
+
+    writes = Peers.writes
+    expect upload().exit_code == 0 and Peers.writes == writes
   })
 }
