@@ -1,0 +1,73 @@
+#!/usr/bin/env python3
+"""Runs the built program over a real socket: a year of records, a late repair, and a kill."""
+import datetime
+import json
+import os
+import pathlib
+import subprocess
+import threading
+import time
+
+from steps_service import Service
+
+DAYS = 365
+service = Service(int(os.environ["PORT"]))
+threading.Thread(target=service.serve_forever, daemon=True).start()
+command = [os.environ["PROGRAM"], "ann"]
+env = {**os.environ, "STEPS_URL": os.environ["URL"], "STEPS_TOKEN": "placeholder-token"}
+
+
+def deliver(name, device, spans, steps):
+    """The spans are in minutes since the start of 2026."""
+    def stamp(minute):
+        return f"{(datetime.datetime(2026, 1, 1) + datetime.timedelta(minutes=minute)).isoformat()}Z"
+
+    rows = (f"{device},{stamp(start)},{stamp(end)},{steps}\n" for start, end in spans)
+    pathlib.Path("ann/records", name).write_text("device,start,end,steps\n" + "".join(rows))
+
+
+def upload(expected_steps, *options):
+    run = subprocess.run(command + list(options), env=env, capture_output=True, text=True)
+    assert run.returncode == 0, run.stderr
+    entries = sorted(service.entries.values(), key=lambda entry: entry["start"])
+    assert all(a["end"] <= b["start"] for a, b in zip(entries, entries[1:]))
+    assert sum(entry["steps"] for entry in entries) == expected_steps
+    assert sum(int(line.split()[1]) for line in run.stdout.splitlines()) == expected_steps
+    return run
+
+
+os.makedirs("ann/records")
+devices = [{"name": "watch"}, {"name": "clip"}, {"name": "phone"}]
+profile = {"id": "ann", "time_zone": "UTC", "devices": devices}
+pathlib.Path("ann/customer.json").write_text(json.dumps(profile))
+
+# The phone has a record for every minute. The clip has all but the last minute of every hour.
+deliver("phone.csv", "phone", ((at, at + 1) for at in range(DAYS * 1440)), 7)
+deliver("clip.csv", "clip", ((at, at + 59) for at in range(0, DAYS * 1440, 60)), 590)
+total = DAYS * 24 * 597
+entry_count = DAYS * 24 * 2
+run = upload(total)
+assert run.stderr == f"keeping 0, deleting 0, adding {entry_count}\n", run.stderr
+assert run.stdout.splitlines()[-1] == "2026-12-31   14328  clip 14160, phone 168"
+
+deliver("watch.csv", "watch", [(10, 20)], 150)
+total += 50
+assert upload(total).stderr == f"keeping {entry_count - 1}, deleting 1, adding 3\n"
+
+
+def kill_and_add_late():
+    service.before_add = lambda: None
+    doomed.kill()
+    time.sleep(3)
+
+
+# The program is killed while an entry is on its way, and the next run starts before it lands.
+deliver("watch-2.csv", "watch", [(70, 80)], 150)
+total += 50
+service.before_add = kill_and_add_late
+doomed = subprocess.Popen(command, env=env, stderr=subprocess.DEVNULL)
+assert doomed.wait() == -9
+run = upload(total, "--settle-time", "6s")
+assert run.stderr == (
+    f"waiting 6s for unconfirmed calls to settle\nkeeping {entry_count + 2}, deleting 0, adding 2\n"
+), run.stderr
