@@ -18,3 +18,22 @@
 4. Each stretch gets its steps from the most preferred device that recorded it.
 5. An uploaded entry that is still right is neither deleted nor sent again.
 6. The daily totals that are printed are what the service holds.
+
+## Other rules
+- An interval includes its start but not its end. A record with no length is refused.
+- A record's steps are taken to be spread evenly. At a cut, the running count is rounded down.
+- Where one device's records overlap, the longer wins, then the earlier, then the higher count. So a
+  record that's sent twice counts once, and the order of the files doesn't matter. To lower a
+  count, replace the old row.
+- Both ends of a record move by the clock offset that applies at its start.
+- Records are cut at the customer's midnights. A typed entry that crosses one is divided in the
+  printed totals only, and one with no length counts on its day and displaces nothing.
+- A piece with no steps isn't uploaded, and a day or a source with none isn't printed.
+- Times have to be in the years 1 to 9998. A record in the future is uploaded like any other.
+- Every file in records/ is read, unless its name begins with a dot. One bad row or unknown device
+  stops the run before anything is sent.
+- A record counts as missing if no row has its device and its start, as the device wrote it.
+- A second run for the same folder waits for the first.
+- A run gives up after three tries in a row that get no further, and at once if the service
+  refuses a change or can't be listed. It then prints no totals.
+- An entry that's typed in during a run is taken into account by the next run.
