@@ -60,8 +60,8 @@ The service needn't detect repeats. But it has to:
 
 ## What's proved
 - **No overlaps.** No two pieces of the timeline share a moment. Before an entry is sent, every
-  upload that the service listed and that overlaps it has been confirmed deleted. A repair never
-  sends two entries that overlap, and sends none after one has failed.
+  upload that the service listed and that overlaps it has been confirmed deleted. One pass of a
+  repair never sends two entries that overlap, and sends none after one has failed.
 - **No step is lost in a cut.** However an interval is cut, the shares add up to its whole count,
   and each is less than a step from the exact proportion. Each piece of the timeline has its share.
 - **Typed entries are safe.** Only an entry that the service lists with our origin is taken for an

@@ -24,10 +24,18 @@ pub fn Plan.new(uploads: [Upload], wanted: [Piece]) -> Plan {
 
   // Every upload is either kept or deleted.
   claim every upload in uploads { result.kept.has(upload) or result.stale.has(upload) }
+  claim is_permutation(result.kept + result.stale, uploads)
+
+  // No two uploads that are kept overlap, even if two that were listed did.
+  claim every j in 0..result.kept.size {
+    every i in 0..j {
+      not overlap(result.kept[i].piece.count.span, result.kept[j].piece.count.span)
+    }
+  }
 
   // Afterward, the service has the timeline's pieces and no others.
   claim every upload in result.kept { uploads.has(upload) and wanted.has(upload.piece) }
-  claim every piece in result.missing { wanted.has(piece) }
+  claim every piece in result.missing { wanted.has(piece) and piece.count.steps > 0 }
   claim every piece in wanted {
     piece.count.steps == 0
       or result.missing.has(piece)
@@ -47,6 +55,11 @@ pub fn Plan.new(uploads: [Upload], wanted: [Piece]) -> Plan {
 
   var unmatched = Set.of(wanted), kept = List<Upload>(), stale = List<Upload>()
   for done, upload in uploads {
+    invariant is_permutation(kept + stale, uploads[..done])
+    invariant every j in 0..kept.size {
+      every i in 0..j { kept[i].piece != kept[j].piece }
+    }
+
     invariant every piece in unmatched { wanted.has(piece) }
     invariant every piece in wanted {
       unmatched.has(piece) or any twin in kept { twin.piece == piece }
