@@ -26,12 +26,7 @@ pub fn cut_at_midnights(span: Span, home: Zone) -> List<Span> {
 
   var parts = List<Span>(), start = span.start
   while start < span.end {
-    invariant span.start <= start <= span.end
-    invariant parts.is_empty() == (start == span.start)
     invariant if start > span.start { tile(parts, Span { start: span.start, end: start }) }
-    invariant every j in 0..parts.size {
-      every i in 0..j { parts[i].end <= parts[j].start }
-    }
 
     end = min(day_at(start, home).end, span.end)
     parts.push(Span { start, end })

@@ -122,17 +122,11 @@ pub fn Plan.carry_out(self, remote: Service) {
   }
 
   var deleted = 0
-  for added, piece in @missing {
+  for piece in @missing {
     invariant 0 <= deleted <= @stale.size
     invariant every i in 0..deleted { Service.delete(_, @stale[i]) returned _ }
-    invariant every i in 0..added { Service.add(_, @missing[i]) returned _ }
-    invariant every Service.add(_, earlier) returned _ {
-      any i in 0..added { earlier == @missing[i] }
-    }
 
     while deleted < @stale.size and @stale[deleted].piece.count.span.start < piece.count.span.end {
-      invariant every i in 0..deleted { Service.delete(_, @stale[i]) returned _ }
-
       remote.delete(@stale[deleted])
       deleted += 1
     }

@@ -21,9 +21,6 @@ pub spec fn overlap(a: Span, b: Span) -> Bool { a.start < b.end and b.start < a.
 // `overlap` means what the rules mean by it.
 pub proof fn overlap_is_sharing_a_moment(a: Span, b: Span) {
   claim overlap(a, b) == any moment: Moment { covers(a, moment) and covers(b, moment) }
-  prove if overlap(a, b) {
-    covers(a, max(a.start, b.start)) and covers(b, max(a.start, b.start))
-  }
 }
 
 // The steps that were counted over a span. They're taken to be spread evenly.
@@ -49,8 +46,6 @@ pub fn Count.share(self, part: Span) -> Steps {
 
   before = @steps_by(part.start)
   after = @steps_by(part.end)
-  prove before * whole <= @steps * (part.start - @span.start).micros() < before * whole + whole
-  prove after * whole <= @steps * (part.end - @span.start).micros() < after * whole + whole
   prove @steps * part.length().micros()
     == @steps * (part.end - @span.start).micros() - @steps * (part.start - @span.start).micros()
   after - before
@@ -87,7 +82,20 @@ pub proof fn shares_add_up(count: Count, parts: [Span]) {
   require tile(parts, count.span)
   claim parts.sum(part => count.share(part)) == count.steps
 
-  prove every n in 1..=parts.size {
-    parts[..n].sum(part => count.share(part)) == count.steps_by(parts[n - 1].end)
+  first_shares_add_up(count, parts, parts.size)
+}
+
+// Each share starts from the running count that the one before it reached.
+proof fn first_shares_add_up(count: Count, parts: [Span], n: Int) {
+  require tile(parts, count.span), 1 <= n <= parts.size
+  claim parts[..n].sum(part => count.share(part)) == count.steps_by(parts[n - 1].end)
+
+  newest = parts[n - 1]
+  prove count.share(newest) == count.steps_by(newest.end) - count.steps_by(newest.start)
+  if n > 1 {
+    first_shares_add_up(count, parts, n - 1)
+    prove parts[..n].sum(part => count.share(part))
+      == parts[..n - 1].sum(part => count.share(part)) + count.share(newest)
+    prove parts[n - 2].end == newest.start
   }
 }

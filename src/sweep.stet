@@ -38,14 +38,12 @@ pub fn winning_stretches(candidates: [Span]) -> List<Stretch> {
   // reaches the top.
   var begun = 0, running = Heap<Size>()
   loop {
-    invariant begun <= by_start.size
     invariant is_heap(running.items(), is_better)
     invariant every i in running.items() { i < candidates.size and candidates[i].start <= now }
     invariant every k in 0..begun {
       candidates[by_start[k]].end <= now or running.items().has(by_start[k])
     }
 
-    invariant are_in_order(stretches)
     invariant every stretch in stretches { stretch.span.end <= now }
     invariant every stretch in stretches { is_rightly_won(stretch, candidates) }
     invariant every candidate in candidates {
@@ -63,6 +61,8 @@ pub fn winning_stretches(candidates: [Span]) -> List<Stretch> {
         running.pop(is_better)
       } else {
         end = min(candidates[best].end, next_start else candidates[best].end)
+
+        // The top of the heap is the best that's running, so a better one is over or yet to begin.
         proof heap_root_is_minimum(running.items(), is_better)
         prove every rival in 0..best {
           candidates[rival].end <= now or end <= candidates[rival].start
@@ -87,9 +87,7 @@ fn order_by_start(candidates: [Span]) -> List<Size> {
     every j in 0..k { candidates[result[j]].start <= candidates[result[k]].start }
   }
 
-  positions = List.filled_by(candidates.size, i => Size(i))
-  prove every i in 0..candidates.size { positions[i] == i }
-  positions.sorted_by(i => candidates[i].start)
+  List.filled_by(candidates.size, i => Size(i)).sorted_by(i => candidates[i].start)
 }
 
 fn is_better(a: Size, b: Size) -> Bool { a < b }

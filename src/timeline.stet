@@ -90,14 +90,10 @@ fn add_pieces(edit pieces: List<Piece>, record: Record, stretch: Span, home: Zon
 
   parts = calendar.cut_at_midnights(stretch, home)
   proof spans.tiles_leave_no_gap(parts, stretch)
-  spec before = pieces
   pieces += parts.map(span => Piece {
     source: record.source,
     count: Count { span, steps: record.count.share(span) },
   })
-
-  prove every i in 0..before.size { pieces[i] == before[i] }
-  prove every i in 0..parts.size { pieces[before.size + i].count.span == parts[i] }
 }
 
 // Among one device's records, a longer one or a higher count is taken to be an update of the other.
