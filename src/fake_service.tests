@@ -14,18 +14,28 @@ pub data Entry is Json {
 
 pub fn Entry.is_uploaded(self) -> Bool { @origin == "step-history-uploader" }
 
+fn Entry.shares_a_moment_with(self, other: Entry) -> Bool {
+  max(@start, other.start) < min(@end, other.end)
+}
+
 data Page is Json { entries: List<Entry>, next_cursor: Text? }
 
 const page_size = 3
 
 pub type Fault = refusal | before_the_work | after_the_work
 
+// What a customer can do in the service's own app. An edit sets an entry's steps.
+pub type CustomerAction = type_in(Entry) | edit_entry(id: Text, steps: Int)
+
 // `writes` counts the entries that were added or deleted by a call.
 pub shared type FakeService {
   pub entries: List<Entry> = [],
   pub writes: Int = 0,
   last_id: Int = 0,
+  listed_ids: Set<Text> = Set(),
   fault: Fault? = none,
+  calls: Int = 0,
+  actions_by_call: Map<Int, CustomerAction> = Map(),
 }
 
 pub fn FakeService.new() -> FakeService { FakeService {} }
@@ -37,8 +47,27 @@ pub fn FakeService.store(edit self, entry: Entry) {
   @entries.push(Entry { ..entry, id: @last_id.zero_pad(6) })
 }
 
+pub fn FakeService.act(edit self, action: CustomerAction) {
+  match action {
+    :type_in(entry) => @store(entry)
+    :edit_entry(id, steps) => {
+      // If a run has just deleted the entry, the customer is too late.
+      at = @entries.find_where(entry => entry.id == id) else return
+      @store(Entry { ..@entries.remove(at), origin: "manual", steps })
+    }
+  }
+}
+
+// The customer acts in the middle of a run, once this many more calls have been answered.
+pub fn FakeService.act_after(edit self, calls: Int, action: CustomerAction) {
+  @actions_by_call[@calls + calls] = action
+}
+
 pub FakeService is Peers {
   fn respond(edit self, request: PeerRequest) -> FakeResponse {
+    if @actions_by_call.get(@calls) is some(action) { @act(action) }
+    @calls += 1
+
     if request.header("authorization") != "Bearer placeholder-token" {
       return FakeResponse { status: 401 }
     }
@@ -65,16 +94,20 @@ fn FakeService.serve(edit self, request: PeerRequest) -> FakeResponse {
         none
       }
 
-      FakeResponse { body: json.encode(Page { entries: rest.first_items(page_size), next_cursor }) }
+      entries = rest.first_items(page_size)
+      @listed_ids.extend(entries.map(entry => entry.id))
+      FakeResponse { body: json.encode(Page { entries, next_cursor }) }
     }
     ["POST", "customers", "ann", "entries"] => {
       entry = json.try_decode<Entry>(request.body) else panic("not an entry")
       expect entry.is_uploaded() and entry.start < entry.end
 
       // No moment is ever covered by two uploaded entries.
-      expect not @entries.any(
-        other => other.is_uploaded() and other.start < entry.end and entry.start < other.end
-      )
+      overlapped = @entries.filter(other => other.shares_a_moment_with(entry))
+      expect not overlapped.any(other => other.is_uploaded())
+
+      // Nor is a typed entry's time uploaded, or another app's, once the program could know of it.
+      expect not overlapped.any(other => @listed_ids.has(other.id))
       @store(entry)
       @writes += 1
       FakeResponse { status: 201 }

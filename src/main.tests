@@ -40,7 +40,8 @@ fn upload() -> CommandResult { run_command("ann") }
 fn held() -> List<Text> {
   Peers.entries.sorted_by(entry => entry.start).map(entry => {
     times = "{zone.format("%R", entry.start)}-{zone.format("%R", entry.end)}"
-    "{times} {entry.device else entry.origin} {entry.steps}"
+    name = if entry.is_uploaded() { entry.device else "no device" } else { entry.origin }
+    "{times} {name} {entry.steps}"
   })
 }
 
@@ -209,6 +210,73 @@ test "a run that gets nowhere gives up after three tries, and a refused one at o
 
     Peers.fail_writes(none)
     expect_next_run_to_finish()
+  })
+}
+
+// ## The customer acts during a run. The fake checks that no entry of theirs is deleted.
+
+// The repair that's due makes five calls: a list, a delete, and three adds.
+const calls_in_repair = 5
+
+test "an entry that's typed in during a run is left alone, and the next run makes room for it" {
+  calls = each(0..calls_in_repair)
+  with_repair_due(() => {
+    typed = Entry { origin: "manual", start: minute(5), end: minute(15), steps: 42 }
+    Peers.act_after(calls, :type_in(typed))
+    with_it = "2027-01-05    3419  phone 2000, typed in 819, watch 600\n"
+    without_it = "2027-01-05    4477  phone 2500, watch 1200, typed in 777\n"
+    run = upload()
+    expect run.exit_code == 0 and run.stdout == if calls == 0 { with_it } else { without_it }
+
+    expect upload().stdout == with_it
+    expect held() == [
+      "00:00-00:05 phone 500",
+      "00:05-00:15 manual 42",
+      "00:15-00:20 watch 600",
+      "00:20-00:30 phone 1000",
+      "01:00-01:10 phone 500",
+      "02:00-02:10 manual 777",
+    ]
+  })
+}
+
+fn id_at(start: Int) -> Text {
+  Peers.entries.first_where(entry => entry.start == minute(start))?.id else panic("no such entry")
+}
+
+test "an upload that's edited just before it would be deleted is the customer's from then on" {
+  with_repair_due(() => {
+    Peers.act_after(each(0, 1), :edit_entry(id_at(0), 42))
+    run = upload()
+    expect run.exit_code == 0 and run.stdout == "2027-01-05    1319  typed in 819, phone 500\n"
+    expect held() == ["00:00-00:30 manual 42", "01:00-01:10 phone 500", "02:00-02:10 manual 777"]
+  })
+}
+
+test "an upload that's edited while it's being kept isn't put back" {
+  calls = each(0..calls_in_repair)
+  with_repair_due(() => {
+    Peers.act_after(calls, :edit_entry(id_at(60), 42))
+    expect upload().exit_code == 0
+    expect upload() == CommandResult {
+      stdout: "2027-01-05    4019  phone 2000, watch 1200, typed in 819\n",
+      stderr: "keeping 3, deleting 0, adding 0\n",
+    }
+
+    expect held() == repaired[..3] + ["01:00-01:10 manual 42", "02:00-02:10 manual 777"]
+  })
+}
+
+test "an upload that's edited between two pages of the list is counted once" {
+  with_repair_due(() => {
+    expect upload().exit_code == 0
+
+    // The first page shows the entry as ours, and the second shows it as typed in.
+    Peers.act_after(1, :edit_entry(id_at(60), 42))
+    run = upload()
+    expect run.exit_code == 0
+    expect run.stdout == "2027-01-05    4019  phone 2000, watch 1200, typed in 819\n"
+    expect held() == repaired[..3] + ["01:00-01:10 manual 42", "02:00-02:10 manual 777"]
   })
 }
 
