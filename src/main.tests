@@ -7,6 +7,7 @@ import server/scenarios {
 }
 import ./fake_service { Entry, FakeService, Fault }
 import ./helpers { minute }
+import ./model { Change, Model, Walk }
 
 with scenarios
 with Peers = FakeService()
@@ -280,74 +281,60 @@ test "an upload that's edited between two pages of the list is counted once" {
   })
 }
 
-// ## A model, which looks at one minute at a time
+// ## Drawn stories, which are compared with the model
 
-type Minute = Int where 0 <= it < 6
-type Recorder = typed | watch | phone
+// With so few times to choose from, longer lists would only hide one record under another.
+type Walks = List<Walk> where it.size <= 6
+type Changes = List<Change> where it.size <= 12
 
-// It begins shortly before or after a midnight.
-data Walk { recorder: Recorder, position: Minute, extra_minutes: Minute, steps: u8 }
-
-fn Walk.start(self) -> Int { @position - 4 }
-fn Walk.length(self) -> Int { @extra_minutes + 1 }
-fn Walk.has(self, at: Int) -> Bool { @start() <= at < @start() + @length() }
-
-fn Walk.steps_in(self, at: Int) -> Int {
-  elapsed = at - @start()
-  Int(@steps) * (elapsed + 1) / @length() - Int(@steps) * elapsed / @length()
+fn write_folder(model: Model) {
+  write_file("ann/customer.json", model.profile())
+  for number, line in model.rows() { deliver("{number}.csv", [line]) }
 }
 
-// Every typed entry counts. Without one, the best record does.
-fn counted_at(at: Int, walks: [Walk]) -> List<Walk> {
-  present = walks
-    .filter(walk => walk.has(at))
-    .sorted_by(walk => (Int(walk.recorder), -walk.length(), walk.start(), -Int(walk.steps)))
-  typed = present.filter(walk => walk.recorder == :typed)
-  if typed.is_empty() { present.first_items(1) } else { typed }
+// The folder has only these walks, and nothing has been uploaded yet.
+fn start_model(walks: [Walk]) -> Model {
+  remove_file("ann/records/phone.csv")
+  model = Model(walks)
+  write_folder(model)
+  model
 }
 
-fn model_report(walks: [Walk]) -> Text {
-  var report = ""
-  for (date, first, end) in [("2027-01-04", -4, 0), ("2027-01-05", 0, 8)] {
-    var sources = Map<Text, Int>()
-    for at in first..end {
-      for walk in counted_at(at, walks) {
-        label = if walk.recorder == :typed { "typed in" } else { walk.recorder.name }
-        if walk.steps_in(at) > 0 { sources.get_or_insert(label, 0) += walk.steps_in(at) }
-      }
-    }
-
-    if sources.is_empty() { continue }
-    listed = sources.entry_list().sorted_by(source => (-source.value, source.key[..]))
-    total = "{sources.values().sum()}".pad_start(7)
-    report += "{date} {total}  {listed.map(source => "{source.key} {source.value}").join(", ")}\n"
-  }
-
-  report
+fn make_change(edit model: Model, change: Change) {
+  if model.apply(change, Peers.entries) is some(action) { Peers.act(action) }
+  write_folder(model)
 }
 
-test "however walks trickle in, the totals match the model and the service" (walks: List<Walk>) {
+fn without_id(entry: Entry) -> Entry { Entry { ..entry, id: "" } }
+fn uploads_held() -> List<Entry> { Peers.entries.filter(entry => entry.is_uploaded()) }
+
+fn uploads_due(model: Model) -> List<Entry> {
+  model.uploads(Peers.entries.filter(entry => not entry.is_uploaded()))
+}
+
+// The service holds the model's entries, each of them once, and the run printed their totals.
+fn expect_finished(run: CommandResult, model: Model) {
+  expect run.exit_code == 0
+  expect uploads_held().sorted_by(entry => entry.start).map(without_id) == uploads_due(model)
+  expect run.stdout == model.report(Peers.entries)
+}
+
+test "whatever changes, each entry and total matches the model, and no write is wasted" (
+  walks: Walks,
+  changes: Changes,
+) {
   set_time_limit(120s)
   with_ann(() => {
-    remove_file("ann/records/phone.csv")
-    for number, walk in walks {
-      end = walk.start() + walk.length()
-      if walk.recorder == :typed {
-        type_in(walk.start(), end, walk.steps)
-      } else {
-        deliver("{number}.csv", [row(walk.recorder.name, walk.start(), end, walk.steps)])
-      }
+    var model = start_model(walks)
+    expect_finished(upload(), model)
+    for change in changes {
+      make_change(edit model, change)
+      due = uploads_due(model)
+      still_right = uploads_held().filter(entry => due.has(without_id(entry)))
+      writes = Peers.writes + uploads_held().size + due.size - 2 * still_right.size
 
-      so_far = walks[..number + 1]
-      run = upload()
-      expect run.exit_code == 0 and run.stdout == model_report(so_far)
-
-      var total = 0
-      for at in -4..8 {
-        total += counted_at(at, so_far).sum(counted => counted.steps_in(at))
-      }
-
-      expect Peers.entries.sum(entry => entry.steps) == total
+      expect_finished(upload(), model)
+      expect still_right.all(entry => Peers.entries.has(entry)) and Peers.writes == writes
     }
 
     writes = Peers.writes

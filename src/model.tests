@@ -1,0 +1,182 @@
+// A slow model of what the service should hold and what should be printed. It's written from
+// NOTES.md and shares no code with the program. It looks at one tick, or half hour, at a time.
+import ./fake_service { CustomerAction, Entry }
+import ./helpers { minute }
+
+// Tick 0 is midnight in UTC, at the start of 2027-01-05. Everything happens within these ticks.
+const first_tick = -8
+const end_tick = 14
+
+fn tick(number: Int) -> Moment { minute(30 * number) }
+fn tick_of(moment: Moment) -> Int { (moment - minute(0)).seconds() / 1800 }
+
+// Few values are drawn, so that things often overlap, touch or tie.
+type Start = Int where -4 <= it <= 3
+type Length = Int where 1 <= it <= 6
+type LengthOrZero = Int where 0 <= it <= 4
+type TicksAhead = Int where -2 <= it <= 2
+
+type Device = watch | clip | phone
+type Origin = manual | treadmill
+
+// `midnight` is the tick at which 2027-01-05 begins there.
+table Home | zone: Str          | midnight: Int {
+  berlin   | "Europe/Berlin"    | -2
+  utc      | "UTC"              | 0
+  azores   | "Atlantic/Azores"  | 2
+  st_johns | "America/St_Johns" | 7
+}
+
+fn Home.date_at(self, at: Int) -> Text {
+  if at < @midnight { "2027-01-04" } else { "2027-01-05" }
+}
+
+// `shown_start` is by the device's clock.
+pub data Walk { device: Device, shown_start: Start, length: Length, steps: u8 }
+
+pub type Change =
+  | record(Walk)
+  | learn_offset(Device, since: Start?, TicksAhead)
+  | prefer(Device)
+  | move(Home)
+  | enter(Origin, Start, LengthOrZero, steps: u8)
+  | edit_entry(position: u8, steps: u8)
+
+// What's in the customer's folder.
+pub type Model {
+  home: Home = :berlin,
+  preference: List<Device> = [:watch, :clip, :phone],
+  offsets: Map<(Device, Start?), TicksAhead> = Map(),
+  walks: List<Walk> = [],
+}
+
+pub fn Model.new(walks: [Walk]) -> Model { Model { walks } }
+
+// Returns the action if the change is one that's made at the service, which holds `entries`.
+pub fn Model.apply(edit self, change: Change, entries: [Entry]) -> CustomerAction? {
+  match change {
+    :record(walk) => @walks.push(walk)
+    :learn_offset(device, since, ahead) => @offsets[(device, since)] = ahead
+    :prefer(device) => @preference.sort_by(other => other != device)
+    :move(home) => @home = home
+    :enter(origin, start, length, steps) => return :type_in(Entry {
+      origin: origin.name,
+      start: tick(start),
+      end: tick(start + length),
+      steps,
+    })
+    :edit_entry(position, steps) => if not entries.is_empty() {
+      return :edit_entry(entries[position % entries.size].id, steps)
+    }
+  }
+
+  none
+}
+
+// The contents of customer.json.
+pub fn Model.profile(self) -> Text {
+  devices = @preference.map(device => {
+    offsets = @offsets.filter_map((key, ahead) => {
+      if key.0 != device { return none }
+      since = key.1.map(at => "\"since\": \"{tick(at)}\", ") else ""
+      some("\{{since}\"seconds_ahead\": {ahead * 1800}\}")
+    })
+
+    "\{\"name\": \"{device.name}\", \"clock_offsets\": [{offsets.join(", ")}]\}"
+  })
+
+  "\{\"id\": \"ann\", \"time_zone\": \"{@home.zone}\", \"devices\": [{devices.join(", ")}]\}"
+}
+
+// A line of a records file for each walk.
+pub fn Model.rows(self) -> List<Text> {
+  @walks.map(walk => {
+    end = walk.shown_start + walk.length
+    "{walk.device.name},{tick(walk.shown_start)},{tick(end)},{walk.steps}\n"
+  })
+}
+
+fn Model.true_start(self, walk: Walk) -> Int {
+  var ahead = @offsets.get((walk.device, none)) else 0
+  for since in -4..=walk.shown_start {
+    ahead = @offsets.get((walk.device, Start(since))) else ahead
+  }
+
+  walk.shown_start - ahead
+}
+
+fn Model.best_walk_at(self, at: Int) -> Walk? {
+  @walks
+    .filter(walk => @true_start(walk) <= at < @true_start(walk) + walk.length)
+    .min_by(
+      walk => (
+        @preference.find(walk.device) else panic("every device has a place"),
+        -walk.length,
+        @true_start(walk),
+        -Int(walk.steps),
+        walk.shown_start,
+      )
+    )
+}
+
+// The steps in one tick, of a count that's spread over `length` ticks.
+fn steps_in(elapsed: Int, length: Int, steps: Int) -> Int {
+  steps * (elapsed + 1) / length - steps * elapsed / length
+}
+
+// The uploads that the service should hold beside the other entries, in order and with no ids.
+pub fn Model.uploads(self, others: [Entry]) -> List<Entry> {
+  var uploads = List<Entry>(), previous: Walk? = none
+  for at in first_tick..end_tick {
+    is_taken = others.any(other => other.start <= tick(at) < other.end)
+    best = if is_taken { none } else { @best_walk_at(at) }
+    if best is some(walk) {
+      if best != previous or at == @home.midnight {
+        uploads.push(Entry {
+          origin: "step-history-uploader",
+          start: tick(at),
+          end: tick(at),
+          steps: 0,
+          device: walk.device.name,
+          record_start: tick(walk.shown_start),
+        })
+      }
+
+      edit upload = uploads[uploads.size - 1]
+      upload.end = tick(at + 1)
+      upload.steps += steps_in(at - @true_start(walk), walk.length, walk.steps)
+    }
+
+    previous = best
+  }
+
+  uploads.filter(upload => upload.steps > 0)
+}
+
+fn label(entry: Entry) -> Text {
+  if entry.is_uploaded() { return entry.device else panic("an upload names its device") }
+  if entry.origin == "manual" { "typed in" } else { "via {entry.origin}" }
+}
+
+// The totals of these entries, as the command should print them.
+pub fn Model.report(self, entries: [Entry]) -> Text {
+  var days = Map<Text, Map<Text, Int>>()
+  for at in first_tick..end_tick {
+    for entry in entries {
+      elapsed = at - tick_of(entry.start)
+      length = max(tick_of(entry.end) - tick_of(entry.start), 1)
+      steps = if 0 <= elapsed < length { steps_in(elapsed, length, entry.steps) } else { 0 }
+      if steps == 0 { continue }
+      days.get_or_insert(@home.date_at(at), Map()).get_or_insert(label(entry), 0) += steps
+    }
+  }
+
+  var report = ""
+  for date, sources in days {
+    listed = sources.entry_list().sorted_by(source => (-source.value, source.key[..]))
+    total = "{sources.values().sum()}".pad_start(7)
+    report += "{date} {total}  {listed.map(source => "{source.key} {source.value}").join(", ")}\n"
+  }
+
+  report
+}
