@@ -34,13 +34,18 @@ pub shared type FakeService {
   last_id: Int = 0,
   listed_ids: Set<Text> = Set(),
   fault: Fault? = none,
+  first_faulty_write: Int = 0,
   calls: Int = 0,
   actions_by_call: Map<Int, CustomerAction> = Map(),
 }
 
 pub fn FakeService.new() -> FakeService { FakeService {} }
 
-pub fn FakeService.fail_writes(edit self, fault: Fault?) { @fault = fault }
+// The fault begins once `after` more entries have been added or deleted.
+pub fn FakeService.fail_writes(edit self, fault: Fault?, after: Int = 0) {
+  @fault = fault
+  @first_faulty_write = @writes + after
+}
 
 pub fn FakeService.store(edit self, entry: Entry) {
   @last_id += 1
@@ -72,7 +77,7 @@ pub FakeService is Peers {
       return FakeResponse { status: 401 }
     }
 
-    if request.route[0] == "GET" { return @serve(request) }
+    if request.route[0] == "GET" or @writes < @first_faulty_write { return @serve(request) }
     fault = @fault else return @serve(request)
     match fault {
       :refusal => FakeResponse { status: 403 }

@@ -341,3 +341,60 @@ test "whatever changes, each entry and total matches the model, and no write is 
     expect upload().exit_code == 0 and Peers.writes == writes
   })
 }
+
+// A run under faults may give up or be killed. But if it says that it's finished, it has to be.
+fn expect_honest(run: CommandResult, model: Model) {
+  if run.exit_code == 0 { expect_finished(run, model) } else { expect run.stdout == "" }
+}
+
+// No call that was still on its way spoils the result afterward.
+fn expect_next_run_to_match(model: Model) {
+  run = upload()
+  expect_finished(run, model)
+  wait(2m)
+  expect_finished(run, model)
+}
+
+type FewWrites = Int where 0 <= it <= 3
+type Outage = failing_writes(Fault, after: FewWrites) | flaky
+type Rounds = List<(Change, Outage)> where it.size <= 8
+
+test "changes can keep arriving while repairs are left unfinished" (walks: Walks, rounds: Rounds) {
+  set_time_limit(120s)
+  with_ann(() => {
+    var model = start_model(walks)
+    for (change, outage) in rounds {
+      make_change(edit model, change)
+      match outage {
+        :failing_writes(fault, after) => Peers.fail_writes(fault, after)
+        :flaky => set_peer("steps", :flaky(50))
+      }
+
+      run = upload()
+      expect run.exit_code is 0 | 3
+      expect_honest(run, model)
+      Peers.fail_writes(none)
+      set_peer("steps", :ok)
+    }
+
+    expect_next_run_to_match(model)
+  })
+}
+
+test "whatever fails in a drawn repair, the next run finishes it with newer records" (
+  walks: Walks,
+  late_walks: [Walk; 2],
+  change: Change,
+) {
+  set_time_limit(120s)
+  with_ann(() => {
+    var model = start_model(walks)
+    expect_finished(upload(), model)
+    make_change(edit model, change)
+    make_change(edit model, :record(late_walks[0]))
+    expect_honest(simulate(() => upload()), model)
+
+    make_change(edit model, :record(late_walks[1]))
+    expect_next_run_to_match(model)
+  })
+}
