@@ -7,7 +7,8 @@ import ./timeline { Piece, Source }
 
 const our_origin = "step-history-uploader"
 
-pub data Service { api: web.Client, customer: Id }
+// With an idempotency-key header, the client would repeat a POST that may have been carried out.
+pub data Service { api: web.Client, customer: Id } where api.headers.is_empty()
 
 // An entry that this program uploaded. Only this module can make one, and `delete` takes nothing
 // else.
@@ -51,34 +52,97 @@ BadAnswer is Shown {
   }
 }
 
-// The client repeats a POST only if it wasn't sent or was turned away with a 429.
 pub fn connect(customer: Id) -> Service {
   api = web.from_env(url: "STEPS_URL", bearer: "STEPS_TOKEN")
   Service { api: web.Client { ..api, retry: web.Retry {} }, customer }
 }
 
+pub spec fn have_distinct_ids(uploads: [Upload]) -> Bool {
+  every j in 0..uploads.size {
+    every i in 0..j { uploads[i].id != uploads[j].id }
+  }
+}
+
+// Whether the entry is one of ours, and says all that the piece does.
+spec fn Entry.is_upload_of(self, piece: Piece) -> Bool {
+  @origin == our_origin
+    and (@start, @end) == (piece.count.span.start, piece.count.span.end)
+    and @steps == piece.count.steps
+    and @device == piece.source.device
+    and @record_start == piece.source.start
+}
+
 // All that the service holds for the customer.
 pub fn Service.list(self) -> Holdings {
-  // Pages can shift and show an entry again, which mustn't be taken for a duplicate and deleted.
-  var entries = Map<Text, Entry>(), cursors = Set<Text>()
-  var page = @api.get_json<Page>("/customers/{@customer}/entries")
-  loop {
-    for entry in page.entries {
-      entries[entry.id else fail BadAnswer.entry_without_id] = entry
-    }
+  claim never uses network except [web.Client.get_json]
+  claim if succeeds { have_distinct_ids(result.uploads) }
+  claim if succeeds {
+    last Service.read_pages(_) returned entries and result == sort_out(entries)
+  }
 
-    cursor = page.next_cursor else return sort_out(entries)
+  sort_out(@read_pages())
+}
+
+spec fn has_every_entry_shown(entries: Map<Text, Entry>) -> Bool {
+  every web.Client.get_json<Page> returned page {
+    every entry in page.entries { entry.id is some(id) and entries.has(id) }
+  }
+}
+
+spec fn has_only_entries_shown(entries: Map<Text, Entry>) -> Bool {
+  every id, entry in entries {
+    entry.id == id and any web.Client.get_json<Page> returned page { page.entries.has(entry) }
+  }
+}
+
+fn Service.read_pages(self) -> Map<Text, Entry> {
+  // It reads to the end, and has every entry that a page showed, and no other.
+  claim if succeeds {
+    last web.Client.get_json<Page> returned page and page.next_cursor is none
+  }
+
+  claim if succeeds {
+    has_every_entry_shown(result) and has_only_entries_shown(result)
+  }
+
+  var entries = Map<Text, Entry>(), cursors = Set<Text>()
+  var address: Url = "/customers/{@customer}/entries"
+  loop {
+    invariant has_every_entry_shown(entries)
+    invariant has_only_entries_shown(entries)
+
+    page = @api.get_json<Page>(address)
+    add_by_id(edit entries, page.entries)
+    cursor = page.next_cursor else return entries
     if cursors.has(cursor) { fail BadAnswer.endless_list }
     cursors.add(cursor)
-    page = @api.get_json<Page>("/customers/{@customer}/entries?cursor={cursor}")
+    address = "/customers/{@customer}/entries?cursor={cursor}"
+  }
+}
+
+// Pages can shift and show an entry again, which mustn't be taken for a duplicate and deleted.
+fn add_by_id(edit entries: Map<Text, Entry>, shown: [Entry]) {
+  claim if succeeds {
+    every entry in shown { entry.id is some(id) and entries.has(id) }
+  }
+
+  claim every id, _ in old entries { entries.has(id) }
+  claim every id, entry in entries {
+    (old entries).get(id) == entry or (entry.id == id and shown.has(entry))
+  }
+
+  for entry in shown {
+    entries[entry.id else fail BadAnswer.entry_without_id] = entry
   }
 }
 
 fn sort_out(entries: Map<Text, Entry>) -> Holdings {
+  claim if succeeds { have_distinct_ids(result.uploads) }
+
   // An entry with any other origin is never taken for one of ours.
   claim if succeeds {
     every upload in result.uploads {
-      entries.get(upload.id) is some(entry) and entry.origin == our_origin
+      entries.get(upload.id) is some(entry) and entry.is_upload_of(upload.piece)
     }
   }
 
@@ -86,17 +150,24 @@ fn sort_out(entries: Map<Text, Entry>) -> Holdings {
   claim if succeeds {
     every id, entry in entries {
       if entry.origin == our_origin {
-        any upload in result.uploads {
-          upload.id == id
-            and upload.piece.count.span.start == entry.start
-            and upload.piece.count.span.end == entry.end
-        }
+        any upload in result.uploads { upload.id == id and entry.is_upload_of(upload.piece) }
       }
     }
   }
 
+  // Each of the others is there once, as it was listed.
+  claim if succeeds {
+    result.others.map(other => (other.origin, other.start, other.end, other.steps))
+      == entries.values()
+        .filter(entry => entry.origin != our_origin)
+        .map(entry => (entry.origin, entry.start, entry.end, entry.steps))
+  }
+
   var holdings = Holdings {}
   for id, entry in entries {
+    invariant have_distinct_ids(holdings.uploads)
+    invariant every upload in holdings.uploads { not _rest.has(upload.id) }
+
     if entry.origin == our_origin {
       holdings.uploads.push(entry.as_upload(id) else fail BadAnswer.malformed_entry(id))
     } else {
@@ -120,8 +191,24 @@ fn Entry.as_upload(self, id: Str) -> Upload? {
   Upload { id: try Id.of(id), piece: Piece { source, count } }
 }
 
+spec fn was_confirmed() -> Bool {
+  last web.Client.request returned response and response.status is 200 | 201 | 204
+}
+
 // If this returns, the entry is there. If it fails, the entry may still appear.
 pub fn Service.add(self, piece: Piece) {
+  claim if succeeds { was_confirmed() }
+  claim before web.Client.request(_, _, call) {
+    call.method == "POST"
+      and call.body is :json(body)
+      and any entry: Entry { json.spells(body.bytes, entry) and entry.is_upload_of(piece) }
+  }
+
+  // It's only sent again if it never left, or was turned away with a 429.
+  claim before web.Http.send(_, _, _) {
+    every web.Http.send(_, _, _) returned earlier { web.was_not_done(web.outcome_of(earlier)) }
+  }
+
   entry = Entry {
     origin: our_origin,
     start: piece.count.span.start,
@@ -137,6 +224,9 @@ pub fn Service.add(self, piece: Piece) {
 
 // If this returns, the entry is gone. A 404 is a failure, since a proxy could have sent it.
 pub fn Service.delete(self, upload: Upload) {
+  claim if succeeds { was_confirmed() }
+  claim before web.Client.request(_, _, call) { call.method == "DELETE" }
+
   call = web.Request { method: "DELETE" }
   require_done(@api.request("/customers/{@customer}/entries/{upload.id}", call))
 }
