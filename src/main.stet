@@ -36,6 +36,16 @@ data Failure { trouble: Trouble, message: LogLine }
 fn Trouble.because(self, take message: LogLine) -> Failure { Failure { trouble: self, message } }
 
 fn run(options: Options) {
+  // What's printed is what a finished upload of the folder returned, and success means that it was.
+  claim before io.write_stdout(text) { last sync.upload returned totals and text == totals.bytes }
+  claim if succeeds { io.write_stdout returned _ }
+  claim never uses Stdout except [io.write_stdout]
+  claim before sync.upload(_, known, _, delete_missing) {
+    last history.read returned read
+      and identical(known, read)
+      and delete_missing == options.delete_missing
+  }
+
   folder = options.folder.path()
   our_turn = turn.wait_for(folder, options.settle_time) catch e {
     fail Trouble.bad_input.because("{e}")

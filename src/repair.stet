@@ -1,5 +1,5 @@
 // Brings the service's entries in line with the timeline, in an order that's safe to stop at.
-import ./service { Service, Upload }
+import ./service { Service, Upload, have_distinct_ids }
 import ./spans { overlap }
 import ./timeline { Piece, are_in_order }
 
@@ -25,6 +25,14 @@ pub fn Plan.new(uploads: [Upload], wanted: [Piece]) -> Plan {
   // Every upload is either kept or deleted.
   claim every upload in uploads { result.kept.has(upload) or result.stale.has(upload) }
   claim is_permutation(result.kept + result.stale, uploads)
+  claim every upload in result.stale { uploads.has(upload) }
+
+  // A delete goes by id, so it can't take a kept upload with it.
+  claim if have_distinct_ids(uploads) {
+    every upload in result.kept {
+      every doomed in result.stale { doomed.id != upload.id }
+    }
+  }
 
   // No two uploads that are kept overlap, even if two that were listed did.
   claim every j in 0..result.kept.size {
@@ -58,6 +66,13 @@ pub fn Plan.new(uploads: [Upload], wanted: [Piece]) -> Plan {
     invariant is_permutation(kept + stale, uploads[..done])
     invariant every j in 0..kept.size {
       every i in 0..j { kept[i].piece != kept[j].piece }
+    }
+
+    invariant every seen in kept + stale { uploads[..done].has(seen) }
+    invariant if have_distinct_ids(uploads) {
+      every each_kept in kept {
+        every doomed in stale { doomed.id != each_kept.id }
+      }
     }
 
     invariant every piece in unmatched { wanted.has(piece) }
@@ -120,6 +135,10 @@ pub fn Plan.carry_out(self, remote: Service) {
   claim if succeeds {
     every upload in @stale { Service.delete(_, upload) returned _ }
   }
+
+  claim every Service.add(_, piece) returned _ { @missing.has(piece) }
+  claim every Service.delete(_, upload) returned _ { @stale.has(upload) }
+  claim if succeeds { Service.add never failed and Service.delete never failed }
 
   var deleted = 0
   for piece in @missing {

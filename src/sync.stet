@@ -2,9 +2,9 @@
 import error
 import ./history { History }
 import ./repair { Plan }
-import ./service { Service, Upload }
-import ./spans { overlap }
-import ./timeline { Record, Source }
+import ./service { Holdings, Service, Upload }
+import ./spans { covers, overlap }
+import ./timeline { Piece, Record, Source }
 import ./totals
 import ./turn { Turn }
 
@@ -31,21 +31,110 @@ fn require_sources(uploads: [Upload], records: [Record]) {
   }
 }
 
+// The timeline that the service should have beside the other entries that it holds.
+fn timeline_for(known: History, holdings: Holdings) -> List<Piece> {
+  // No piece has any of the time of a typed entry, or of another app's.
+  claim every piece in result {
+    every entry in holdings.others {
+      max(entry.start, piece.count.span.start) >= min(entry.end, piece.count.span.end)
+    }
+  }
+
+  // Every other recorded moment is in a piece.
+  claim every record in known.records {
+    every moment: Moment {
+      if covers(record.count.span, moment) {
+        timeline.is_in_a_piece(moment, result)
+          or any entry in holdings.others { entry.start <= moment < entry.end }
+      }
+    }
+  }
+
+  claim every piece in result {
+    any record in known.records { timeline.comes_from(piece, record, known.records) }
+  }
+
+  reserved = holdings.others.filter_map(entry => entry.span())
+  timeline.build(known.records, reserved, known.customer.home)
+}
+
 fn survey(remote: Service, known: History, delete_missing: Bool) -> Survey {
+  claim if succeeds {
+    last Service.list(_) returned holdings and every upload in result.plan.stale {
+      holdings.uploads.has(upload)
+        and not is_needed(upload, timeline_for(known, holdings), holdings.uploads)
+    }
+  }
+
   holdings = remote.list()
   if not delete_missing { require_sources(holdings.uploads, known.records) }
 
-  home = known.customer.home
-  wanted = timeline.build(known.records, holdings.others.filter_map(entry => entry.span()), home)
+  wanted = timeline_for(known, holdings)
   Survey {
     plan: Plan(holdings.uploads, wanted),
-    report: totals.report(wanted, holdings.others, home),
+    report: totals.report(wanted, holdings.others, known.customer.home),
+  }
+}
+
+spec fn is_left_alone(upload: Upload) -> Bool {
+  every Service.delete(_, deleted) returned _ { deleted.id != upload.id }
+}
+
+// Whether the upload is right, and is the only copy.
+spec fn is_needed(upload: Upload, wanted: [Piece], listed: [Upload]) -> Bool {
+  wanted.has(upload.piece)
+    and upload.piece.count.steps > 0
+    and every twin in listed { twin.id == upload.id or twin.piece != upload.piece }
+}
+
+// Whether each piece with steps has been added, or was listed and is still there.
+spec fn lacks_none_of(wanted: [Piece], listed: [Upload]) -> Bool {
+  every piece in wanted {
+    piece.count.steps == 0
+      or Service.add(_, piece) returned _
+      or any upload in listed { upload.piece == piece and is_left_alone(upload) }
+  }
+}
+
+// Whether every other upload has been deleted, second copies included, and no other was added.
+spec fn has_only(wanted: [Piece], listed: [Upload]) -> Bool {
+  (every Service.add(_, piece) returned _ { wanted.has(piece) }) and every upload in listed {
+    Service.delete(_, upload) returned _
+      or (wanted.has(upload.piece) and every twin in listed {
+        twin.id == upload.id or twin.piece != upload.piece or Service.delete(_, twin) returned _
+      })
   }
 }
 
 // Returns the daily totals. After a call that's in doubt, it starts again from what the service
 // lists.
 pub fn upload(remote: Service, known: History, our_turn: Turn, delete_missing: Bool) -> Text {
+  // It only succeeds with the totals of a try that finished, after which nothing is sent.
+  claim if succeeds { last try_upload returned some(report) and result == report }
+  claim never uses network except [try_upload]
+  claim before try_upload(_, from, _, may_delete, _) {
+    identical(from, known) and may_delete == delete_missing
+  }
+
+  var progress = Progress {}
+  loop {
+    if try_upload(remote, known, our_turn, delete_missing, edit progress) is some(report) {
+      return report
+    }
+  }
+}
+
+// Lists the entries and repairs them. Returns none if the repair wasn't finished, and another try
+// is worthwhile.
+fn try_upload(
+  remote: Service,
+  known: History,
+  our_turn: Turn,
+  delete_missing: Bool,
+  edit progress: Progress,
+) -> Text? {
+  claim Service.list.calls.size <= 1
+
   // A new entry overlaps no upload that the service listed, unless that one's been deleted.
   claim before Service.add(_, piece) {
     last Service.list(_) returned holdings and every upload in holdings.uploads {
@@ -53,22 +142,57 @@ pub fn upload(remote: Service, known: History, our_turn: Turn, delete_missing: B
     }
   }
 
-  var progress = Progress {}
-  loop {
-    our_turn.settle()
-    Survey { plan, report } = survey(remote, known, delete_missing)
-    progress.note(plan.change_count())
-    Log.line("keeping {plan.kept.size}, deleting {plan.stale.size}, adding {plan.missing.size}")
-    if plan.change_count() == 0 { return report }
-
-    our_turn.write(() => plan.carry_out(remote)) catch error.Error(e) {
-      if not needs_a_fresh_look(e) or progress.has_stalled() { fail e }
-      Log.line("a change wasn't confirmed: {e}")
-      continue
-    }
-
-    return report
+  // Nor does it overlap one that's been sent since.
+  claim before Service.add(_, piece) {
+    Service.add never failed
+      and every Service.add(_, earlier) returned _ {
+        not overlap(earlier.count.span, piece.count.span)
+      }
   }
+
+  // Even a try that's cut short only sends pieces of the timeline that the service lacks.
+  claim before Service.add(_, piece) {
+    last Service.list(_) returned holdings
+      and timeline_for(known, holdings).has(piece)
+      and every upload in holdings.uploads { upload.piece != piece }
+  }
+
+  // It only deletes a listed upload, and only one that's wrong, empty or a second copy.
+  claim before Service.delete(_, upload) {
+    last Service.list(_) returned holdings
+      and holdings.uploads.has(upload)
+      and not is_needed(upload, timeline_for(known, holdings), holdings.uploads)
+  }
+
+  // A lost file erases nothing, unless that was asked for.
+  claim before Service.delete(_, upload) {
+    delete_missing or any record in known.records { record.source == upload.piece.source }
+  }
+
+  // When it returns totals, the service has been brought to the timeline that they come from.
+  claim if succeeds and result is some(report) {
+    Service.add never failed
+      and Service.delete never failed
+      and last Service.list(_) returned holdings
+      and lacks_none_of(timeline_for(known, holdings), holdings.uploads)
+      and has_only(timeline_for(known, holdings), holdings.uploads)
+      and report
+        == totals.report(timeline_for(known, holdings), holdings.others, known.customer.home)
+  }
+
+  our_turn.settle()
+  Survey { plan, report } = survey(remote, known, delete_missing)
+  progress.note(plan.change_count())
+  Log.line("keeping {plan.kept.size}, deleting {plan.stale.size}, adding {plan.missing.size}")
+  if plan.change_count() == 0 { return report }
+
+  our_turn.write(() => plan.carry_out(remote)) catch error.Error(e) {
+    if not needs_a_fresh_look(e) or progress.has_stalled() { fail e }
+    Log.line("a change wasn't confirmed: {e}")
+    return none
+  }
+
+  report
 }
 
 // A call may have worked after all, or an entry that was to be deleted may be gone already.
