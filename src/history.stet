@@ -13,6 +13,8 @@ BadInput is Shown {
 }
 
 pub fn read(folder: Path) -> History {
+  claim never uses files except [files.read]
+
   profile = io.read("{folder}/customer.json")
   owner = customer.parse(profile) catch e { fail BadInput { message: "customer.json: {e}" } }
 

@@ -13,6 +13,10 @@ import ./turn
 // Nothing is changed on the service except by carrying out a plan.
 claim never uses network except [service.connect, service.Service.list, repair.Plan.carry_out]
 
+// So the claims of `try_upload` cover every call to the service, and every change to the marker.
+claim never uses network except [service.connect, sync.try_upload]
+claim never uses files except [turn.wait_for, history.read, sync.try_upload]
+
 // Uploads a customer's step records as one timeline, and repairs earlier uploads.
 data Options {
   folder: cli.File,               // has customer.json and records/
@@ -36,6 +40,13 @@ data Failure { trouble: Trouble, message: LogLine }
 fn Trouble.because(self, take message: LogLine) -> Failure { Failure { trouble: self, message } }
 
 fn run(options: Options) {
+  // There's one turn. It begins before the folder is read, and lasts while the upload borrows it.
+  claim turn.wait_for.calls.size <= 1
+  claim before history.read(folder) { turn.wait_for(folder) returned _ }
+  claim before sync.try_upload(_, _, our_turn, _, _) {
+    turn.wait_for returned _ and our_turn.settle_time == options.settle_time
+  }
+
   // What's printed is what a finished upload of the folder returned, and success means that it was.
   claim before io.write_stdout(text) { last sync.upload returned totals and text == totals.bytes }
   claim if succeeds { io.write_stdout returned _ }

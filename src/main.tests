@@ -2,8 +2,8 @@
 import tasks
 import zone
 import server/scenarios {
-  CommandResult, Peers, peer_address, remove_file, run_command, set_peer, set_peer_deadline, wait,
-  write_file,
+  CommandResult, Peers, peer_address, power_loss, remove_file, run_command, set_peer,
+  set_peer_deadline, start_command, wait, write_file,
 }
 import ./fake_service { Entry, FakeService, Fault }
 import ./helpers { minute }
@@ -175,6 +175,23 @@ test "whatever fails in an upload, a better source can follow at once" {
     _ = simulate(() => upload())
     deliver_late_watch()
     expect_next_run_to_finish()
+  })
+}
+
+test "an entry that's on its way at a kill or a power cut is waited for" {
+  is_power_cut = each(false, true)
+  with_ann(() => {
+    // The list takes until 8 s, and the first entry until 16 s.
+    set_peer("steps", :slow(8s))
+    doomed = start_command("ann")
+    wait(9s)
+    if is_power_cut { power_loss() } else { doomed.signal(:kill) }
+    set_peer("steps", :ok)
+    expect Peers.writes == 0
+
+    expect upload().stderr
+      == "waiting 60s for unconfirmed calls to settle\nkeeping 1, deleting 0, adding 1\n"
+    expect held() == ["00:00-00:30 phone 3000", "01:00-01:10 phone 500"]
   })
 }
 

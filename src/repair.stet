@@ -138,7 +138,10 @@ pub fn Plan.carry_out(self, remote: Service) {
 
   claim every Service.add(_, piece) returned _ { @missing.has(piece) }
   claim every Service.delete(_, upload) returned _ { @stale.has(upload) }
+
+  // It doesn't hide a call that's in doubt, or touch the marker that says there may be one.
   claim if succeeds { Service.add never failed and Service.delete never failed }
+  claim never uses files
 
   var deleted = 0
   for piece in @missing {

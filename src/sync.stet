@@ -1,5 +1,6 @@
 // Compares a customer's history with what the service holds, and makes the two agree.
 import error
+import io
 import ./history { History }
 import ./repair { Plan }
 import ./service { Holdings, Service, Upload }
@@ -133,21 +134,22 @@ fn try_upload(
   delete_missing: Bool,
   edit progress: Progress,
 ) -> Text? {
-  claim Service.list.calls.size <= 1
+  // Each plan has a listing of its own, which shows what an earlier one did.
+  claim Service.list.calls.size <= 1 and Plan.carry_out.calls.size <= 1
+
+  // Earlier calls are waited out before the listing, and the marker is there before any write.
+  claim before Service.list(_) { our_turn.has_settled() }
+  claim before Plan.carry_out(_, _) { our_turn.is_marked() }
+
+  // The marker only goes when no call is in doubt.
+  claim never uses files except [io.exists, io.save, io.remove]
+  claim before io.remove(_, _) { our_turn.has_settled() and Plan.carry_out never failed }
 
   // A new entry overlaps no upload that the service listed, unless that one's been deleted.
   claim before Service.add(_, piece) {
     last Service.list(_) returned holdings and every upload in holdings.uploads {
       if overlap(upload.piece.count.span, piece.count.span) { Service.delete(_, upload) returned _ }
     }
-  }
-
-  // Nor does it overlap one that's been sent since.
-  claim before Service.add(_, piece) {
-    Service.add never failed
-      and every Service.add(_, earlier) returned _ {
-        not overlap(earlier.count.span, piece.count.span)
-      }
   }
 
   // Even a try that's cut short only sends pieces of the timeline that the service lacks.
