@@ -51,6 +51,21 @@ pub fn Count.share(self, part: Span) -> Steps {
   after - before
 }
 
+// The share of the time between two moments, or 0 if that isn't a part of the span.
+pub spec fn Count.share_between(self, start: Instant, end: Instant) -> Int {
+  claim result >= 0
+
+  if @span.start <= start < end <= @span.end { @share(Span { start, end }) } else { 0 }
+}
+
+// One cut loses no step, and with no cut the share is the whole.
+pub proof fn shares_join(count: Count, start: Instant, cut: Instant, end: Instant) {
+  require count.span.start <= start <= cut <= end <= count.span.end
+  claim count.share_between(start, cut) + count.share_between(cut, end)
+    == count.share_between(start, end)
+  claim count.share_between(count.span.start, count.span.end) == count.steps
+}
+
 // Whether each part begins where the one before it ends, and together they make up the whole.
 pub spec fn tile(parts: [Span], whole: Span) -> Bool {
   parts.size > 0

@@ -1,7 +1,9 @@
 // Turns overlapping records into one timeline.
+part timeline_sums
+
 import zone { Zone }
 import ./calendar
-import ./spans { Count, Span, covers, overlap }
+import ./spans { Count, Instant, Span, covers, overlap }
 import ./sweep
 
 // Names a record. `start` is by the device's own clock, so a new offset doesn't change it.
@@ -13,14 +15,17 @@ pub data Record { source: Source, rank: Size, count: Count }
 // A part of a record, which lies within one of the customer's days.
 pub data Piece { source: Source, count: Count }
 
-// Whether the piece has its share of the record, and no more preferred device recorded any of it.
-pub spec fn comes_from(piece: Piece, record: Record, records: [Record]) -> Bool {
+spec fn is_part_of(piece: Piece, record: Record) -> Bool {
   piece.source == record.source
     and record.count.span.contains(piece.count.span)
     and piece.count.steps == record.count.share(piece.count.span)
-    and every rival in records {
-      if rival.rank < record.rank { not overlap(rival.count.span, piece.count.span) }
-    }
+}
+
+// Whether the piece has its share of the record, and no more preferred device recorded any of it.
+pub spec fn comes_from(piece: Piece, record: Record, records: [Record]) -> Bool {
+  is_part_of(piece, record) and every rival in records {
+    if rival.rank < record.rank { not overlap(rival.count.span, piece.count.span) }
+  }
 }
 
 pub spec fn are_in_order(pieces: [Piece]) -> Bool {
