@@ -18,8 +18,13 @@ pub fn day_at(moment: Instant, home: Zone) -> Day {
   }
 }
 
+pub spec fn is_within_a_day(span: Span, home: Zone) -> Bool {
+  span.end <= day_at(span.start, home).end
+}
+
 pub fn cut_at_midnights(span: Span, home: Zone) -> List<Span> {
   claim tile(result, span)
+  claim every part in result { is_within_a_day(part, home) }
   claim every j in 0..result.size {
     every i in 0..j { result[i].end <= result[j].start }
   }

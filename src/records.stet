@@ -32,6 +32,16 @@ pub fn parse(text: Str, devices: [Device]) -> List<Record> {
 
 // Both ends move by the offset at the start, so a record keeps its length.
 fn corrected(row: Row, devices: [Device]) -> Record {
+  // Its rank is its device's place in the order of preference, and only its time is changed.
+  claim if succeeds {
+    devices.get(result.rank) is some(device)
+      and device.name == row.device
+      and result.source == Source { device: row.device, start: row.start }
+      and result.count.steps == row.steps
+      and row.start - result.count.span.start == device.clock_error(row.start)
+      and result.count.span.length() == row.end - row.start
+  }
+
   rank = devices.find_where(device => device.name == row.device) else fail Problem.unknown_device
   if row.end <= row.start { fail Problem.no_length }
 

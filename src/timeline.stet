@@ -41,6 +41,7 @@ pub spec fn is_in_a_piece(moment: Moment, pieces: [Piece]) -> Bool {
 // `reserved` is the time that's counted already, by entries that aren't ours to change.
 pub fn build(records: [Record], reserved: [Span], home: Zone) -> List<Piece> {
   claim are_in_order(result)
+  claim every piece in result { calendar.is_within_a_day(piece.count.span, home) }
   claim every piece in result {
     any record in records { comes_from(piece, record, records) }
   }

@@ -19,7 +19,28 @@ fn Contributor.label(self) -> Text {
 
 type Totals { home: Zone, by_day: Map<time.Date, Map<Contributor, i128>> = Map() }
 
+spec fn Totals.steps_of(self, date: time.Date, contributor: Contributor) -> Int {
+  if @by_day.get(date) is some(day) and day.get(contributor) is some(steps) {
+    Int(steps)
+  } else {
+    0
+  }
+}
+
+spec fn is_on(date: time.Date, moment: Instant, home: Zone) -> Bool {
+  if calendar.day_at(moment, home) returns day { day.date == date }
+}
+
 fn Totals.add(edit self, start: Instant, contributor: Contributor, steps: Steps) {
+  claim identical(@home, old @home)
+  claim every date: time.Date {
+    every other: Contributor {
+      @steps_of(date, other)
+        == (old self).steps_of(date, other)
+          + if other == contributor and is_on(date, start, @home) { steps } else { 0 }
+    }
+  }
+
   if steps == 0 { return }
   edit day = @by_day.get_or_insert(calendar.day_at(start, @home).date, Map())
   day.get_or_insert(contributor, 0) += steps
@@ -33,15 +54,39 @@ fn Totals.add_other(edit self, entry: OtherEntry) {
   }
 }
 
-// Has a line for each day with any steps, which names the largest source first.
-pub fn report(pieces: [Piece], others: [OtherEntry], home: Zone) -> Text {
+spec fn device_steps(pieces: [Piece], date: time.Date, name: Text, home: Zone) -> Int {
+  newest = pieces.last() else return 0
+  counts = newest.source.device == name and is_on(date, newest.count.span.start, home)
+  device_steps(pieces[..pieces.size - 1], date, name, home)
+    + if counts { newest.count.steps } else { 0 }
+}
+
+fn add_up(pieces: [Piece], others: [OtherEntry], home: Zone) -> Totals {
+  claim every date: time.Date {
+    every name: Text {
+      result.steps_of(date, :device(name)) == device_steps(pieces, date, name, home)
+    }
+  }
+
   var totals = Totals { home }
-  for piece in pieces {
+  for done, piece in pieces {
+    invariant identical(totals.home, home)
+    invariant every date: time.Date {
+      every name: Text {
+        totals.steps_of(date, :device(name)) == device_steps(pieces[..done], date, name, home)
+      }
+    }
+
     totals.add(piece.count.span.start, :device(piece.source.device), piece.count.steps)
   }
 
   for entry in others { totals.add_other(entry) }
+  totals
+}
 
+// Has a line for each day with any steps, which names the largest source first.
+pub fn report(pieces: [Piece], others: [OtherEntry], home: Zone) -> Text {
+  totals = add_up(pieces, others, home)
   var lines = ""
   for day in totals.by_day.entry_list().sorted_by(day => day.key) {
     sources = day.value
