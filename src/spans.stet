@@ -109,6 +109,8 @@ proof fn first_shares_add_up(count: Count, parts: [Span], n: Int) {
   prove count.share(newest) == count.steps_by(newest.end) - count.steps_by(newest.start)
   if n > 1 {
     first_shares_add_up(count, parts, n - 1)
+
+    // The newest share is added to the earlier ones, and begins where they end.
     prove parts[..n].sum(part => count.share(part))
       == parts[..n - 1].sum(part => count.share(part)) + count.share(newest)
     prove parts[n - 2].end == newest.start

@@ -60,10 +60,19 @@ fn timeline_for(known: History, holdings: Holdings) -> List<Piece> {
 }
 
 fn survey(remote: Service, known: History, delete_missing: Bool) -> Survey {
+  // The plan deletes nothing that's needed, and leaves no piece out.
   claim if succeeds {
     last Service.list(_) returned holdings and every upload in result.plan.stale {
       holdings.uploads.has(upload)
         and not is_needed(upload, timeline_for(known, holdings), holdings.uploads)
+    }
+  }
+
+  claim if succeeds {
+    last Service.list(_) returned holdings and every piece in timeline_for(known, holdings) {
+      piece.count.steps == 0 or result.plan.missing.has(piece) or any upload in holdings.uploads {
+        upload.piece == piece and every doomed in result.plan.stale { doomed.id != upload.id }
+      }
     }
   }
 

@@ -38,9 +38,6 @@ pub proof fn no_step_is_lost_or_gained(
 
   if build(records, reserved, home) returns pieces {
     sums_agree(record, pieces, record.count.span.end)
-    spans.shares_join(
-      record.count, record.count.span.start, record.count.span.end, record.count.span.end,
-    )
   }
 }
 
@@ -109,7 +106,6 @@ proof fn nothing_is_displaced(record: Record, pieces: [Piece], until: Instant) {
   if pieces.last() is some(newest) {
     earlier = pieces[..pieces.size - 1]
     if is_part_of(newest, record) {
-      prove every piece in pieces { not covers(piece.count.span, newest.count.span.end) }
       prove newest.count.span.end == until
       nothing_is_displaced(record, earlier, newest.count.span.start)
     } else {

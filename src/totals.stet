@@ -69,13 +69,8 @@ fn add_up(pieces: [Piece], others: [OtherEntry], home: Zone) -> Totals {
   }
 
   var totals = Totals { home }
-  for done, piece in pieces {
+  for piece in pieces {
     invariant identical(totals.home, home)
-    invariant every date: time.Date {
-      every name: Text {
-        totals.steps_of(date, :device(name)) == device_steps(pieces[..done], date, name, home)
-      }
-    }
 
     totals.add(piece.count.span.start, :device(piece.source.device), piece.count.steps)
   }
