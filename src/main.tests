@@ -135,6 +135,26 @@ test "one bad row stops the run before anything is sent" {
   })
 }
 
+test "a misspelled profile stops the run before anything is sent" {
+  with_ann(() => {
+    write_file("ann/customer.json", profile.replace("UTC", "Mars"))
+    stderr = "upload-steps: customer.json: there's no time zone called Mars\n"
+    expect upload() == CommandResult { exit_code: 1, stderr } and Peers.writes == 0
+  })
+}
+
+test "times and counts come back from the service exactly, so nothing is sent again" {
+  with_ann(() => {
+    times = "2027-01-05T00:05:00.000123456Z,2027-01-05T01:05:00.000900+01:00"
+    deliver("watch.csv", ["watch,{times},{(1 << 53) + 1}\n"])
+    expect upload().stderr == "keeping 0, deleting 0, adding 4\n"
+    expect upload() == CommandResult {
+      stdout: "2027-01-05 9007199254744493  watch 9007199254740993, phone 3500\n",
+      stderr: "keeping 4, deleting 0, adding 0\n",
+    }
+  })
+}
+
 test "a wrong token is reported, and no totals are printed" {
   with_ann(token: "wrong", story: () => {
     run = upload()
@@ -192,6 +212,17 @@ test "an entry that's on its way at a kill or a power cut is waited for" {
     expect upload().stderr
       == "waiting 60s for unconfirmed calls to settle\nkeeping 1, deleting 0, adding 1\n"
     expect held() == ["00:00-00:30 phone 3000", "01:00-01:10 phone 500"]
+  })
+}
+
+test "a run that had to wait uploads the records that arrived meanwhile" {
+  with_ann(() => {
+    set_peer("steps", :slow(5s))
+    runs = [start_command("ann"), start_command("ann")]
+    wait(1s)
+    deliver_late_watch()
+    for run in runs { expect run.wait_for_exit(2m) == 0 }
+    expect held() == repaired
   })
 }
 
