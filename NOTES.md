@@ -9,6 +9,10 @@
   that whole day. An entry that another app uploaded is treated in the same way.
 - **Does a preferred device that recorded 0 steps beat another that recorded some?** For now it
   does, as that's what "preferred" says. It hides a walk if a watch reports zeros from its charger.
+- **What if the customer types in or edits an entry during a run?** The service has no way to hold
+  its entries still, so a run goes by its last listing. Until the next run, an upload may overlap the
+  new entry, and the printed totals may miss it, or count a typed entry both before and after its
+  edit. Rule 6 can't be kept for that one run unless the service offers a snapshot or a version.
 
 ## Rules that must always hold
 1. No moment is ever covered by two uploaded entries, even halfway through a repair, after a lost
@@ -22,9 +26,9 @@
 ## Other rules
 - An interval includes its start but not its end. A record with no length is refused.
 - A record's steps are taken to be spread evenly. At a cut, the running count is rounded down.
-- Where one device's records overlap, the longer wins, then the earlier, then the higher count. So a
-  record that's sent twice counts once, and the order of the files doesn't matter. To lower a
-  count, replace the old row.
+- Where one device's records overlap, the longer wins, then the earlier, then the higher count, then
+  the earlier by its own clock. So a record that's sent twice counts once, and the order of the
+  files doesn't matter. To lower a count, replace the old row.
 - Both ends of a record move by the clock offset that applies at its start.
 - Records are cut at the customer's midnights. A typed entry that crosses one is divided in the
   printed totals only, and one with no length counts on its day and displaces nothing.
@@ -36,4 +40,4 @@
 - A second run for the same folder waits for the first.
 - A run gives up after three tries in a row that get no further, and at once if the service
   refuses a change or can't be listed. It then prints no totals.
-- An entry that's typed in during a run is taken into account by the next run.
+- An entry that's typed in or edited during a run is taken into account by the next run.

@@ -54,28 +54,55 @@ string. A typed entry's origin is `manual`. Ours is `step-history-uploader`, and
 `device` and `record_start`, which name the record that they came from.
 
 The service needn't detect repeats. But it has to:
-- list every entry as it was sent, as soon as it has confirmed it;
+- list every entry as it was sent, as soon as it has confirmed it, and skip none when another is
+  added or removed between two pages;
 - act on a call within the settle time or never, and never on one that it answers with 429;
 - never reuse an id, and give an entry a new id and the origin `manual` if the customer edits it.
 
 ## What's proved
+The proofs are about one run, and about the calls that it makes and the answers that it gets. They
+take the service's last listing for what it holds, so they rely on the promises above, and don't see
+what the customer does after that listing. They don't say that a run ever succeeds.
+
 - **No overlaps.** No two pieces of the timeline share a moment. Before an entry is sent, every
-  upload that the service listed and that overlaps it has been confirmed deleted. One pass of a
-  repair never sends two entries that overlap, and sends none after one has failed.
-- **No step is lost in a cut.** However an interval is cut, the shares add up to its whole count,
-  and each is less than a step from the exact proportion. Each piece of the timeline has its share.
-- **Typed entries are safe.** Only an entry that the service lists with our origin is taken for an
-  upload, and a repair deletes nothing but uploads.
-- **The preferred device wins.** No piece overlaps a more preferred device's record, or the time
-  that's reserved for other entries. Every other recorded moment is in a piece.
-- **Only changes are sent.** A repair keeps one copy of each upload that's still right, deletes the
-  rest, and adds the pieces with steps that aren't there.
+  listed upload that overlaps it has been confirmed deleted. Between two listings, no two entries
+  that overlap are sent, and none is sent after one has failed. The HTTP client repeats an entry
+  only if it never left or got a 429.
+- **Calls in doubt are waited out.** A run takes its lock before it reads the folder or calls the
+  service. Before each listing it looks for the note of an unconfirmed call, and if that's there,
+  waits the whole settle time. The note is synced to disk before the first write, and a write that
+  fails leaves it there. That two runs find the same lock and the same note is only tested.
+- **Success means that the service is up to date.** Totals are only printed once every piece with
+  steps has been listed or confirmed, and every upload that isn't a piece has been confirmed
+  deleted, second copies included. They're made from that same timeline and the listing's other
+  entries. Each device's figure for a day is the sum of its pieces on that day. The figures of other
+  entries, each day's total and the printed text are only tested.
+- **No step is lost in a cut.** A record's pieces in the timeline, and its shares of the stretches
+  that it lost, add up to its whole count. If only less preferred devices overlap it, the timeline
+  has exactly its count over its time. Each share is less than a step from the exact proportion.
+- **Typed entries are safe.** Only an entry that the service listed with our origin is deleted. No
+  entry that's sent overlaps a listed one that was typed in or that another app sent.
+- **The preferred device wins.** No piece overlaps a more preferred device's record. Every recorded
+  moment is in a piece, unless another entry has it. A record takes its rank from its device's place
+  in the list, and keeps its length and its steps when its clock is corrected.
+- **Only changes are sent.** A listed piece isn't sent again. An upload is only deleted if it's
+  wrong, has no steps or has a copy, and only with `--delete-missing` if its record is gone.
 
 ## What's only tested
-- That nothing overlaps across lost replies, late calls, kills, power cuts, failing disks and runs
-  that start at once. Simulations try these against a fake service that checks at every call.
-- Reading the files, clock offsets, ties between one device's records, where days begin, reserving
-  the time of typed entries, the pages and contents of HTTP calls, and the totals. Whole runs are
-  compared with a minute-by-minute model.
-- The built program, on a year of records for every minute (534,000 records and 17,520 entries).
-  Entries are sent one at a time, so a first upload takes one round trip for each.
+- **What holds from one run to the next.** A fake service checks at every call that no two uploads
+  overlap, that no other entry is deleted, and that no upload overlaps one that it has listed.
+  Simulations try lost replies, late calls, kills, power cuts and failing disks, on fixed and on
+  drawn records, and runs that start at once. Other tests have the customer type in or edit an entry
+  between the calls of a repair.
+- **What the proofs start from and end with.** That's reading the files, which clock offset applies,
+  ties between one device's records, where days begin, the addresses and cursors of HTTP calls, the
+  names of an entry's fields, the exit codes and the totals as noted above. So is the rule that a
+  record is only cut at midnight or where it loses its time.
+- **Whole runs,** against a model that shares no code with the program (src/model.tests). Its
+  stories have three devices, clock offsets, four time zones, changes of preference, typed and
+  edited entries and another app's. After each run that succeeds, every entry and every total has
+  to match. Where nothing fails, no write may be wasted.
+- **The built program,** on a year of records for every minute (534,000 records and 17,520
+  entries). Entries are sent one at a time, so a first upload takes one round trip for each.
+
+Nothing keeps apart two runs that use different folders for one customer.
