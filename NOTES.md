@@ -10,9 +10,9 @@
 - **Does a preferred device that recorded 0 steps beat another that recorded some?** For now it
   does, as that's what "preferred" says. It hides a walk if a watch reports zeros from its charger.
 - **What if the customer types in or edits an entry during a run?** The service has no way to hold
-  its entries still, so a run goes by its last listing. Until the next run, an upload may overlap the
-  new entry, and the printed totals may miss it, or count a typed entry both before and after its
-  edit. Rule 6 can't be kept for that one run unless the service offers a snapshot or a version.
+  its entries still, so a run goes by its last listing. Until the next run, an upload may overlap
+  the new entry, and the printed totals may miss it, or count a typed entry both before and after
+  its edit. Rule 6 can't be kept for that one run unless the service offers a snapshot or a version.
 
 ## Rules that must always hold
 1. No moment is ever covered by two uploaded entries, even halfway through a repair, after a lost

@@ -76,6 +76,23 @@ fn survey(remote: Service, known: History, delete_missing: Bool) -> Survey {
     }
   }
 
+  // It only adds pieces of the timeline that the service lacks.
+  claim if succeeds {
+    last Service.list(_) returned holdings and every piece in result.plan.missing {
+      timeline_for(known, holdings).has(piece)
+        and every upload in holdings.uploads { upload.piece != piece }
+    }
+  }
+
+  // It deletes whatever is in the way of a new entry.
+  claim if succeeds {
+    last Service.list(_) returned holdings and every upload in holdings.uploads {
+      result.plan.stale.has(upload) or every piece in result.plan.missing {
+        not overlap(upload.piece.count.span, piece.count.span)
+      }
+    }
+  }
+
   holdings = remote.list()
   if not delete_missing { require_sources(holdings.uploads, known.records) }
 
@@ -201,6 +218,12 @@ fn try_upload(
     if not needs_a_fresh_look(e) or progress.has_stalled() { fail e }
     Log.line("a change wasn't confirmed: {e}")
     return none
+  }
+
+  // The plan is done, and what it didn't name is still there.
+  prove every piece in plan.missing { Service.add(_, piece) returned _ }
+  prove every upload: Upload {
+    is_left_alone(upload) or any doomed in plan.stale { doomed.id == upload.id }
   }
 
   report
