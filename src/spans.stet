@@ -110,9 +110,11 @@ proof fn first_shares_add_up(count: Count, parts: [Span], n: Int) {
   if n > 1 {
     first_shares_add_up(count, parts, n - 1)
 
-    // The newest share is added to the earlier ones, and begins where they end.
+    // The newest share is added to the earlier ones.
     prove parts[..n].sum(part => count.share(part))
       == parts[..n - 1].sum(part => count.share(part)) + count.share(newest)
+
+    // It begins where they end.
     prove parts[n - 2].end == newest.start
   }
 }
