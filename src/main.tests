@@ -92,6 +92,20 @@ test "a clock offset that becomes known moves the entries, here across midnight"
   })
 }
 
+test "a record that runs through a clock change doesn't hide the ones after it" {
+  with_ann(() => {
+    // The watch was an hour slow until it was put forward, from 02:00 to 03:00.
+    offsets = `[{"seconds_ahead": -3600}, {"since": "2027-01-05T03:00:00Z", "seconds_ahead": 0}]`
+    write_file(
+      "ann/customer.json",
+      profile.replace(`"watch"`, `"watch", "clock_offsets": ` + offsets),
+    )
+    deliver("watch.csv", [row("watch", 115, 185, 100), row("watch", 185, 245, 6000)])
+    expect upload().stdout == "2027-01-05    9600  watch 6100, phone 3500\n"
+    expect held()[2..] == ["02:55-03:05 watch 100", "03:05-04:05 watch 6000"]
+  })
+}
+
 test "days are the customer's own" {
   with_ann(() => {
     write_file("ann/customer.json", profile.replace("UTC", "Atlantic/Azores"))
