@@ -45,3 +45,31 @@ test "an absurd offset is refused" {
     problem: :out_of_range,
   }
 }
+
+type Minute = Int where 0 <= it <= 12
+type MinutesAhead = Int where -4 <= it <= 4
+
+// This starts from the true times, and works out what the clock showed.
+test "a walk gets its true times back, whenever the clock was reset" (
+  start: Minute,
+  extra_length: Minute,
+  reset: Minute,
+  ahead_before: MinutesAhead,
+  ahead_after: MinutesAhead,
+) {
+  end = start + 1 + extra_length
+  shown = [start, end].map(at => at + if at < reset { ahead_before } else { ahead_after })
+  since = reset + ahead_after
+
+  // A clock that's put back shows some times twice, and then a row can't say which it means.
+  if shown.any(at => since <= at < reset + ahead_before) { return }
+
+  clock_offsets: List<ClockOffset> = [
+    ClockOffset { seconds_ahead: 60 * ahead_before },
+    ClockOffset { since: minute(since), seconds_ahead: 60 * ahead_after },
+  ]
+
+  text = "device,start,end,steps\nclip,{minute(shown[0])},{minute(shown[1])},700\n"
+  records = parse(text, [Device { name: "clip", clock_offsets }])
+  expect records.map(record => record.count) == [counted(start, end, 700)]
+}
