@@ -29,7 +29,8 @@
 - Where one device's records overlap, the longer wins, then the earlier, then the higher count, then
   the earlier by its own clock. So a record that's sent twice counts once, and the order of the
   files doesn't matter. To lower a count, replace the old row.
-- Both ends of a record move by the clock offset that applies at its start.
+- Each end of a record moves by the clock offset that applies to it. But the record keeps its length
+  if that would leave it none, or if the clock was put back and it may have ended before then.
 - Records are cut at the customer's midnights. A typed entry that crosses one is divided in the
   printed totals only, and one with no length counts on its day and displaces nothing.
 - A piece with no steps isn't uploaded, and a day or a source with none isn't printed.

@@ -84,7 +84,8 @@ what the customer does after that listing. They don't say that a run ever succee
   entry that's sent overlaps a listed one that was typed in or that another app sent.
 - **The preferred device wins.** No piece overlaps a more preferred device's record. Every recorded
   moment is in a piece, unless another entry has it. A record takes its rank from its device's place
-  in the list, and keeps its length and its steps when its clock is corrected.
+  in the list, and keeps its steps when its clock is corrected. It keeps its length too, unless
+  the offset changed while it ran.
 - **Only changes are sent.** A listed piece isn't sent again. An upload is only deleted if it's
   wrong, has no steps or has a copy, and only with `--delete-missing` if its record is gone.
 

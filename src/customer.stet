@@ -50,9 +50,29 @@ pub fn parse(contents: [u8]) -> Customer {
 
 fn ClockOffset.beginning(self) -> Int { @since?.micros() else Int.min_value() }
 
+fn ClockOffset.ahead(self) -> Duration { Duration.from_seconds(@seconds_ahead) }
+
+fn Device.offset_at(self, shown: Moment) -> ClockOffset {
+  var latest = ClockOffset { seconds_ahead: 0 }
+  for offset in @clock_offsets {
+    if latest.beginning() <= offset.beginning() <= shown.micros() { latest = offset }
+  }
+
+  latest
+}
+
 // How far ahead the device's clock was when it showed this time.
-pub fn Device.clock_error(self, shown: Moment) -> Duration {
-  begun = @clock_offsets.filter(offset => offset.beginning() <= shown.micros())
-  latest = begun.max_by(offset => offset.beginning()) else return 0s
-  Duration.from_seconds(latest.seconds_ahead)
+pub fn Device.clock_error(self, shown: Moment) -> Duration { @offset_at(shown).ahead() }
+
+// The same for the end of a record, during which the clock may have been reset.
+pub fn Device.clock_error_at_end(self, start: Moment, end: Moment) -> Duration {
+  claim result == @clock_error(start) or result == @clock_error(end)
+
+  before = @clock_error(start)
+  offset = @offset_at(end)
+  after = offset.ahead()
+
+  // A clock that's put back shows some times twice. If the record can have ended first, it did.
+  may_have_ended_first = offset.since is some(since) and end - before < since - after
+  if may_have_ended_first or end - after <= start - before { before } else { after }
 }

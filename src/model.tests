@@ -105,13 +105,26 @@ fn Model.true_start(self, walk: Walk) -> Int {
   walk.shown_start - ahead
 }
 
+fn Model.true_length(self, walk: Walk) -> Int {
+  start = @true_start(walk)
+  shown_end = walk.shown_start + walk.length
+  for since in reverse walk.shown_start + 1..=min(shown_end, 3) {
+    ahead = @offsets.get((walk.device, Start(since))) else continue
+    reaches_the_reset = start + walk.length >= since - ahead
+    length = shown_end - ahead - start
+    return if reaches_the_reset and length > 0 { length } else { walk.length }
+  }
+
+  walk.length
+}
+
 fn Model.best_walk_at(self, at: Int) -> Walk? {
   @walks
-    .filter(walk => @true_start(walk) <= at < @true_start(walk) + walk.length)
+    .filter(walk => @true_start(walk) <= at < @true_start(walk) + @true_length(walk))
     .min_by(
       walk => (
         @preference.find(walk.device) else panic("every device has a place"),
-        -walk.length,
+        -@true_length(walk),
         @true_start(walk),
         -Int(walk.steps),
         walk.shown_start,
@@ -144,7 +157,7 @@ pub fn Model.uploads(self, others: [Entry]) -> List<Entry> {
 
       edit upload = uploads[uploads.size - 1]
       upload.end = tick(at + 1)
-      upload.steps += steps_in(at - @true_start(walk), walk.length, walk.steps)
+      upload.steps += steps_in(at - @true_start(walk), @true_length(walk), walk.steps)
     }
 
     previous = best

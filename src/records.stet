@@ -30,7 +30,6 @@ pub fn parse(text: Str, devices: [Device]) -> List<Record> {
   records
 }
 
-// Both ends move by the offset at the start, so a record keeps its length.
 fn corrected(row: Row, devices: [Device]) -> Record {
   // Its rank is its device's place in the order of preference, and only its time is changed.
   claim if succeeds {
@@ -39,15 +38,22 @@ fn corrected(row: Row, devices: [Device]) -> Record {
       and result.source == Source { device: row.device, start: row.start }
       and result.count.steps == row.steps
       and row.start - result.count.span.start == device.clock_error(row.start)
-      and result.count.span.length() == row.end - row.start
+      and row.end - result.count.span.end == device.clock_error_at_end(row.start, row.end)
+  }
+
+  // It keeps its length unless its clock was reset.
+  claim if succeeds and devices.get(result.rank) is some(device) {
+    device.clock_error(row.start) != device.clock_error(row.end)
+      or result.count.span.length() == row.end - row.start
   }
 
   rank = devices.find_where(device => device.name == row.device) else fail Problem.unknown_device
   if row.end <= row.start { fail Problem.no_length }
 
-  ahead = devices[rank].clock_error(row.start)
-  start = Instant.of(row.start - ahead) else fail Problem.out_of_range
-  end = Instant.of(row.end - ahead) else fail Problem.out_of_range
+  device = devices[rank]
+  start = Instant.of(row.start - device.clock_error(row.start)) else fail Problem.out_of_range
+  end = Instant.of(row.end - device.clock_error_at_end(row.start, row.end))
+    else fail Problem.out_of_range
   Record {
     source: Source { device: row.device, start: row.start },
     rank,

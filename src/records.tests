@@ -46,6 +46,13 @@ test "an absurd offset is refused" {
   }
 }
 
+test "a record keeps its length if it may have ended before a reset, or would have none left" {
+  seconds_ahead = each(-3600, 600, 3600)
+  clip = Device { name: "clip", clock_offsets: [ClockOffset { since: minute(15), seconds_ahead }] }
+  records = parse("device,start,end,steps\nclip,{minute(10)},{minute(20)},700\n", [clip])
+  expect records.map(record => record.count) == [counted(10, 20, 700)]
+}
+
 type Minute = Int where 0 <= it <= 12
 type MinutesAhead = Int where -4 <= it <= 4
 
