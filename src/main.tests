@@ -149,6 +149,15 @@ test "one bad row stops the run before anything is sent" {
   })
 }
 
+test "a record with no header above it isn't taken for an empty file" {
+  with_ann(() => {
+    write_file("ann/records/watch.csv", row("watch", 10, 20, 1200))
+    stderr =
+      "upload-steps: records/watch.csv: line 1: the header needs device, start, end and steps\n"
+    expect upload() == CommandResult { exit_code: 1, stderr } and Peers.writes == 0
+  })
+}
+
 test "a misspelled profile stops the run before anything is sent" {
   with_ann(() => {
     write_file("ann/customer.json", profile.replace("UTC", "Mars"))
