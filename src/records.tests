@@ -14,6 +14,29 @@ test "a fast clock's record moves back, and keeps the start that it was sent wit
 
 test "a file may have no records" { expect parse_row("").is_empty() and parse("", []).is_empty() }
 
+table Line     | text: Str {
+  header       | "device,start,end,steps"
+  short_header | "device,start,end"
+  record       | "watch,2027-01-05T00:10:00Z,2027-01-05T00:20:00Z,7"
+  joined       | "device,start,end,stepswatch,2027-01-05T00:10:00Z,2027-01-05T00:20:00Z,7"
+  message      | "Service Unavailable"
+  zeros        | "\u{0}\u{0}\u{0}"
+  blank        | ""
+}
+
+type Lines = List<Line> where it.size <= 4
+
+test "a file is read if it's a header and records, and otherwise refused" (lines: Lines) {
+  text = lines.map(line => line.text).join("\n")
+  count = some(parse(text, [Device { name: "watch" }]).size) catch _ { none }
+  written = lines.filter(line => line is not :blank)
+  expect count == match written {
+    [] => some(0)
+    [:header, ..] if written[1..].all(line => line is :record) => some(written.size - 1)
+    else => none
+  }
+}
+
 test "a row that makes no sense is refused, with its line" {
   expect parse_row("ring,2027-01-05T00:10:00Z,2027-01-05T00:20:00Z,7") fails BadRow {
     line: 2,
