@@ -35,8 +35,8 @@
   printed totals only, and one with no length counts on its day and displaces nothing.
 - A piece with no steps isn't uploaded, and a day or a source with none isn't printed.
 - Times have to be in the years 1 to 9998. A record in the future is uploaded like any other.
-- Every file in records/ is read, unless its name begins with a dot. One bad row or unknown device
-  stops the run before anything is sent.
+- Every file in records/ is read, unless its name begins with a dot. One bad header, bad row or
+  unknown device stops the run before anything is sent. An empty file has no records.
 - A record counts as missing if no row has its device and its start, as the device wrote it.
 - A second run for the same folder waits for the first.
 - A run gives up after three tries in a row that get no further, and at once if the service

@@ -7,6 +7,7 @@ import ./timeline { Record, Source }
 data Row is csv.Csv { device: Text, start: Instant, end: Instant, steps: Steps }
 
 pub table Problem | message: LogLine {
+  bad_header      | "the header needs device, start, end and steps"
   unknown_device  | "the device isn't in customer.json"
   no_length       | "the end has to be after the start"
   out_of_range    | "the corrected time isn't in the years 1 to 9998"
@@ -20,6 +21,13 @@ BadRow is Shown {
 
 pub fn parse(text: Str, devices: [Device]) -> List<Record> {
   var reader = csv.named_reader(text, ','), records = List<Record>()
+
+  // The first line is taken for the header whatever it says, so a file's only record could be lost.
+  if not reader.names.is_empty()
+      and not csv.column_names<Row>().all(name => reader.names.has(name)) {
+    fail BadRow { line: reader.line, problem: :bad_header }
+  }
+
   while reader.next() {
     row = reader.decode<Row>()
     records.push(corrected(row, devices) catch problem {
