@@ -31,6 +31,12 @@ test "the list is read to its end, and an entry that it repeats counts once" {
     == [OtherEntry { origin: "manual", start: minute(0), end: minute(10), steps: 700 }]
 }
 
+test "another app's entry may have a device of its own" {
+  theirs = `{"id":"3","origin":"treadmill",` + times + `,"device":{"model":"T2"}}`
+  expect list([page([theirs])]).others
+    == [OtherEntry { origin: "treadmill", start: minute(0), end: minute(10), steps: 700 }]
+}
+
 test "a list that can't be trusted is refused" {
   expect list([page([], `"a"`), page([], `"a"`)]) fails BadAnswer.endless_list
   expect list([page([ours.replace(`"id":"1",`, "")])]) fails BadAnswer.entry_without_id
