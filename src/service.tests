@@ -37,6 +37,17 @@ test "another app's entry may have a device of its own" {
     == [OtherEntry { origin: "treadmill", start: minute(0), end: minute(10), steps: 700 }]
 }
 
+test "only the origin, times and steps of someone else's entry are read" (value: json.Sample) {
+  origin = each("manual", "treadmill")
+  field = each("device", "record_start", "note")
+  theirs =
+    "\{\"id\":\"3\",\"origin\":\"{origin}\",{times},\"{field}\":{json.encode_deep(value.tree())}\}"
+  expect list([page([ours, theirs])]) == Holdings {
+    uploads: [Upload { id: "1", piece: walk() }],
+    others: [OtherEntry { origin, start: minute(0), end: minute(10), steps: 700 }],
+  }
+}
+
 test "a list that can't be trusted is refused" {
   expect list([page([], `"a"`), page([], `"a"`)]) fails BadAnswer.endless_list
   expect list([page([ours.replace(`"id":"1",`, "")])]) fails BadAnswer.entry_without_id
