@@ -51,7 +51,8 @@ Calls go to `STEPS_URL`, with `STEPS_TOKEN` as a bearer token. They're all in sr
 
 An entry has `origin`, `start`, `end` and `steps`, and the service gives it an `id`, which is a
 string. A typed entry's origin is `manual`. Ours is `step-history-uploader`, and ours also have
-`device` and `record_start`, which name the record that they came from.
+`device` and `record_start`, which name the record that they came from. Any other field is ignored,
+as are those two in an entry that isn't ours.
 
 The service needn't detect repeats. But it has to:
 - list every entry as it was sent, as soon as it has confirmed it, and skip none when another is

@@ -1,5 +1,5 @@
 // The outside service that adds up steps. README.md describes its API.
-import json { Json }
+import json { Json, RawJson }
 import web
 import ./customer { Id }
 import ./spans { Count, Instant, Span, Steps }
@@ -23,15 +23,30 @@ pub fn OtherEntry.span(self) -> Span? {
 
 pub data Holdings { uploads: List<Upload> = [], others: List<OtherEntry> = [] }
 
-data Entry is Json {
-  id: Text? = none,  // The service chooses it.
+// An entry as it's sent. The service chooses its id.
+data NewEntry is Json {
   origin: Text,
   start: Instant,
   end: Instant,
   steps: Steps,
-  device: Text? = none,
-  record_start: Moment? = none,
+  device: Text,
+  record_start: Moment,
 }
+
+// An entry as it's listed, whoever sent it.
+data Entry is Json {
+  id: Text? = none,
+  origin: Text,
+  start: Instant,
+  end: Instant,
+  steps: Steps,
+
+  // Another app may use these names for anything, so they're only decoded in our own entries.
+  device: RawJson? = none,
+  record_start: RawJson? = none,
+}
+
+fn decoded<T: Json + Owned>(field: RawJson?) -> T? { json.try_decode<T>((try field).text()) }
 
 data Page is Json { entries: List<Entry>, next_cursor: Text? }
 
@@ -68,8 +83,8 @@ spec fn Entry.is_upload_of(self, piece: Piece) -> Bool {
   @origin == our_origin
     and (@start, @end) == (piece.count.span.start, piece.count.span.end)
     and @steps == piece.count.steps
-    and @device == piece.source.device
-    and @record_start == piece.source.start
+    and decoded<Text>(@device) == piece.source.device
+    and decoded<Moment>(@record_start) == piece.source.start
 }
 
 // All that the service holds for the customer.
@@ -186,7 +201,7 @@ fn sort_out(entries: Map<Text, Entry>) -> Holdings {
 
 fn Entry.as_upload(self, id: Str) -> Upload? {
   if @end <= @start { return none }
-  source = Source { device: try @device, start: try @record_start }
+  source = Source { device: try decoded<Text>(@device), start: try decoded<Moment>(@record_start) }
   count = Count { span: Span { start: @start, end: @end }, steps: @steps }
   Upload { id: try Id.of(id), piece: Piece { source, count } }
 }
@@ -195,13 +210,20 @@ spec fn was_confirmed() -> Bool {
   last web.Client.request returned response and response.status is 200 | 201 | 204
 }
 
+spec fn NewEntry.is_upload_of(self, piece: Piece) -> Bool {
+  @origin == our_origin
+    and (@start, @end) == (piece.count.span.start, piece.count.span.end)
+    and @steps == piece.count.steps
+    and (@device, @record_start) == (piece.source.device, piece.source.start)
+}
+
 // If this returns, the entry is there. If it fails, the entry may still appear.
 pub fn Service.add(self, piece: Piece) {
   claim if succeeds { was_confirmed() }
   claim before web.Client.request(_, _, call) {
     call.method == "POST"
       and call.body is :json(body)
-      and any entry: Entry { json.spells(body.bytes, entry) and entry.is_upload_of(piece) }
+      and any entry: NewEntry { json.spells(body.bytes, entry) and entry.is_upload_of(piece) }
   }
 
   // It's only sent again if it never left, or was turned away with a 429.
@@ -209,7 +231,7 @@ pub fn Service.add(self, piece: Piece) {
     every web.Http.send(_, _, _) returned earlier { web.was_not_done(web.outcome_of(earlier)) }
   }
 
-  entry = Entry {
+  entry = NewEntry {
     origin: our_origin,
     start: piece.count.span.start,
     end: piece.count.span.end,

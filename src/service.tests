@@ -53,6 +53,7 @@ test "a list that can't be trusted is refused" {
   expect list([page([ours.replace(`"id":"1",`, "")])]) fails BadAnswer.entry_without_id
   expect list([page([ours.replace(`"1"`, `""`)])]) fails BadAnswer.malformed_entry("")
   expect list([page([ours.replace("device", "other")])]) fails BadAnswer.malformed_entry("1")
+  expect list([page([ours.replace(`"watch"`, "7")])]) fails BadAnswer.malformed_entry("1")
   expect list([page([ours.replace("00:10", "00:00")])]) fails BadAnswer.malformed_entry("1")
   expect list([page([typed.replace("05T00:10", "04T00:10")])]) fails BadAnswer.malformed_entry("2")
   expect list([`{}`]) fails error.Error { .. }
