@@ -74,3 +74,18 @@ test "a delete that's only queued or not found isn't taken as done" {
     for_ann().delete(upload)
   }
 }
+
+fn ours_with_id(id: Str) -> Text { ours.replace(`"1"`, json.quote(id)) }
+
+// The address that's used to delete the upload that the service lists with this id.
+fn address_to_delete(id: Str) -> Text {
+  upload = list([page([ours_with_id(id)])]).uploads[0]
+  var http = web.FakeHttp { replies: [web.reply(204)] }
+  with Http = edit http { for_ann().delete(upload) }
+  http.sent[0].url
+}
+
+test "an id in base64 may have a slash" {
+  expect address_to_delete("q/8+Aw==")
+    == "https://steps.example/customers/ann/entries/q%2F8%2BAw%3D%3D"
+}
