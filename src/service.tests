@@ -89,3 +89,29 @@ test "an id in base64 may have a slash" {
   expect address_to_delete("q/8+Aw==")
     == "https://steps.example/customers/ann/entries/q%2F8%2BAw%3D%3D"
 }
+
+table IdPart | text: Str {
+  word       | "q8"
+  slash      | "/"
+  dots       | ".."
+  percent    | "%2F"
+  tildes     | "~~"
+  query      | "?a=#"
+  wide       | "é "
+}
+
+type IdParts = List<IdPart> where it.size <= 5
+
+test "any id is deleted at an address of its own, unless it could name something else" (
+  parts: IdParts,
+) {
+  id = parts.map(part => part.text).join("")
+  if parts.all(part => part is :slash) or id.split('/').has("..") {
+    expect list([page([ours_with_id(id)])]) fails BadAnswer.malformed_entry(id)
+  } else {
+    address = address_to_delete(id)
+    (collection, some(name)) = address.cut_last('/') else panic("an address has a path")
+    expect collection == "https://steps.example/customers/ann/entries"
+    expect not name.has('?') and name.percent_decode() == id
+  }
+}
