@@ -58,6 +58,8 @@ The service needn't detect repeats. But it has to:
 - list every entry as it was sent, as soon as it has confirmed it, and skip none when another is
   added or removed between two pages;
 - act on a call within the settle time or never, and never on one that it answers with 429;
+- take a percent-encoded id as one name, even if it has a slash, and give no id that has a control
+  character or that looks like a path with `.` or `..` in it;
 - never reuse an id, and give an entry a new id and the origin `manual` if the customer edits it.
 
 ## What's proved

@@ -10,9 +10,18 @@ const our_origin = "step-history-uploader"
 // With an idempotency-key header, the client would repeat a POST that may have been carried out.
 pub data Service { api: web.Client, customer: Id } where api.headers.is_empty()
 
+type EntryId = Text where can_name_one_entry(it)
+
+// A slash is escaped, but an id of nothing else, or with a `..`, could still reach other entries.
+fn can_name_one_entry(id: Str) -> Bool {
+  // `path_safe` also changes a name that begins with its own mark, `~~`, which is harmless here.
+  names = id.replace("~", "_").split('/').filter(name => not name.is_empty())
+  not names.is_empty() and names.all(name => web.path_safe(name) == name)
+}
+
 // An entry that this program uploaded. Only this module can make one, and `delete` takes nothing
 // else.
-pub type Upload { pub readonly id: Id, pub readonly piece: Piece }
+pub type Upload { pub readonly id: EntryId, pub readonly piece: Piece }
 
 // An entry that the customer typed in, or that another app sent. It may have no length.
 pub data OtherEntry { origin: Text, start: Instant, end: Instant, steps: Steps } where start <= end
@@ -203,7 +212,7 @@ fn Entry.as_upload(self, id: Str) -> Upload? {
   if @end <= @start { return none }
   source = Source { device: try decoded<Text>(@device), start: try decoded<Moment>(@record_start) }
   count = Count { span: Span { start: @start, end: @end }, steps: @steps }
-  Upload { id: try Id.of(id), piece: Piece { source, count } }
+  Upload { id: try EntryId.of(id), piece: Piece { source, count } }
 }
 
 spec fn was_confirmed() -> Bool {

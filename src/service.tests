@@ -106,7 +106,10 @@ test "any id is deleted at an address of its own, unless it could name something
   parts: IdParts,
 ) {
   id = parts.map(part => part.text).join("")
-  if parts.all(part => part is :slash) or id.split('/').has("..") {
+
+  // To a server that decodes an address too soon or too often, %2F and ? also end a name.
+  names = id.replace("%2F", "/").replace("?", "/").split('/')
+  if parts.all(part => part is :slash) or names.has("..") {
     expect list([page([ours_with_id(id)])]) fails BadAnswer.malformed_entry(id)
   } else {
     address = address_to_delete(id)
