@@ -35,6 +35,7 @@ pub shared type FakeService {
   listed_ids: Set<Text> = Set(),
   fault: Fault? = none,
   first_faulty_write: Int = 0,
+  script: List<Fault?> = [],
   calls: Int = 0,
   actions_by_call: Map<Int, CustomerAction> = Map(),
 }
@@ -46,6 +47,9 @@ pub fn FakeService.fail_writes(edit self, fault: Fault?, after: Int = 0) {
   @fault = fault
   @first_faulty_write = @writes + after
 }
+
+// Says what happens to each of the next calls that add or delete. A none is one that works.
+pub fn FakeService.script_writes(edit self, faults: [Fault?]) { @script = faults }
 
 pub fn FakeService.store(edit self, entry: Entry) {
   @last_id += 1
@@ -78,7 +82,8 @@ pub FakeService is Peers {
     }
 
     if request.route[0] == "GET" or @writes < @first_faulty_write { return @serve(request) }
-    fault = @fault else return @serve(request)
+    next_fault = if @script.is_empty() { @fault } else { @script.remove(0) }
+    fault = next_fault else return @serve(request)
     match fault {
       :refusal => FakeResponse { status: 403 }
       :before_the_work => FakeResponse { status: 500 }

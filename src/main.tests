@@ -273,6 +273,13 @@ test "a run goes on by itself for as long as it gets further" {
   })
 }
 
+test "a third try that gets further isn't the last" {
+  with_repair_due(() => {
+    Peers.script_writes([:before_the_work, :before_the_work, none, none, :before_the_work])
+    expect upload().exit_code == 0 and held() == repaired + ["02:00-02:10 manual 777"]
+  })
+}
+
 test "a run that gets nowhere gives up after three tries, and a refused one at once" {
   (fault, tries) = each((Fault.before_the_work, 3), (Fault.refusal, 1))
   with_repair_due(() => {
