@@ -280,6 +280,40 @@ test "a third try that gets further isn't the last" {
   })
 }
 
+type Write = works | fails_after_the_work | fails_before_the_work
+type Writes = List<Write> where it.size <= 12
+
+// How many of the repair's four changes are made before three tries in a row have made none.
+fn changes_made(writes: [Write]) -> Int {
+  var made = 0, made_before_this_try = 0, fruitless_tries = 0
+  for write in writes {
+    if write is not :fails_before_the_work { made += 1 }
+    if made == 4 { break }
+    if write is :works { continue }
+    fruitless_tries = if made == made_before_this_try { fruitless_tries + 1 } else { 0 }
+    if fruitless_tries == 3 { return made }
+    made_before_this_try = made
+  }
+
+  4
+}
+
+test "whichever writes fail, a run gives up just when three tries in a row get nowhere" (
+  writes: Writes,
+) {
+  with_repair_due(() => {
+    Peers.script_writes(writes.map(write => match write {
+      :works => none
+      :fails_after_the_work => some(Fault.after_the_work)
+      :fails_before_the_work => some(Fault.before_the_work)
+    }))
+
+    writes_due = Peers.writes + changes_made(writes)
+    expect upload().exit_code == if changes_made(writes) == 4 { 0 } else { 3 }
+    expect Peers.writes == writes_due
+  })
+}
+
 test "a run that gets nowhere gives up after three tries, and a refused one at once" {
   (fault, tries) = each((Fault.before_the_work, 3), (Fault.refusal, 1))
   with_repair_due(() => {
