@@ -40,5 +40,6 @@
 - A record counts as missing if no row has its device and its start, as the device wrote it.
 - A second run for the same folder waits for the first.
 - A run gives up after three tries in a row that get no further, and at once if the service
-  refuses a change or can't be listed. It then prints no totals.
+  refuses a change or can't be listed. It then prints no totals. A try got further if the next
+  listing leaves fewer changes to make than any before it.
 - An entry that's typed in or edited during a run is taken into account by the next run.

@@ -215,7 +215,7 @@ fn try_upload(
   if plan.change_count() == 0 { return report }
 
   our_turn.write(() => plan.carry_out(remote)) catch error.Error(e) {
-    if not needs_a_fresh_look(e) or progress.has_stalled() { fail e }
+    if not needs_a_fresh_look(e) { fail e }
     Log.line("a change wasn't confirmed: {e}")
     return none
   }
@@ -235,13 +235,22 @@ fn needs_a_fresh_look(failure: error.Error) -> Bool {
 }
 
 // A long upload can survive any number of failures, as long as it keeps getting further.
-type Progress { fewest_changes: Int = Int.max_value(), tries: Int = 0 }
+type Progress { fewest_changes: Int = Int.max_value(), fruitless_tries: Int = 0 }
 
-const max_tries = 3
+const max_fruitless_tries = 3
 
-fn Progress.note(edit self, changes: Int) {
-  if changes < @fewest_changes { self = Progress { fewest_changes: changes } }
-  @tries += 1
+pub data Stalled {}
+
+Stalled is Shown {
+  fn text(self) -> LogLine { "{max_fruitless_tries} tries in a row got no further" }
 }
 
-fn Progress.has_stalled(self) -> Bool { @tries >= max_tries }
+// Only the next listing shows how far a try got, since a call that failed may have worked.
+fn Progress.note(edit self, changes_left: Int) {
+  if changes_left < @fewest_changes {
+    self = Progress { fewest_changes: changes_left }
+  } else {
+    @fruitless_tries += 1
+    if @fruitless_tries >= max_fruitless_tries { fail Stalled {} }
+  }
+}
