@@ -13,6 +13,25 @@
   its entries still, so a run goes by its last listing. Until the next run, an upload may overlap
   the new entry, and the printed totals may miss it, or count a typed entry both before and after
   its edit. Rule 6 can't be kept for that one run unless the service offers a snapshot or a version.
+- **Should it take `--delete-missing` to make a record smaller?** For now it doesn't, so a count can
+  be corrected by replacing its row. But a lost file looks just the same if an older row has the
+  same device and start, and so does a file that's cut off in its last number. A day of 9,000 steps
+  then drops to the older 1,000, or to 90, with no warning, until the file is put back. To refuse
+  that, each entry would have to carry its record's end and count.
+- **Is there a longest believable record?** For now there isn't, and a device's longer record wins.
+  So one row that starts in 1970, from a watch that lost its time, replaces all the uploads before
+  its end. Removing the row and running with `--delete-missing` brings them back.
+- **Which rows were recorded before a clock was put back?** It shows some times twice, and a row
+  doesn't say which it means. For now both get the same offset, so they overlap and only one counts.
+  A row whose end is before its start stops the run. Rows would need a sequence number or their
+  own offset.
+- **Can one customer's runs come from two folders, or differ in `--settle-time`?** For now it's
+  taken that they don't. Rule 1 rests on state/ and on that wait, so a copied folder, a removed
+  state/ or a shorter wait after a crash can upload an entry twice, until the next run. Only the
+  service could rule that out, by refusing overlaps or repeats.
+- **Should a run wait for a busy service?** For now it gives up after four 429s for one call, which
+  take under a second if they have no Retry-After, and after one 503 with Retry-After for a new
+  entry. Under such a limit a first upload takes many runs. It could wait and go on instead.
 
 ## Rules that must always hold
 1. No moment is ever covered by two uploaded entries, even halfway through a repair, after a lost

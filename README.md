@@ -28,13 +28,15 @@ Keep just one folder for each customer. [example/ann](example/ann) is a sample.
   the most preferred first. A clock offset says how many seconds ahead a device's clock was, from
   `since` by that clock, or else from the beginning. A slow clock's is negative.
 - **records/** has every CSV file that has arrived, old ones included. The columns are `device`,
-  `start`, `end` and `steps`, and times are RFC 3339, by the device's clock.
-- **state/** is made by the command, for its lock and a note that a call is unconfirmed.
+  `start`, `end` and `steps`, and times are RFC 3339, by the device's clock. Write a file under a
+  name that begins with a dot, and rename it once it's whole.
+- **state/** is made by the command, for its lock and a note that a call is unconfirmed. Don't
+  remove it.
 
 | Option | Meaning |
 |-|-|
-| `--delete-missing` | Delete the entries whose records are no longer in records/. Without it, such a run is refused, so that a lost file can't erase history. |
-| `--settle-time 60s` | How long after it's sent a call may still take effect. After a crash or a lost reply, the command waits this long, and then asks the service what it holds. |
+| `--delete-missing` | Delete the entries whose records are no longer in records/. Without it, such a run is refused. A record is known by its device and start, so if a lost file only updated older rows, the service goes back to those with no warning. |
+| `--settle-time 60s` | How long after it's sent a call may still take effect. After a crash or a lost reply, the command waits this long, and then asks the service what it holds. Give every run the same value. |
 
 The exit code is 0 when the service is up to date, 1 for a problem with the folder, 2 for a wrong
 option or setting, 3 if the upload isn't finished, and 4 if the totals couldn't be printed. It's
@@ -57,6 +59,7 @@ as are those two in an entry that isn't ours.
 The service needn't detect repeats. But it has to:
 - list every entry as it was sent, as soon as it has confirmed it, and skip none when another is
   added or removed between two pages;
+- keep a page under 16 MiB, and list no entry that has negative steps or ends before it starts;
 - act on a call within the settle time or never, and never on one that it answers with 429;
 - take a percent-encoded id as one name, even if it has a slash, and give no id that has a control
   character or that looks like a path with `.` or `..` in it;
@@ -90,7 +93,8 @@ what the customer does after that listing. They don't say that a run ever succee
   in the list, and keeps its steps when its clock is corrected. It keeps its length too, unless
   the offset changed while it ran.
 - **Only changes are sent.** A listed piece isn't sent again. An upload is only deleted if it's
-  wrong, has no steps or has a copy, and only with `--delete-missing` if its record is gone.
+  wrong, has no steps or has a copy, and only with `--delete-missing` if no row has its device and
+  start.
 
 ## What's only tested
 - **What holds from one run to the next.** A fake service checks at every call that no two uploads
@@ -100,8 +104,8 @@ what the customer does after that listing. They don't say that a run ever succee
   between the calls of a repair.
 - **What the proofs start from and end with.** That's reading the files, which clock offset applies,
   ties between one device's records, where days begin, the addresses and cursors of HTTP calls, the
-  names of an entry's fields, the exit codes and the totals as noted above. So is the rule that a
-  record is only cut at midnight or where it loses its time.
+  JSON of an entry's fields, when a run gives up, the exit codes and the totals as noted above. So
+  is the rule that a record is only cut at midnight or where it loses its time.
 - **Whole runs,** against a model that shares no code with the program (src/model.tests). Its
   stories have three devices, clock offsets, four time zones, changes of preference, typed and
   edited entries and another app's. After each run that succeeds, every entry and every total has
