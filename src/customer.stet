@@ -14,11 +14,14 @@ type DeviceName = Text where not it.is_blank(), "can't be blank"
 pub data ClockOffset { since: Moment? = none, seconds_ahead: Int }
 
 pub data Device { name: DeviceName, clock_offsets: List<ClockOffset> = [] }
+  where clock_offsets.map(offset => offset.beginning()).is_sorted()
 
 // The most preferred device comes first.
 pub data Customer { id: Id, home: Zone, devices: List<Device> }
 
-data Profile is Json { id: Id, time_zone: Text, devices: List<Device> }
+// What customer.json says. A device's offsets may be in any order there.
+data Profile is Json { id: Id, time_zone: Text, devices: List<DeviceProfile> }
+data DeviceProfile { name: DeviceName, clock_offsets: List<ClockOffset> = [] }
 
 pub type Problem = unknown_zone(Text) | repeated_device(Text) | conflicting_offsets(Text)
 
@@ -45,7 +48,12 @@ pub fn parse(contents: [u8]) -> Customer {
     if beginnings.size < device.clock_offsets.size { fail Problem.conflicting_offsets(device.name) }
   }
 
-  Customer { id: profile.id, home, devices: profile.devices }
+  devices = profile.devices.map(device => Device {
+    name: device.name,
+    clock_offsets: device.clock_offsets.sorted_by(offset => offset.beginning()),
+  })
+
+  Customer { id: profile.id, home, devices }
 }
 
 fn ClockOffset.beginning(self) -> Int { @since?.micros() else Int.min_value() }
@@ -53,12 +61,8 @@ fn ClockOffset.beginning(self) -> Int { @since?.micros() else Int.min_value() }
 fn ClockOffset.ahead(self) -> Duration { Duration.from_seconds(@seconds_ahead) }
 
 fn Device.offset_at(self, shown: Moment) -> ClockOffset {
-  var latest = ClockOffset { seconds_ahead: 0 }
-  for offset in @clock_offsets {
-    if latest.beginning() <= offset.beginning() <= shown.micros() { latest = offset }
-  }
-
-  latest
+  begun = @clock_offsets.partition_point(offset => offset.beginning() <= shown.micros())
+  @clock_offsets[..begun].last() else ClockOffset { seconds_ahead: 0 }
 }
 
 // How far ahead the device's clock was when it showed this time.
