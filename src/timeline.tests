@@ -20,9 +20,17 @@ test "the preferred device gets its stretch, and the other keeps its share of th
   ]
 }
 
-test "a preferred device wins even with no steps" {
-  expect timeline([Device.phone.recorded(0, 10, 900), Device.watch.recorded(0, 10, 0)])
-    == [("watch", counted(0, 10, 0))]
+test "a preferred device's zero gives way to a walk that it missed, and only for that long" {
+  expect timeline([Device.phone.recorded(10, 20, 900), Device.watch.recorded(0, 30, 0)]) == [
+    ("watch", counted(0, 10, 0)),
+    ("phone", counted(10, 20, 900)),
+    ("watch", counted(20, 30, 0)),
+  ]
+}
+
+test "a device's steps beat its own longer zero" {
+  expect timeline([Device.watch.recorded(0, 30, 0), Device.watch.recorded(0, 10, 500)])
+    == [("watch", counted(0, 10, 500)), ("watch", counted(10, 30, 0))]
 }
 
 test "reserved time is left out, even where it overlaps itself" {
