@@ -31,8 +31,10 @@ fn Home.date_at(self, at: Int) -> Text {
   if at < @midnight { "2027-01-04" } else { "2027-01-05" }
 }
 
-// `shown_start` is by the device's clock.
-pub data Walk { device: Device, shown_start: Start, length: Length, steps: u8 }
+// `shown_start` is by the device's clock. Drawing none for 0 steps makes those common.
+pub data Walk { device: Device, shown_start: Start, length: Length, count: u8? }
+
+fn Walk.steps(self) -> Int { @count else 0 }
 
 pub type Change =
   | record(Walk)
@@ -92,7 +94,7 @@ pub fn Model.profile(self) -> Text {
 pub fn Model.rows(self) -> List<Text> {
   @walks.map(walk => {
     end = walk.shown_start + walk.length
-    "{walk.device.name},{tick(walk.shown_start)},{tick(end)},{walk.steps}\n"
+    "{walk.device.name},{tick(walk.shown_start)},{tick(end)},{walk.steps()}\n"
   })
 }
 
@@ -118,15 +120,38 @@ fn Model.true_length(self, walk: Walk) -> Int {
   walk.length
 }
 
+fn Model.place(self, device: Device) -> Int {
+  @preference.find(device) else panic("every device has a place")
+}
+
+fn Model.walks_at(self, at: Int) -> List<Walk> {
+  @walks.filter(walk => @true_start(walk) <= at < @true_start(walk) + @true_length(walk))
+}
+
+fn Model.has_steps_during(self, device: Device, walk: Walk) -> Bool {
+  for at in @true_start(walk)..@true_start(walk) + @true_length(walk) {
+    if @walks_at(at).any(own => own.device == device and own.steps() > 0) { return true }
+  }
+
+  false
+}
+
+fn Model.is_worn(self, device: Device, at: Int) -> Bool {
+  @walks_at(at)
+    .filter(walk => walk.steps() > 0 and @place(device) < @place(walk.device))
+    .all(walk => @has_steps_during(device, walk))
+}
+
 fn Model.best_walk_at(self, at: Int) -> Walk? {
-  @walks
-    .filter(walk => @true_start(walk) <= at < @true_start(walk) + @true_length(walk))
+  @walks_at(at)
+    .filter(walk => walk.steps() > 0 or @is_worn(walk.device, at))
     .min_by(
       walk => (
-        @preference.find(walk.device) else panic("every device has a place"),
+        @place(walk.device),
+        walk.steps() == 0,
         -@true_length(walk),
         @true_start(walk),
-        -Int(walk.steps),
+        -walk.steps(),
         walk.shown_start,
       )
     )
@@ -157,7 +182,7 @@ pub fn Model.uploads(self, others: [Entry]) -> List<Entry> {
 
       edit upload = uploads[uploads.size - 1]
       upload.end = tick(at + 1)
-      upload.steps += steps_in(at - @true_start(walk), @true_length(walk), walk.steps)
+      upload.steps += steps_in(at - @true_start(walk), @true_length(walk), walk.steps())
     }
 
     previous = best

@@ -28,6 +28,23 @@ pub spec fn comes_from(piece: Piece, record: Record, records: [Record]) -> Bool 
   }
 }
 
+// Whether the device with this rank counted any steps in a record that overlaps the span.
+spec fn has_steps_during(rank: Int, span: Span, records: [Record]) -> Bool {
+  any own in records {
+    own.rank == rank and own.count.steps > 0 and overlap(own.count.span, span)
+  }
+}
+
+// Whether the record's piece has steps of its own to offer, or only takes time from walks that its
+// device saw something of.
+spec fn hides_no_missed_walk(piece: Piece, record: Record, records: [Record]) -> Bool {
+  record.count.steps > 0 or every walk in records {
+    if walk.count.steps > 0 and overlap(walk.count.span, piece.count.span) {
+      walk.rank > record.rank and has_steps_during(record.rank, walk.count.span, records)
+    }
+  }
+}
+
 pub spec fn are_in_order(pieces: [Piece]) -> Bool {
   every j in 0..pieces.size {
     every i in 0..j { pieces[i].count.span.end <= pieces[j].count.span.start }
@@ -44,6 +61,13 @@ pub fn build(records: [Record], reserved: [Span], home: Zone) -> List<Piece> {
   claim every piece in result { calendar.is_within_a_day(piece.count.span, home) }
   claim every piece in result {
     any record in records { comes_from(piece, record, records) }
+  }
+
+  // A row of 0 steps never hides a walk that its device missed altogether, or one of its own.
+  claim every piece in result {
+    any record in records {
+      is_part_of(piece, record) and hides_no_missed_walk(piece, record, records)
+    }
   }
 
   claim every piece in result {

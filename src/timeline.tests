@@ -52,26 +52,57 @@ test "a record that's sent again counts once, in its longest and highest form" {
 
 type Minute = Int where 0 <= it < 8
 
+// Drawing none for 0 steps makes those common.
+type Rows = List<(Device, Minute, Minute, u16?)>
+
 // These fall on both sides of a midnight.
-fn near_midnight(drawn: [(Device, Minute, Minute, u16)]) -> List<Record> {
-  drawn.map(((device, start, extra, steps)) => device.recorded(start - 6, start - 5 + extra, steps))
+fn near_midnight(drawn: Rows) -> List<Record> {
+  drawn.map(((device, start, extra, steps)) => {
+    device.recorded(start - 6, start - 5 + extra, steps else 0)
+  })
 }
 
-test "the order of the records doesn't matter" (drawn: List<(Device, Minute, Minute, u16)>) {
+test "the order of the records doesn't matter" (drawn: Rows) {
   records = near_midnight(drawn)
   expect timeline(records) == timeline(records.reversed())
 }
 
-test "each minute comes from the best device that has it" (
-  drawn: List<(Device, Minute, Minute, u16)>,
-) {
+fn walks_during(span: Span, records: [Record]) -> List<Record> {
+  records.filter(record => {
+    record.count.steps > 0
+      and max(record.count.span.start, span.start) < min(record.count.span.end, span.end)
+  })
+}
+
+test "each minute comes from the best device that has it and is being worn" (drawn: Rows) {
   records = near_midnight(drawn)
   pieces = timeline(records)
   for start in -6..10 {
     span = minutes(start, start + 1)
-    best = records.filter(record => record.count.span.contains(span)).min_by(record => record.rank)
+    best = records
+      .filter(record => record.count.span.contains(span))
+      .filter(
+        record => record.count.steps > 0 or walks_during(span, records).all(walk => {
+          walk.rank <= record.rank
+            or walks_during(walk.count.span, records).any(own => own.rank == record.rank)
+        })
+      )
+      .min_by(record => record.rank)
     owners = pieces.filter(piece => piece.1.span.contains(span)).map(piece => piece.0)
     expect owners == if best is some(record) { [record.source.device] } else { List<Text>() }
+  }
+}
+
+test "zeros take nothing from a walk that no better device counted" (drawn: Rows) {
+  records = near_midnight(drawn)
+  pieces = timeline(records)
+  for walk in walks_during(minutes(-6, 10), records) {
+    if walks_during(walk.count.span, records).count(other => other.rank <= walk.rank) > 1 {
+      continue
+    }
+
+    within = pieces.filter(piece => walk.count.span.contains(piece.1.span))
+    expect within.sum(piece => piece.1.steps) == walk.count.steps
   }
 }
 
