@@ -7,8 +7,6 @@
   everything up, so a walk that was both typed and recorded would count twice. For now the typed
   entry wins, and nothing is uploaded for its stretch. So one that spans a whole day stands for
   that whole day. An entry that another app uploaded is treated in the same way.
-- **Does a preferred device that recorded 0 steps beat another that recorded some?** For now it
-  does, as that's what "preferred" says. It hides a walk if a watch reports zeros from its charger.
 - **What if the customer types in or edits an entry during a run?** The service has no way to hold
   its entries still, so a run goes by its last listing. Until the next run, an upload may overlap
   the new entry, and the printed totals may miss it, or count a typed entry both before and after
@@ -38,16 +36,20 @@
    reply or a crash, or when two runs start at once.
 2. The pieces of a divided interval add up to its original whole step count.
 3. Entries that the customer typed in are never altered.
-4. Each stretch gets its steps from the most preferred device that recorded it.
+4. Each stretch gets its steps from the most preferred device that recorded it while being worn.
 5. An uploaded entry that is still right is neither deleted nor sent again.
 6. The daily totals that are printed are what the service holds.
+7. A row of 0 steps never hides a walk that its device missed altogether.
 
 ## Other rules
 - An interval includes its start but not its end. A record with no length is refused.
 - A record's steps are taken to be spread evenly. At a cut, the running count is rounded down.
-- Where one device's records overlap, the longer wins, then the earlier, then the higher count, then
-  the earlier by its own clock. So a record that's sent twice counts once, and the order of the
-  files doesn't matter. To lower a count, replace the old row.
+- Take any row with steps. A more preferred device isn't worn for that whole row if none of its own
+  rows with steps overlaps it. This goes by corrected times, and by all rows, winning or not. While
+  a device isn't worn, its zeros are left out. At other times they win as any other row would.
+- Where one device's records overlap, one with steps beats a zero. Then the longer wins, then the
+  earlier, then the higher count, then the earlier by its own clock. So a record that's sent twice
+  counts once, and the order of the files doesn't matter. To lower a count, replace the old row.
 - Each end of a record moves by the clock offset that applies to it. But the record keeps its length
   if that would leave it none, or if the clock was put back and it may have ended before then.
 - Records are cut at the customer's midnights. A typed entry that crosses one is divided in the

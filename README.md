@@ -42,6 +42,10 @@ The exit code is 0 when the service is up to date, 1 for a problem with the fold
 option or setting, 3 if the upload isn't finished, and 4 if the totals couldn't be printed. It's
 always safe to run it again. Until an unfinished repair is finished, some steps may be missing.
 
+## Limits
+- A device's rows of 0 steps give way to a walk that it missed altogether, as a watch on its charger
+  does. So steps that a phone imagines in a car can count, even though the watch was worn.
+
 ## The service
 Calls go to `STEPS_URL`, with `STEPS_TOKEN` as a bearer token. They're all in src/service.stet.
 
@@ -84,14 +88,17 @@ what the customer does after that listing. They don't say that a run ever succee
   entries. Each device's figure for a day is the sum of its pieces on that day. The figures of other
   entries, each day's total and the printed text are only tested.
 - **No step is lost in a cut.** A record's pieces in the timeline, and its shares of the stretches
-  that it lost, add up to its whole count. If only less preferred devices overlap it, the timeline
-  has exactly its count over its time. Each share is less than a step from the exact proportion.
+  that it lost, add up to its whole count. If a record with steps only overlaps zeros and less
+  preferred devices' records, the timeline has exactly its count over its time. Each share is less
+  than a step from the exact proportion.
 - **Typed entries are safe.** Only an entry that the service listed with our origin is deleted. No
   entry that's sent overlaps a listed one that was typed in or that another app sent.
-- **The preferred device wins.** No piece overlaps a more preferred device's record. Every recorded
-  moment is in a piece, unless another entry has it. A record takes its rank from its device's place
-  in the list, and keeps its steps when its clock is corrected. It keeps its length too, unless
-  the offset changed while it ran.
+- **The preferred device wins.** No piece overlaps a more preferred device's record, except a zero
+  while that device wasn't worn. Every recorded moment is in a piece, unless another entry has it.
+  A record takes its rank from its device's place in the list, and keeps its steps when its clock is
+  corrected. It keeps its length too, unless the offset changed while it ran.
+- **A zero hides no walk that its device missed.** It only takes time from a record with steps if
+  that's a less preferred device's, and its own device has a record with steps that overlaps it.
 - **Only changes are sent.** A listed piece isn't sent again. An upload is only deleted if it's
   wrong, has no steps or has a copy, and only with `--delete-missing` if no row has its device and
   start.

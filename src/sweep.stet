@@ -77,6 +77,14 @@ pub fn winning_stretches(candidates: [Span]) -> List<Stretch> {
   }
 }
 
+pub fn any_overlaps(stretches: [Stretch], span: Span) -> Bool {
+  proved require are_in_order(stretches)
+  claim result == any stretch in stretches { overlap(stretch.span, span) }
+
+  ended = stretches.partition_point(stretch => stretch.span.end <= span.start)
+  stretches.get(ended) is some(next) and next.span.start < span.end
+}
+
 fn order_by_start(candidates: [Span]) -> List<Size> {
   claim every i in result { i < candidates.size }
   claim every i in 0..candidates.size {

@@ -1,10 +1,10 @@
 // Turns overlapping records into one timeline.
-part timeline_sums
+part timeline_sums, timeline_wear
 
 import zone { Zone }
 import ./calendar
 import ./spans { Count, Instant, Span, covers, overlap }
-import ./sweep
+import ./sweep { Stretch }
 
 // Names a record. `start` is by the device's own clock, so a new offset doesn't change it.
 pub data Source { device: Text, start: Moment }
@@ -21,28 +21,32 @@ spec fn is_part_of(piece: Piece, record: Record) -> Bool {
     and piece.count.steps == record.count.share(piece.count.span)
 }
 
-// Whether the piece has its share of the record, and no more preferred device recorded any of it.
-pub spec fn comes_from(piece: Piece, record: Record, records: [Record]) -> Bool {
-  is_part_of(piece, record) and every rival in records {
-    if rival.rank < record.rank { not overlap(rival.count.span, piece.count.span) }
-  }
-}
-
-// Whether the device with this rank counted any steps in a record that overlaps the span.
-spec fn has_steps_during(rank: Int, span: Span, records: [Record]) -> Bool {
-  any own in records {
-    own.rank == rank and own.count.steps > 0 and overlap(own.count.span, span)
-  }
-}
-
-// Whether the record's piece has steps of its own to offer, or only takes time from walks that its
-// device saw something of.
-spec fn hides_no_missed_walk(piece: Piece, record: Record, records: [Record]) -> Bool {
-  record.count.steps > 0 or every walk in records {
-    if walk.count.steps > 0 and overlap(walk.count.span, piece.count.span) {
-      walk.rank > record.rank and has_steps_during(record.rank, walk.count.span, records)
+// Whether a more preferred device only recorded any of the span as zeros, while it wasn't worn.
+spec fn is_best_worn(rank: Int, span: Span, records: [Record]) -> Bool {
+  every rival in records {
+    every moment: Moment {
+      if rival.rank < rank and covers(rival.count.span, moment) and covers(span, moment) {
+        rival.count.steps == 0 and is_unworn(rival.rank, moment, records)
+      }
     }
   }
+}
+
+// Whether each walk in the span is a less preferred device's, and this one counted steps during it.
+spec fn saw_every_walk(rank: Int, span: Span, records: [Record]) -> Bool {
+  every walk in records {
+    if walk.count.steps > 0 and overlap(walk.count.span, span) {
+      walk.rank > rank and has_steps_during(rank, walk.count.span, records)
+    }
+  }
+}
+
+// Whether the piece has its share of the record, and the record has a right to that time. A row of
+// 0 steps never hides a walk that its device missed altogether, or one of its own.
+pub spec fn comes_from(piece: Piece, record: Record, records: [Record]) -> Bool {
+  is_part_of(piece, record)
+    and is_best_worn(record.rank, piece.count.span, records)
+    and (record.count.steps > 0 or saw_every_walk(record.rank, piece.count.span, records))
 }
 
 pub spec fn are_in_order(pieces: [Piece]) -> Bool {
@@ -63,19 +67,59 @@ pub fn build(records: [Record], reserved: [Span], home: Zone) -> List<Piece> {
     any record in records { comes_from(piece, record, records) }
   }
 
-  // A row of 0 steps never hides a walk that its device missed altogether, or one of its own.
-  claim every piece in result {
-    any record in records {
-      is_part_of(piece, record) and hides_no_missed_walk(piece, record, records)
-    }
-  }
-
   claim every piece in result {
     every span in reserved { not overlap(span, piece.count.span) }
   }
 
   // No recorded moment is left out.
   claim every record in records {
+    every moment: Moment {
+      if covers(record.count.span, moment) {
+        is_in_a_piece(moment, result) or any span in reserved { covers(span, moment) }
+      }
+    }
+  }
+
+  entrants = contenders(records)
+  spec parts = entrants
+  pieces = compete(entrants, reserved, home)
+  proof no_moment_is_dropped(parts, records)
+  prove every piece in pieces {
+    every winner in parts {
+      if is_won_by(piece, winner, parts) {
+        any record in records { comes_from(piece, record, records) }
+      }
+    }
+  } by {
+    winner_is_rightful(piece, winner, parts, records)
+  }
+
+  pieces
+}
+
+// Whether the piece has its share of the record, and overlaps no record of a more preferred device.
+// A zero's doesn't overlap its own device's steps either.
+spec fn is_won_by(piece: Piece, record: Record, records: [Record]) -> Bool {
+  is_part_of(piece, record) and every rival in records {
+    if (rival.rank, rival.count.steps == 0) < (record.rank, record.count.steps == 0) {
+      not overlap(rival.count.span, piece.count.span)
+    }
+  }
+}
+
+// Gives each moment that isn't reserved to the best record that has it.
+fn compete(take records: List<Record>, reserved: [Span], home: Zone) -> List<Piece> {
+  claim are_in_order(result)
+  claim every piece in result { calendar.is_within_a_day(piece.count.span, home) }
+  claim every piece in result {
+    any record in old records { is_won_by(piece, record, old records) }
+  }
+
+  claim every piece in result {
+    every span in reserved { not overlap(span, piece.count.span) }
+  }
+
+  claim every record in old records {
     every moment: Moment {
       if covers(record.count.span, moment) {
         is_in_a_piece(moment, result) or any span in reserved { covers(span, moment) }
@@ -126,16 +170,20 @@ fn add_pieces(edit pieces: List<Piece>, record: Record, stretch: Span, home: Zon
   })
 }
 
-// Among one device's records, a longer one or a higher count is taken to be an update of the other.
-// Every tie is settled by the records themselves, so the order that they arrive in doesn't matter.
-fn best_first(records: [Record]) -> List<Record> {
-  records.sorted_by(
+// Among one device's records, steps beat a zero. Otherwise a longer one or a higher count is taken
+// to be an update of the other. Every tie is settled by the records themselves, so the order that
+// they arrive in doesn't matter.
+fn best_first(take records: List<Record>) -> List<Record> {
+  records.sort_by(
     record => (
       record.rank,
+      record.count.steps == 0,
       -record.count.span.length(),
       record.count.span.start,
       -record.count.steps,
       record.source.start,
     )
   )
+
+  records
 }

@@ -16,10 +16,22 @@ spec fn steps_displaced(record: Record, pieces: [Piece], until: Instant) -> Int 
     + record.count.share_between(newest.count.span.end, until)
 }
 
-// Whether no reserved time overlaps the record, and no other record of its device or a better one.
+// Whether the rival may take time from the record where they overlap. A walk is only challenged by
+// other walks, and a zero also by a walk that its device missed.
+spec fn challenges(rival: Record, record: Record, records: [Record]) -> Bool {
+  if record.count.steps > 0 {
+    rival.rank <= record.rank and rival.count.steps > 0
+  } else {
+    rival.rank <= record.rank or was_missed(rival, record.rank, records)
+  }
+}
+
+// Whether no reserved time overlaps the record, and no other record that challenges it.
 spec fn is_unchallenged(record: Record, records: [Record], reserved: [Span]) -> Bool {
   (every span in reserved { not overlap(span, record.count.span) }) and every rival in records {
-    rival == record or rival.rank > record.rank or not overlap(rival.count.span, record.count.span)
+    rival == record
+      or not challenges(rival, record, records)
+      or not overlap(rival.count.span, record.count.span)
   }
 }
 

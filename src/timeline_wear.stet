@@ -1,0 +1,201 @@
+// Decides when a device wasn't worn, so that its rows of 0 steps say nothing about that time.
+// A walk is any record with steps, and a device is known by its rank.
+part of timeline
+
+spec fn has_steps_during(rank: Int, span: Span, records: [Record]) -> Bool {
+  any own in records {
+    own.rank == rank and own.count.steps > 0 and overlap(own.count.span, span)
+  }
+}
+
+// Whether it's a less preferred device's walk, of which this one counted nothing.
+spec fn was_missed(walk: Record, rank: Int, records: [Record]) -> Bool {
+  walk.count.steps > 0 and walk.rank > rank and not has_steps_during(rank, walk.count.span, records)
+}
+
+spec fn is_unworn(rank: Int, moment: Moment, records: [Record]) -> Bool {
+  any walk in records {
+    covers(walk.count.span, moment) and was_missed(walk, rank, records)
+  }
+}
+
+// Whether `part` is all or some of a record of 0 steps, and its device was worn throughout.
+spec fn is_worn_zero(part: Record, records: [Record]) -> Bool {
+  part.count.steps == 0
+    and (any zero in records {
+      (zero.source, zero.rank, zero.count.steps) == (part.source, part.rank, 0)
+        and zero.count.span.contains(part.count.span)
+    })
+    and every walk in records {
+      if was_missed(walk, part.rank, records) { not overlap(walk.count.span, part.count.span) }
+    }
+}
+
+// Whether the parts have all of the zero's time in which its device was worn.
+spec fn is_kept_while_worn(zero: Record, parts: [Record], records: [Record]) -> Bool {
+  every moment: Moment {
+    if covers(zero.count.span, moment) {
+      is_unworn(zero.rank, moment, records)
+        or any part in parts { part.rank == zero.rank and covers(part.count.span, moment) }
+    }
+  }
+}
+
+spec fn are_contenders(parts: [Record], records: [Record]) -> Bool {
+  (every part in parts {
+    (part.count.steps > 0 and records.has(part)) or is_worn_zero(part, records)
+  })
+    and every record in records {
+      if record.count.steps > 0 {
+        parts.has(record)
+      } else {
+        is_kept_while_worn(record, parts, records)
+      }
+    }
+}
+
+// The records that compete for time: every walk, and the zeros for as long as they were worn.
+fn contenders(records: [Record]) -> List<Record> {
+  claim are_contenders(result, records)
+
+  var all = records.filter(record => record.count.steps > 0), ranks_done = Set<Size>()
+  for done, record in records {
+    invariant every part in all {
+      (part.count.steps > 0 and records.has(part)) or is_worn_zero(part, records)
+    }
+
+    invariant every walk in records { walk.count.steps == 0 or all.has(walk) }
+    invariant every zero in records[..done] { zero.count.steps > 0 or ranks_done.has(zero.rank) }
+    invariant every zero in records {
+      if zero.count.steps == 0 and ranks_done.has(zero.rank) {
+        is_kept_while_worn(zero, all, records)
+      }
+    }
+
+    if record.count.steps == 0 and ranks_done.add(record.rank) {
+      all += worn_zeros(record.rank, records)
+    }
+  }
+
+  all
+}
+
+fn worn_zeros(rank: Size, records: [Record]) -> List<Record> {
+  claim every part in result { is_worn_zero(part, records) }
+  claim every zero in records {
+    if zero.rank == rank and zero.count.steps == 0 { is_kept_while_worn(zero, result, records) }
+  }
+
+  zeros = best_first(records.filter(record => record.rank == rank and record.count.steps == 0))
+  cut_out(missed_walks(rank, records), zeros)
+}
+
+// What's left of the zeros without these spans.
+fn cut_out(spans: [Span], zeros: [Record]) -> List<Record> {
+  claim every part in result {
+    part.count.steps == 0
+      and (every span in spans { not overlap(span, part.count.span) })
+      and any zero in zeros {
+        (zero.source, zero.rank) == (part.source, part.rank)
+          and zero.count.span.contains(part.count.span)
+      }
+  }
+
+  claim every zero in zeros {
+    every moment: Moment {
+      if covers(zero.count.span, moment) {
+        (any span in spans { covers(span, moment) })
+          or any part in result { covers(part.count.span, moment) }
+      }
+    }
+  }
+
+  candidates = spans + zeros.map(zero => zero.count.span)
+  prove every i in 0..zeros.size { candidates[spans.size + i] == zeros[i].count.span }
+  stretches = sweep.winning_stretches(candidates)
+  var parts = List<Record>()
+  for done, stretch in stretches {
+    invariant every i in 0..done {
+      stretches[i].winner < spans.size or any part in parts { part.count.span == stretches[i].span }
+    }
+
+    if stretch.winner < spans.size { continue }
+    parts.push(Record {
+      ..zeros[stretch.winner - spans.size],
+      count: Count { span: stretch.span, steps: 0 },
+    })
+  }
+
+  parts
+}
+
+fn missed_walks(rank: Size, records: [Record]) -> List<Span> {
+  claim every walk in records {
+    if was_missed(walk, rank, records) { result.has(walk.count.span) }
+  }
+
+  claim every span in result {
+    any walk in records { walk.count.span == span and was_missed(walk, rank, records) }
+  }
+
+  walking = time_walking(rank, records)
+  var missed = List<Span>()
+  for walk in records {
+    if walk.count.steps > 0
+        and walk.rank > rank
+        and not sweep.any_overlaps(walking, walk.count.span) {
+      missed.push(walk.count.span)
+    }
+  }
+
+  missed
+}
+
+// The stretches in which the device counted steps.
+fn time_walking(rank: Size, records: [Record]) -> List<Stretch> {
+  claim sweep.are_in_order(result)
+  claim every span: Span {
+    has_steps_during(rank, span, records) == any stretch in result { overlap(stretch.span, span) }
+  }
+
+  walks = records.filter(own => own.rank == rank and own.count.steps > 0)
+  spans = walks.map(own => own.count.span)
+  stretches = sweep.winning_stretches(spans)
+  prove every span: Span {
+    every own in spans {
+      if overlap(own, span) {
+        covers(own, max(own.start, span.start))
+          and sweep.is_given_out(max(own.start, span.start), stretches)
+          and any stretch in stretches { overlap(stretch.span, span) }
+      }
+    }
+  }
+
+  stretches
+}
+
+// A piece that beat the other contenders has a right to its time among the records themselves.
+proof fn winner_is_rightful(piece: Piece, winner: Record, parts: [Record], records: [Record]) {
+  require are_contenders(parts, records), parts.has(winner), is_won_by(piece, winner, parts)
+  claim any record in records { comes_from(piece, record, records) }
+
+  prove is_best_worn(winner.rank, piece.count.span, records)
+  prove winner.count.steps > 0 or saw_every_walk(winner.rank, piece.count.span, records)
+  prove any record in records {
+    record.rank == winner.rank
+      and record.count.steps == winner.count.steps
+      and is_part_of(piece, record)
+  }
+}
+
+// Where a zero is left out, there's a walk to take its place.
+proof fn no_moment_is_dropped(parts: [Record], records: [Record]) {
+  require are_contenders(parts, records)
+  claim every record in records {
+    every moment: Moment {
+      if covers(record.count.span, moment) {
+        any part in parts { covers(part.count.span, moment) }
+      }
+    }
+  }
+}
