@@ -149,6 +149,17 @@ test "one bad row stops the run before anything is sent" {
   })
 }
 
+test "a row from a watch that lost its time doesn't replace the history" {
+  with_ann(() => {
+    expect upload().exit_code == 0
+    lost = "watch,1970-01-01T00:00:00Z,2027-01-05T07:00:00Z,300\n"
+    deliver("watch.csv", [row("watch", -900, -870, 2000), lost])
+    stderr = "upload-steps: records/watch.csv: line 3: a record can't be longer than 7 days\n"
+    expect upload() == CommandResult { exit_code: 1, stderr }
+    expect held() == ["00:00-00:30 phone 3000", "01:00-01:10 phone 500"] and Peers.writes == 2
+  })
+}
+
 test "a record with no header above it isn't taken for an empty file" {
   with_ann(() => {
     write_file("ann/records/watch.csv", row("watch", 10, 20, 1200))
