@@ -103,3 +103,31 @@ test "a walk gets its true times back, whenever the clock was reset" (
   records = parse(text, [Device { name: "clip", clock_offsets }])
   expect records.map(record => record.count) == [counted(start, end, 700)]
 }
+
+type Days = Int where 0 <= it <= 9
+type FewSeconds = Int where -2 <= it <= 2
+
+test "a row is read just when it lasts no more than a week, once its clock is corrected" (
+  extra_days: Days,
+  seconds: FewSeconds,
+  days_behind: Days,
+  steps: u8?,
+) {
+  true_length = 24h * (1 + extra_days) + 1s * seconds
+  end = minute(0) + true_length
+
+  // The clock was slow until it was put forward, just as the record ended.
+  clock_offsets: List<ClockOffset> = [
+    ClockOffset { seconds_ahead: -86_400 * days_behind },
+    ClockOffset { since: end, seconds_ahead: 0 },
+  ]
+
+  text = "device,start,end,steps\nclip,{minute(0) - 24h * days_behind},{end},{steps else 0}\n"
+  length = some(
+    parse(text, [Device { name: "clip", clock_offsets }])[0].count.span.length()
+  ) catch _ {
+    none
+  }
+
+  expect length == if true_length <= 168h { some(true_length) } else { none }
+}

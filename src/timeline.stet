@@ -9,8 +9,12 @@ import ./sweep { Stretch }
 // Names a record. `start` is by the device's own clock, so a new offset doesn't change it.
 pub data Source { device: Text, start: Moment }
 
+// A longer record comes from a device that lost its time, and could displace years of history.
+pub const longest_record = 168h
+
 // The count's span is in true time. The most preferred device has rank 0.
 pub data Record { source: Source, rank: Size, count: Count }
+  where count.span.length() <= longest_record
 
 // A part of a record, which lies within one of the customer's days.
 pub data Piece { source: Source, count: Count }
