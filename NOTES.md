@@ -16,9 +16,6 @@
   same device and start, and so does a file that's cut off in its last number. A day of 9,000 steps
   then drops to the older 1,000, or to 90, with no warning, until the file is put back. To refuse
   that, each entry would have to carry its record's end and count.
-- **Is there a longest believable record?** For now there isn't, and a device's longer record wins.
-  So one row that starts in 1970, from a watch that lost its time, replaces all the uploads before
-  its end. Removing the row and running with `--delete-missing` brings them back.
 - **Which rows were recorded before a clock was put back?** It shows some times twice, and a row
   doesn't say which it means. For now both get the same offset, so they overlap and only one counts.
   A row whose end is before its start stops the run. Rows would need a sequence number or their

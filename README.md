@@ -43,6 +43,8 @@ option or setting, 3 if the upload isn't finished, and 4 if the totals couldn't 
 always safe to run it again. Until an unfinished repair is finished, some steps may be missing.
 
 ## Limits
+- A record can't be longer than 7 days (168 hours) once its clock is corrected, even with no steps.
+  Such a row stops the run before anything is sent. Typed entries and other apps' may be any length.
 - A device's rows of 0 steps give way to a walk that it missed altogether, as a watch on its charger
   does. So steps that a phone imagines in a car can count, even though the watch was worn.
 

@@ -160,6 +160,32 @@ test "a row from a watch that lost its time doesn't replace the history" {
   })
 }
 
+test "a row's length is checked by its corrected times, before the settings are" {
+  reset = `{"name": "watch", "clock_offsets": [{"seconds_ahead": -1799128800}, `
+    + `{"since": "2027-01-05T06:30:00Z", "seconds_ahead": 0}]}`
+  lost = "watch,1970-01-01T00:00:00Z,2027-01-05T07:00:00Z,300\n"
+  cases: [(Text, Text, u8, Str)] = [
+    (profile, row("watch", -900, -870, 2000) + lost, 1, "longer"),
+    (profile, "phone,2026-12-29T00:00:00Z,2027-01-05T00:00:01Z,0\n", 1, "longer"),
+    (profile, "phone,2026-12-29T00:00:00Z,2027-01-05T00:00:00Z,70000\n", 2, "STEPS_URL"),
+    (profile.replace(`{"name": "watch"}`, reset), lost, 2, "STEPS_URL"),
+  ]
+
+  (customer, rows, exit_code, complaint) = cases[each(0..4)]
+  scenarios.run(main, autostart: false, files: [("ann/customer.json", customer)], () => {
+    deliver("all.csv", [rows])
+    run = upload()
+    expect run.exit_code == exit_code and run.stdout == "" and run.stderr.contains(complaint)
+  })
+}
+
+test "a typed entry or another app's may last more than a week" {
+  with_ann(() => {
+    type_in(30 - 10 * 1440, 30, 1, each("manual", "treadmill"))
+    expect upload().exit_code == 0 and held()[1..] == ["01:00-01:10 phone 500"]
+  })
+}
+
 test "a record with no header above it isn't taken for an empty file" {
   with_ann(() => {
     write_file("ann/records/watch.csv", row("watch", 10, 20, 1200))

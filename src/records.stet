@@ -2,7 +2,7 @@
 import csv
 import ./customer { Device }
 import ./spans { Count, Instant, Span, Steps }
-import ./timeline { Record, Source }
+import ./timeline { Record, Source, longest_record }
 
 data Row is csv.Csv { device: Text, start: Instant, end: Instant, steps: Steps }
 
@@ -11,6 +11,7 @@ pub table Problem | message: LogLine {
   unknown_device  | "the device isn't in customer.json"
   no_length       | "the end has to be after the start"
   out_of_range    | "the corrected time isn't in the years 1 to 9998"
+  too_long        | "a record can't be longer than 7 days"
 }
 
 pub data BadRow { line: Int, problem: Problem }
@@ -62,6 +63,8 @@ fn corrected(row: Row, devices: [Device]) -> Record {
   start = Instant.of(row.start - device.clock_error(row.start)) else fail Problem.out_of_range
   end = Instant.of(row.end - device.clock_error_at_end(row.start, row.end))
     else fail Problem.out_of_range
+  if end - start > longest_record { fail Problem.too_long }
+
   Record {
     source: Source { device: row.device, start: row.start },
     rank,
