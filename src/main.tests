@@ -139,6 +139,42 @@ test "a lost file erases nothing, unless that's asked for" {
   })
 }
 
+// The watch's day has been uploaded from two files, of which later.csv updates the other.
+fn with_updated_day(story: fn()) {
+  with_rows([row("watch", 0, at(9), 1000)], () => {
+    deliver("later.csv", [row("watch", 0, at(22), 9000)])
+    expect upload().stdout == "2027-01-05    9000  watch 9000\n"
+    story()
+  })
+}
+
+fn expect_refusal_to_lower_the_day() {
+  stderr = "upload-steps: the watch record that starts at 2027-01-05T00:00:00.000Z has fewer steps "
+    + "than were uploaded. Put it back, or pass --delete-missing\n"
+  expect upload() == CommandResult { exit_code: 1, stderr }
+  expect held() == ["00:00-22:00 watch 9000"] and Peers.writes == 1
+}
+
+test "a lost update takes no steps back, unless that's asked for" {
+  with_updated_day(() => {
+    remove_file("ann/records/later.csv")
+    expect_refusal_to_lower_the_day()
+
+    lowered = "2027-01-05    1000  watch 1000\n"
+    expect run_command("ann --delete-missing").stdout == lowered
+    expect upload()
+      == CommandResult { stdout: lowered, stderr: "keeping 1, deleting 0, adding 0\n" }
+    expect held() == ["00:00-09:00 watch 1000"] and Peers.writes == 3
+  })
+}
+
+test "a file that's cut off in its last number takes no steps back" {
+  with_updated_day(() => {
+    deliver("later.csv", [row("watch", 0, at(22), 9000).trim_suffix("00\n")])
+    expect_refusal_to_lower_the_day()
+  })
+}
+
 test "one bad row stops the run before anything is sent" {
   with_ann(() => {
     deliver("ring.csv", [row("watch", 0, 5, 1), row("ring", 0, 5, 1)])
