@@ -7,7 +7,7 @@ import server/scenarios {
 }
 import ./fake_service { Entry, FakeService, Fault }
 import ./helpers { minute }
-import ./model { Change, Model, Walk }
+import ./model { Change, Damage, Model, Walk }
 
 with scenarios
 with Peers = FakeService()
@@ -571,6 +571,28 @@ test "whatever changes, each entry and total matches the model, and no write is 
 
     writes = Peers.writes
     expect upload().exit_code == 0 and Peers.writes == writes
+  })
+}
+
+test "whichever row is lost or changed, a run is refused just when an upload has too many steps" (
+  walks: Walks,
+  damage: Damage,
+) {
+  with_ann(() => {
+    var model = start_model(walks)
+    expect_finished(upload(), model)
+    for number in 0..walks.size { remove_file("ann/records/{number}.csv") }
+    model.damage(damage)
+    write_folder(model)
+
+    if uploads_held().all(entry => model.accounts_for(entry)) {
+      expect_finished(upload(), model)
+    } else {
+      writes = Peers.writes
+      run = upload()
+      expect run.exit_code == 1 and run.stdout == "" and Peers.writes == writes
+      expect_finished(run_command("ann --delete-missing"), model)
+    }
   })
 }
 

@@ -75,6 +75,26 @@ pub fn Model.apply(edit self, change: Change, entries: [Entry]) -> CustomerActio
   none
 }
 
+// A walk's file is lost, or its count is cut short or corrected.
+pub type Damage = lose(position: u8) | recount(position: u8, count: u8?)
+
+pub fn Model.damage(edit self, damage: Damage) {
+  if @walks.is_empty() { return }
+  match damage {
+    :lose(position) => _ = @walks.remove(position % @walks.size)
+    :recount(position, count) => @walks[position % @walks.size].count = count
+  }
+}
+
+// Whether some row with the upload's device and start has at least its steps.
+pub fn Model.accounts_for(self, upload: Entry) -> Bool {
+  @walks.any(walk => {
+    upload.device == walk.device.name
+      and upload.record_start == tick(walk.shown_start)
+      and upload.steps <= walk.steps()
+  })
+}
+
 // The contents of customer.json.
 pub fn Model.profile(self) -> Text {
   devices = @preference.map(device => {

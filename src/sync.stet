@@ -192,9 +192,11 @@ fn try_upload(
       and not is_needed(upload, timeline_for(known, holdings), holdings.uploads)
   }
 
-  // A lost file erases nothing, unless that was asked for.
+  // Unless it was asked for, no entry is deleted that has more steps than every row of its record.
   claim before Service.delete(_, upload) {
-    delete_missing or any record in known.records { record.source == upload.piece.source }
+    delete_missing or any record in known.records {
+      record.source == upload.piece.source and record.count.steps >= upload.piece.count.steps
+    }
   }
 
   // When it returns totals, the service has been brought to the timeline that they come from.
