@@ -11,11 +11,6 @@
   its entries still, so a run goes by its last listing. Until the next run, an upload may overlap
   the new entry, and the printed totals may miss it, or count a typed entry both before and after
   its edit. Rule 6 can't be kept for that one run unless the service offers a snapshot or a version.
-- **Should it take `--delete-missing` to make a record smaller?** For now it doesn't, so a count can
-  be corrected by replacing its row. But a lost file looks just the same if an older row has the
-  same device and start, and so does a file that's cut off in its last number. A day of 9,000 steps
-  then drops to the older 1,000, or to 90, with no warning, until the file is put back. To refuse
-  that, each entry would have to carry its record's end and count.
 - **Which rows were recorded before a clock was put back?** It shows some times twice, and a row
   doesn't say which it means. For now both get the same offset, so they overlap and only one counts.
   A row whose end is before its start stops the run. Rows would need a sequence number or their
@@ -37,6 +32,7 @@
 5. An uploaded entry that is still right is neither deleted nor sent again.
 6. The daily totals that are printed are what the service holds.
 7. A row of 0 steps never hides a walk that its device missed altogether.
+8. Without `--delete-missing`, no entry is deleted that has more steps than every row of its record.
 
 ## Other rules
 - An interval includes its start but not its end. A record with no length is refused.
@@ -55,7 +51,8 @@
 - Times have to be in the years 1 to 9998. A record in the future is uploaded like any other.
 - Every file in records/ is read, unless its name begins with a dot. One bad header, bad row or
   unknown device stops the run before anything is sent. An empty file has no records.
-- A record counts as missing if no row has its device and its start, as the device wrote it.
+- An entry's record counts as missing unless some row has its device, its start as the device wrote
+  it, and at least the entry's steps.
 - A second run for the same folder waits for the first.
 - A run gives up after three tries in a row that get no further, and at once if the service
   refuses a change or can't be listed. It then prints no totals. A try got further if the next

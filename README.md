@@ -35,7 +35,7 @@ Keep just one folder for each customer. [example/ann](example/ann) is a sample.
 
 | Option | Meaning |
 |-|-|
-| `--delete-missing` | Delete the entries whose records are no longer in records/. Without it, such a run is refused. A record is known by its device and start, so if a lost file only updated older rows, the service goes back to those with no warning. |
+| `--delete-missing` | Delete or replace the entries whose records are missing, which means that no row in records/ has the same device and start and at least the entry's steps. Without it, such a run is refused. So lowering a count may need it. |
 | `--settle-time 60s` | How long after it's sent a call may still take effect. After a crash or a lost reply, the command waits this long, and then asks the service what it holds. Give every run the same value. |
 
 The exit code is 0 when the service is up to date, 1 for a problem with the folder, 2 for a wrong
@@ -47,6 +47,8 @@ always safe to run it again. Until an unfinished repair is finished, some steps 
   Such a row stops the run before anything is sent. Typed entries and other apps' may be any length.
 - A device's rows of 0 steps give way to a walk that it missed altogether, as a watch on its charger
   does. So steps that a phone imagines in a car can count, even though the watch was worn.
+- A drop in a record's count can go unnoticed if the record was uploaded in pieces, as it is across
+  midnight or around a better device's walk. Each entry is compared with the rows by itself.
 
 ## The service
 Calls go to `STEPS_URL`, with `STEPS_TOKEN` as a bearer token. They're all in src/service.stet.
@@ -102,8 +104,8 @@ what the customer does after that listing. They don't say that a run ever succee
 - **A zero hides no walk that its device missed.** It only takes time from a record with steps if
   that's a less preferred device's, and its own device has a record with steps that overlaps it.
 - **Only changes are sent.** A listed piece isn't sent again. An upload is only deleted if it's
-  wrong, has no steps or has a copy, and only with `--delete-missing` if no row has its device and
-  start.
+  wrong, has no steps or has a copy. It takes `--delete-missing` to delete one unless some row has
+  its device, its start and at least its steps.
 
 ## What's only tested
 - **What holds from one run to the next.** A fake service checks at every call that no two uploads

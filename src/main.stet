@@ -20,7 +20,7 @@ claim never uses files except [turn.wait_for, history.read, sync.try_upload]
 // Uploads a customer's step records as one timeline, and repairs earlier uploads.
 data Options {
   folder: cli.File,               // has customer.json and records/
-  delete_missing: Bool,           // delete the entries whose records are no longer in the folder
+  delete_missing: Bool,           // delete the entries whose records are gone or have fewer steps
   settle_time: SettleTime = 60s,  // how long after it's sent a call may still take effect
 }
 

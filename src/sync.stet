@@ -4,7 +4,7 @@ import io
 import ./history { History }
 import ./repair { Plan }
 import ./service { Holdings, Service, Upload }
-import ./spans { covers, overlap }
+import ./spans { Steps, covers, overlap }
 import ./timeline { Piece, Record, Source }
 import ./totals
 import ./turn { Turn }
@@ -12,24 +12,52 @@ import ./turn { Turn }
 // `report` has the totals of what the service holds once the plan has been carried out.
 data Survey { plan: Plan, report: Text }
 
-pub data MissingRecord { source: Source }
+pub table Lack  | message: LogLine {
+  no_row        | "was uploaded, but isn't in records/"
+  too_few_steps | "has fewer steps than were uploaded"
+}
+
+pub data MissingRecord { source: Source, lack: Lack }
 
 MissingRecord is Shown {
   fn text(self) -> LogLine {
-    "the {@source.device} record that starts at {@source.start} was uploaded, but isn't in records/"
+    "the {@source.device} record that starts at {@source.start} {@lack.message}"
   }
 }
 
-// A file that was moved or lost would otherwise erase that part of the customer's history.
+// A file that was moved, lost or cut off would otherwise erase that part of the customer's history,
+// or take it back to an older row.
 fn require_sources(uploads: [Upload], records: [Record]) {
   claim succeeds == every upload in uploads {
-    any record in records { record.source == upload.piece.source }
+    any record in records {
+      record.source == upload.piece.source and record.count.steps >= upload.piece.count.steps
+    }
   }
 
-  sources = Set.of(records.map(record => record.source))
+  most_steps = most_steps_by_source(records)
   for upload in uploads {
-    if not sources.has(upload.piece.source) { fail MissingRecord { source: upload.piece.source } }
+    source = upload.piece.source
+    steps = most_steps.get(source) else fail MissingRecord { source, lack: :no_row }
+    if steps < upload.piece.count.steps { fail MissingRecord { source, lack: :too_few_steps } }
   }
+}
+
+fn most_steps_by_source(records: [Record]) -> Map<Source, Steps> {
+  claim every record in records {
+    result.get(record.source) is some(steps) and steps >= record.count.steps
+  }
+
+  claim every source, steps in result {
+    any record in records { record.source == source and record.count.steps == steps }
+  }
+
+  var most_steps = Map<Source, Steps>()
+  for record in records {
+    edit steps = most_steps.get_or_insert(record.source, 0)
+    steps = max(steps, record.count.steps)
+  }
+
+  most_steps
 }
 
 // The timeline that the service should have beside the other entries that it holds.
