@@ -20,8 +20,6 @@ fn Entry.shares_a_moment_with(self, other: Entry) -> Bool {
 
 data Page is Json { entries: List<Entry>, next_cursor: Text? }
 
-const page_size = 3
-
 pub type Fault = refusal | before_the_work | after_the_work
 
 // What a customer can do in the service's own app. An edit sets an entry's steps.
@@ -31,6 +29,9 @@ pub type CustomerAction = type_in(Entry) | edit_entry(id: Text, steps: Int)
 pub shared type FakeService {
   pub entries: List<Entry> = [],
   pub writes: Int = 0,
+  pub page_size: Int = 3,
+  pub calls_per_minute: Int? = none,
+  calls_by_minute: Map<Int, Int> = Map(),
   last_id: Int = 0,
   listed_ids: Set<Text> = Set(),
   fault: Fault? = none,
@@ -81,6 +82,7 @@ pub FakeService is Peers {
       return FakeResponse { status: 401 }
     }
 
+    if @is_over_limit(request.at) { return FakeResponse { status: 429 } }
     if request.route[0] == "GET" or @writes < @first_faulty_write { return @serve(request) }
     next_fault = if @script.is_empty() { @fault } else { @script.remove(0) }
     fault = next_fault else return @serve(request)
@@ -92,19 +94,26 @@ pub FakeService is Peers {
   }
 }
 
+fn FakeService.is_over_limit(edit self, now: Moment) -> Bool {
+  limit = @calls_per_minute else return false
+  edit calls = @calls_by_minute.get_or_insert(now.seconds() / 60, 0)
+  calls += 1
+  calls > limit
+}
+
 fn FakeService.serve(edit self, request: PeerRequest) -> FakeResponse {
   match request.route {
     ["GET", "customers", "ann", "entries"] => {
       // The cursor has characters that need escaping in an address.
       after = (request.query.get("cursor") else "").trim_prefix("a+b&c=/")
       rest = @entries.filter(entry => entry.id > after)
-      next_cursor = if rest.size > page_size {
-        some("a+b&c=/{rest[page_size - 1].id}")
+      next_cursor = if rest.size > @page_size {
+        some("a+b&c=/{rest[@page_size - 1].id}")
       } else {
         none
       }
 
-      entries = rest.first_items(page_size)
+      entries = rest.first_items(@page_size)
       @listed_ids.extend(entries.map(entry => entry.id))
       FakeResponse { body: json.encode(Page { entries, next_cursor }) }
     }

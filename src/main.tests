@@ -446,6 +446,20 @@ test "a run that gets nowhere gives up after three tries, and a refused one at o
   })
 }
 
+// ## A busy service
+
+test "one run finishes under a limit of 20 calls a minute, and so does a long listing" {
+  with_rows(List.filled_by(72, i => row("phone", 10 * i, 10 * i + 5, 100)), () => {
+    Peers.calls_per_minute = 20
+    stdout = "2027-01-05    7200  phone 7200\n"
+    expect upload() == CommandResult { stdout, stderr: "keeping 0, deleting 0, adding 72\n" }
+
+    Peers.page_size = 2
+    expect upload() == CommandResult { stdout, stderr: "keeping 72, deleting 0, adding 0\n" }
+    expect Peers.entries.size == 72 and Peers.writes == 72
+  })
+}
+
 // ## The customer acts during a run. The fake checks that no entry of theirs is deleted.
 
 // The repair that's due makes five calls: a list, a delete, and three adds.
