@@ -22,6 +22,11 @@ data Page is Json { entries: List<Entry>, next_cursor: Text? }
 
 pub type Fault = refusal | before_the_work | after_the_work
 
+pub type Seconds = Int where 0 <= it <= 150
+
+// For this long, every call gets a 429.
+pub data BusySpell { length: Seconds, retry_after: Seconds? }
+
 // What a customer can do in the service's own app. An edit sets an entry's steps.
 pub type CustomerAction = type_in(Entry) | edit_entry(id: Text, steps: Int)
 
@@ -32,6 +37,9 @@ pub shared type FakeService {
   pub page_size: Int = 3,
   pub calls_per_minute: Int? = none,
   calls_by_minute: Map<Int, Int> = Map(),
+  pub turned_away_at: List<Moment> = [],
+  spell: BusySpell? = none,
+  calls_before_spell: Int = 0,
   last_id: Int = 0,
   listed_ids: Set<Text> = Set(),
   fault: Fault? = none,
@@ -51,6 +59,13 @@ pub fn FakeService.fail_writes(edit self, fault: Fault?, after: Int = 0) {
 
 // Says what happens to each of the next calls that add or delete. A none is one that works.
 pub fn FakeService.script_writes(edit self, faults: [Fault?]) { @script = faults }
+
+// The spell begins with the first call after this many more.
+pub fn FakeService.be_busy(edit self, spell: BusySpell?, after: Int = 0) {
+  @spell = spell
+  @calls_before_spell = @calls + after
+  @turned_away_at = []
+}
 
 pub fn FakeService.store(edit self, entry: Entry) {
   @last_id += 1
@@ -83,6 +98,7 @@ pub FakeService is Peers {
     }
 
     if @is_over_limit(request.at) { return FakeResponse { status: 429 } }
+    if @turn_away(request.at) is some(response) { return response }
     if request.route[0] == "GET" or @writes < @first_faulty_write { return @serve(request) }
     next_fault = if @script.is_empty() { @fault } else { @script.remove(0) }
     fault = next_fault else return @serve(request)
@@ -99,6 +115,19 @@ fn FakeService.is_over_limit(edit self, now: Moment) -> Bool {
   edit calls = @calls_by_minute.get_or_insert(now.seconds() / 60, 0)
   calls += 1
   calls > limit
+}
+
+fn FakeService.turn_away(edit self, now: Moment) -> FakeResponse? {
+  spell = try @spell
+  if @calls <= @calls_before_spell { return none }
+
+  // No call comes sooner than it was asked to.
+  if @turned_away_at.last() is some(last) { expect now - last >= 1s * (spell.retry_after else 0) }
+  if now - (@turned_away_at.first() else now) >= 1s * spell.length { return none }
+
+  @turned_away_at.push(now)
+  seconds = spell.retry_after else return FakeResponse { status: 429 }
+  FakeResponse { status: 429, headers: [("retry-after", "{seconds}")] }
 }
 
 fn FakeService.serve(edit self, request: PeerRequest) -> FakeResponse {

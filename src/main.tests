@@ -5,7 +5,7 @@ import server/scenarios {
   CommandResult, Peers, peer_address, power_loss, remove_file, run_command, set_peer,
   set_peer_deadline, start_command, wait, write_file,
 }
-import ./fake_service { Entry, FakeService, Fault }
+import ./fake_service { BusySpell, Entry, FakeService, Fault }
 import ./helpers { minute }
 import ./model { Change, Damage, Model, Walk }
 
@@ -460,6 +460,33 @@ test "one run finishes under a limit of 20 calls a minute, and so does a long li
   })
 }
 
+type CallInRepair = Int where 0 <= it < calls_in_repair
+
+test "whichever call is turned away, a run only gives up once it can't be done in two minutes" (
+  call: CallInRepair,
+  spell: BusySpell,
+) {
+  with_repair_due(() => {
+    Peers.be_busy(spell, after: call)
+    writes_due = Peers.writes + 4
+    run = upload()
+
+    // The service isn't hammered, and no wait goes far past the two minutes.
+    times = Peers.turned_away_at.map(time => (time - Peers.turned_away_at[0]).seconds())
+    expect times.size <= 20 and times.all(time => time <= 130)
+
+    if times.last() is some(last) and last + (spell.retry_after else 0) > 120 {
+      expect run.exit_code == 3 and run.stdout == "" and run.stderr.count("keeping") <= 1
+    } else {
+      expect run.exit_code == 0 and Peers.writes == writes_due
+      expect not run.stderr.contains("unconfirmed")
+    }
+
+    Peers.be_busy(none)
+    expect_next_run_to_finish()
+  })
+}
+
 // ## The customer acts during a run. The fake checks that no entry of theirs is deleted.
 
 // The repair that's due makes five calls: a list, a delete, and three adds.
@@ -624,7 +651,7 @@ fn expect_next_run_to_match(model: Model) {
 }
 
 type FewWrites = Int where 0 <= it <= 3
-type Outage = failing_writes(Fault, after: FewWrites) | flaky
+type Outage = failing_writes(Fault, after: FewWrites) | flaky | busy(BusySpell, after: FewWrites)
 type Rounds = List<(Change, Outage)> where it.size <= 8
 
 test "changes can keep arriving while repairs are left unfinished" (walks: Walks, rounds: Rounds) {
@@ -636,12 +663,14 @@ test "changes can keep arriving while repairs are left unfinished" (walks: Walks
       match outage {
         :failing_writes(fault, after) => Peers.fail_writes(fault, after)
         :flaky => set_peer("steps", :flaky(50))
+        :busy(spell, after) => Peers.be_busy(spell, after)
       }
 
       run = upload()
       expect run.exit_code is 0 | 3
       expect_honest(run, model)
       Peers.fail_writes(none)
+      Peers.be_busy(none)
       set_peer("steps", :ok)
     }
 
