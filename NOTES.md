@@ -19,13 +19,10 @@
   taken that they don't. Rule 1 rests on state/ and on that wait, so a copied folder, a removed
   state/ or a shorter wait after a crash can upload an entry twice, until the next run. Only the
   service could rule that out, by refusing overlaps or repeats.
-- **Should a run wait for a busy service?** For now it gives up after four 429s for one call, which
-  take under a second if they have no Retry-After, and after one 503 with Retry-After for a new
-  entry. Under such a limit a first upload takes many runs. It could wait and go on instead.
 
 ## Rules that must always hold
 1. No moment is ever covered by two uploaded entries, even halfway through a repair, after a lost
-   reply or a crash, or when two runs start at once.
+   reply or a crash, when two runs start at once, or however busy the service is.
 2. The pieces of a divided interval add up to its original whole step count.
 3. Entries that the customer typed in are never altered.
 4. Each stretch gets its steps from the most preferred device that recorded it while being worn.
@@ -54,7 +51,10 @@
 - An entry's record counts as missing unless some row has its device, its start as the device wrote
   it, and at least the entry's steps.
 - A second run for the same folder waits for the first.
-- A run gives up after three tries in a row that get no further, and at once if the service
-  refuses a change or can't be listed. It then prints no totals. A try got further if the next
-  listing leaves fewer changes to make than any before it.
+- A call that gets a 429, in a listing too, is tried again after a wait that doubles from 100 ms up
+  to 10 s, or as long as Retry-After asks if that's longer. The run gives up once that call has been
+  turned away for over two minutes, or is asked to wait past that.
+- A run also gives up after three tries in a row that get no further, and at once if the service
+  otherwise refuses a change or can't be listed. It then prints no totals. A try got further if the
+  next listing leaves fewer changes to make than any before it.
 - An entry that's typed in or edited during a run is taken into account by the next run.

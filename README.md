@@ -41,6 +41,7 @@ Keep just one folder for each customer. [example/ann](example/ann) is a sample.
 The exit code is 0 when the service is up to date, 1 for a problem with the folder, 2 for a wrong
 option or setting, 3 if the upload isn't finished, and 4 if the totals couldn't be printed. It's
 always safe to run it again. Until an unfinished repair is finished, some steps may be missing.
+A busy service is waited for, up to about two minutes for each call that it turns away with a 429.
 
 ## Limits
 - A record can't be longer than 7 days (168 hours) once its clock is corrected, even with no steps.
@@ -80,8 +81,8 @@ what the customer does after that listing. They don't say that a run ever succee
 
 - **No overlaps.** No two pieces of the timeline share a moment. Before an entry is sent, every
   listed upload that overlaps it has been confirmed deleted. Between two listings, no two entries
-  that overlap are sent, and none is sent after one has failed. The HTTP client repeats an entry
-  only if it never left or got a 429.
+  that overlap are sent, and none is sent after one has failed. An entry is only repeated if it
+  never left or got a 429.
 - **Calls in doubt are waited out.** A run takes its lock before it reads the folder or calls the
   service. Before each listing it looks for the note of an unconfirmed call, and if that's there,
   waits the whole settle time. The note is synced to disk before the first write, and a write that

@@ -2,6 +2,7 @@
 import json { Json, RawJson }
 import web
 import ./customer { Id }
+import ./patience { Patience }
 import ./spans { Count, Instant, Span, Steps }
 import ./timeline { Piece, Source }
 
@@ -77,8 +78,7 @@ BadAnswer is Shown {
 }
 
 pub fn connect(customer: Id) -> Service {
-  api = web.from_env(url: "STEPS_URL", bearer: "STEPS_TOKEN")
-  Service { api: web.Client { ..api, retry: web.Retry {} }, customer }
+  Service { api: web.from_env(url: "STEPS_URL", bearer: "STEPS_TOKEN"), customer }
 }
 
 pub spec fn have_distinct_ids(uploads: [Upload]) -> Bool {
@@ -98,7 +98,8 @@ spec fn Entry.is_upload_of(self, piece: Piece) -> Bool {
 
 // All that the service holds for the customer.
 pub fn Service.list(self) -> Holdings {
-  claim never uses network except [web.Client.get_json]
+  claim never uses network except [web.Client.send]
+  claim before web.Client.send(_, _, call) { call.method == "GET" }
   claim if succeeds { have_distinct_ids(result.uploads) }
   claim if succeeds {
     last Service.read_pages(_) returned entries and result == sort_out(entries)
@@ -108,25 +109,31 @@ pub fn Service.list(self) -> Holdings {
 }
 
 spec fn has_every_entry_shown(entries: Map<Text, Entry>) -> Bool {
-  every web.Client.get_json<Page> returned page {
+  every web.Response.parse_json<Page> returned page {
     every entry in page.entries { entry.id is some(id) and entries.has(id) }
   }
 }
 
 spec fn has_only_entries_shown(entries: Map<Text, Entry>) -> Bool {
   every id, entry in entries {
-    entry.id == id and any web.Client.get_json<Page> returned page { page.entries.has(entry) }
+    entry.id == id and any web.Response.parse_json<Page> returned page { page.entries.has(entry) }
   }
 }
 
 fn Service.read_pages(self) -> Map<Text, Entry> {
   // It reads to the end, and has every entry that a page showed, and no other.
   claim if succeeds {
-    last web.Client.get_json<Page> returned page and page.next_cursor is none
+    last web.Response.parse_json<Page> returned page and page.next_cursor is none
   }
 
   claim if succeeds {
     has_every_entry_shown(result) and has_only_entries_shown(result)
+  }
+
+  call = web.Request {
+    headers: [("accept", "application/json")],
+    decompress: true,
+    allow_close_delimited: true,
   }
 
   var entries = Map<Text, Entry>(), cursors = Set<Text>()
@@ -135,7 +142,7 @@ fn Service.read_pages(self) -> Map<Text, Entry> {
     invariant has_every_entry_shown(entries)
     invariant has_only_entries_shown(entries)
 
-    page = @api.get_json<Page>(address)
+    page = @request(address, call).parse_json<Page>()
     add_by_id(edit entries, page.entries)
     cursor = page.next_cursor else return entries
     if cursors.has(cursor) { fail BadAnswer.endless_list }
@@ -216,7 +223,7 @@ fn Entry.as_upload(self, id: Str) -> Upload? {
 }
 
 spec fn was_confirmed() -> Bool {
-  last web.Client.request returned response and response.status is 200 | 201 | 204
+  last web.Client.send returned sent and sent.status() is some(status) and status is 200 | 201 | 204
 }
 
 spec fn NewEntry.is_upload_of(self, piece: Piece) -> Bool {
@@ -226,19 +233,22 @@ spec fn NewEntry.is_upload_of(self, piece: Piece) -> Bool {
     and (@device, @record_start) == (piece.source.device, piece.source.start)
 }
 
+// Whether every try so far never left, or was turned away with a 429.
+spec fn nothing_was_done() -> Bool {
+  every web.Http.send(_, _, _) returned answer { web.was_not_done(web.outcome_of(answer)) }
+}
+
 // If this returns, the entry is there. If it fails, the entry may still appear.
 pub fn Service.add(self, piece: Piece) {
   claim if succeeds { was_confirmed() }
-  claim before web.Client.request(_, _, call) {
+  claim before web.Client.send(_, _, call) {
     call.method == "POST"
       and call.body is :json(body)
       and any entry: NewEntry { json.spells(body.bytes, entry) and entry.is_upload_of(piece) }
   }
 
-  // It's only sent again if it never left, or was turned away with a 429.
-  claim before web.Http.send(_, _, _) {
-    every web.Http.send(_, _, _) returned earlier { web.was_not_done(web.outcome_of(earlier)) }
-  }
+  // It's only sent again if it can't have been stored.
+  claim before web.Http.send(_, _, _) { nothing_was_done() }
 
   entry = NewEntry {
     origin: our_origin,
@@ -250,16 +260,39 @@ pub fn Service.add(self, piece: Piece) {
   }
 
   call = web.Request { method: "POST", body: :json(json.encode(entry)) }
-  require_done(@api.request("/customers/{@customer}/entries", call))
+  require_done(@request("/customers/{@customer}/entries", call))
 }
 
 // If this returns, the entry is gone. A 404 is a failure, since a proxy could have sent it.
 pub fn Service.delete(self, upload: Upload) {
   claim if succeeds { was_confirmed() }
-  claim before web.Client.request(_, _, call) { call.method == "DELETE" }
+  claim before web.Client.send(_, _, call) { call.method == "DELETE" }
 
   call = web.Request { method: "DELETE" }
-  require_done(@api.request("/customers/{@customer}/entries/{upload.id}", call))
+  require_done(@request("/customers/{@customer}/entries/{upload.id}", call))
+}
+
+// Fails unless the answer is a 2xx. A call that gets a 429 is tried again for as long as `Patience`
+// lasts. The client retries other failures where that's safe, and soon gives up.
+fn Service.request(self, address: Url, plain_call: web.Request) -> web.Response {
+  retry = web.Retry { statuses: [502, 503, 504], keep_last_response: true }
+  api = web.Client { ..@api, retry }
+
+  // Without `truncate_body`, a 429 whose body broke off would lose its Retry-After.
+  call = web.Request { ..plain_call, truncate_body: true }
+  var patience = Patience()
+  loop {
+    invariant call.method != "POST" or call.may_repeat() or nothing_was_done()
+
+    sent = api.send(address, call)
+    may_try_again = sent is :response(response)
+      and response.status == 429
+      and (call.method != "POST" or response.shows_not_done())
+    return sent.require_success(call) catch e {
+      if may_try_again and patience.wait(e.wait()) { continue }
+      fail e
+    }
+  }
 }
 
 // A 202, for one, only says that the work is waiting to be done.

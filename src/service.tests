@@ -7,8 +7,7 @@ const ours = `{"id":"1","origin":"step-history-uploader",` + times + "," + sourc
 const typed = `{"id":"2","origin":"manual",` + times + "," + source + "}"
 
 fn for_ann() -> Service {
-  api = web.Client { site: web.site("https://steps.example"), retry: web.Retry {} }
-  Service { api, customer: "ann" }
+  Service { api: web.Client { site: web.site("https://steps.example") }, customer: "ann" }
 }
 
 fn walk() -> Piece {
@@ -73,6 +72,55 @@ test "a delete that's only queued or not found isn't taken as done" {
     expect for_ann().delete(upload) fails error.Error { cause: :missing, .. }
     for_ann().delete(upload)
   }
+}
+
+type Call = list | add | delete
+
+// Makes the call, which gets these replies and then succeeds. Returns whether it got that far, and
+// the whole seconds that it took.
+fn outcome(call: Call, replies: [web.SendResult]) -> (Bool, Int) {
+  var http = web.FakeHttp { replies: replies + [web.reply(200, page([]))] }
+  began = Clock.monotonic()
+  with Http = edit http {
+    match call {
+      :list => _ = for_ann().list()
+      :add => for_ann().add(walk())
+      :delete => for_ann().delete(Upload { id: "1", piece: walk() })
+    }
+  } catch _ {
+    return (false, (Clock.monotonic() - began).seconds())
+  }
+
+  (true, (Clock.monotonic() - began).seconds())
+}
+
+fn busy(retry_after: Str) -> web.SendResult { web.reply(429, "", [("retry-after", retry_after)]) }
+
+test "the waits after a 429 grow, and end after about two minutes" {
+  call = each(Call.all)
+  expect [1, 4, 5, 6, 7, 18, 19].map(count => outcome(call, List.filled(count, web.reply(429))))
+    == [(true, 0), (true, 1), (true, 3), (true, 6), (true, 12), (true, 122), (false, 122)]
+}
+
+test "a Retry-After is waited out, unless it goes past the two minutes" {
+  call = each(Call.all)
+  expect outcome(call, [busy("120")]) == (true, 120)
+  expect outcome(call, [busy("60"), busy("60")]) == (true, 120)
+  expect outcome(call, [busy("100"), busy("30")]) == (false, 100)
+  expect outcome(call, [busy(each("121", "99999999999999999999", "Fri, 31 Dec 9999 00:00:00 GMT"))])
+    == (false, 0)
+}
+
+test "a service that's down isn't waited for as a busy one is" {
+  expect outcome(each(Call.all), List.filled(4, web.reply(502))) == (false, 0)
+}
+
+test "an entry isn't sent again after a 429 which says that it may have been added" {
+  expect outcome(:add, [web.reply(429, "", [("x-partly-done", "true")])]) == (false, 0)
+}
+
+test "a delete that's turned away is tried again, even after a try that's in doubt" {
+  expect outcome(:delete, [web.reply(502), busy("5")]) == (true, 5)
 }
 
 fn ours_with_id(id: Str) -> Text { ours.replace(`"1"`, json.quote(id)) }
