@@ -34,6 +34,7 @@ pub type CustomerAction = type_in(Entry) | edit_entry(id: Text, steps: Int)
 pub shared type FakeService {
   pub entries: List<Entry> = [],
   pub writes: Int = 0,
+  pub error_reply: FakeResponse = FakeResponse { status: 500 },
   pub page_size: Int = 3,
   pub calls_per_minute: Int? = none,
   calls_by_minute: Map<Int, Int> = Map(),
@@ -104,8 +105,11 @@ pub FakeService is Peers {
     fault = next_fault else return @serve(request)
     match fault {
       :refusal => FakeResponse { status: 403 }
-      :before_the_work => FakeResponse { status: 500 }
-      :after_the_work => FakeResponse { ..@serve(request), status: 500 }
+      :before_the_work => @error_reply
+      :after_the_work => {
+        _ = @serve(request)
+        @error_reply
+      }
     }
   }
 }

@@ -2,7 +2,7 @@
 import tasks
 import zone
 import server/scenarios {
-  CommandResult, Peers, peer_address, power_loss, remove_file, run_command, set_peer,
+  CommandResult, FakeResponse, Peers, peer_address, power_loss, remove_file, run_command, set_peer,
   set_peer_deadline, start_command, wait, write_file,
 }
 import ./fake_service { BusySpell, Entry, FakeService, Fault }
@@ -457,6 +457,21 @@ test "one run finishes under a limit of 20 calls a minute, and so does a long li
     Peers.page_size = 2
     expect upload() == CommandResult { stdout, stderr: "keeping 72, deleting 0, adding 0\n" }
     expect Peers.entries.size == 72 and Peers.writes == 72
+  })
+}
+
+test "an entry that gets a 503 with a Retry-After is waited for, and the run goes on" {
+  (fault, rest) = each(
+    (Fault.before_the_work, "keeping 0, deleting 0, adding 2\n"),
+    (Fault.after_the_work, "keeping 1, deleting 0, adding 1\n"),
+  )
+
+  with_ann(() => {
+    Peers.error_reply = FakeResponse { status: 503, headers: [("retry-after", "1")] }
+    Peers.script_writes([fault])
+    run = upload()
+    expect run.exit_code == 0 and held() == ["00:00-00:30 phone 3000", "01:00-01:10 phone 500"]
+    expect run.stderr.ends_with("waiting 60s for unconfirmed calls to settle\n{rest}")
   })
 }
 
