@@ -34,6 +34,7 @@ pub type CustomerAction = type_in(Entry) | edit_entry(id: Text, steps: Int)
 pub shared type FakeService {
   pub entries: List<Entry> = [],
   pub writes: Int = 0,
+  pub failed_writes: Int = 0,
   pub error_reply: FakeResponse = FakeResponse { status: 500 },
   pub page_size: Int = 3,
   pub calls_per_minute: Int? = none,
@@ -103,6 +104,7 @@ pub FakeService is Peers {
     if request.route[0] == "GET" or @writes < @first_faulty_write { return @serve(request) }
     next_fault = if @script.is_empty() { @fault } else { @script.remove(0) }
     fault = next_fault else return @serve(request)
+    @failed_writes += 1
     match fault {
       :refusal => FakeResponse { status: 403 }
       :before_the_work => @error_reply

@@ -5,7 +5,7 @@ import server/scenarios {
   CommandResult, FakeResponse, Peers, peer_address, power_loss, remove_file, run_command, set_peer,
   set_peer_deadline, start_command, wait, write_file,
 }
-import ./fake_service { BusySpell, Entry, FakeService, Fault }
+import ./fake_service { BusySpell, Entry, FakeService, Fault, Seconds }
 import ./helpers { minute }
 import ./model { Change, Damage, Model, Walk }
 
@@ -418,10 +418,21 @@ fn changes_made(writes: [Write]) -> Int {
   4
 }
 
-test "whichever writes fail, a run gives up just when three tries in a row get nowhere" (
+data ErrorReply { is_503: Bool, retry_after: Seconds?, should_retry: Bool? }
+
+fn ErrorReply.response(self) -> FakeResponse {
+  var response = FakeResponse { status: if @is_503 { 503 } else { 500 } }
+  if @retry_after is some(seconds) { response.headers.push(("retry-after", "{seconds}")) }
+  if @should_retry is some(advice) { response.headers.push(("x-should-retry", "{advice}")) }
+  response
+}
+
+test "however writes fail, a run gives up just when three tries in a row get nowhere" (
   writes: Writes,
+  reply: ErrorReply,
 ) {
   with_repair_due(() => {
+    Peers.error_reply = reply.response()
     Peers.script_writes(writes.map(write => match write {
       :works => none
       :fails_after_the_work => some(Fault.after_the_work)
@@ -429,8 +440,12 @@ test "whichever writes fail, a run gives up just when three tries in a row get n
     }))
 
     writes_due = Peers.writes + changes_made(writes)
-    expect upload().exit_code == if changes_made(writes) == 4 { 0 } else { 3 }
+    run = upload()
+    expect run.exit_code == if changes_made(writes) == 4 { 0 } else { 3 }
     expect Peers.writes == writes_due
+
+    // Each write that failed, a delete too, was waited out.
+    expect run.stderr.count("waiting 60s") == Peers.failed_writes
   })
 }
 
