@@ -54,6 +54,8 @@
 - A call that gets a 429, in a listing too, is tried again after a wait that doubles from 100 ms up
   to 10 s, or as long as Retry-After asks if that's longer. The run gives up once that call has been
   turned away for over two minutes, or is asked to wait past that.
+- A write that gets a 503 is unconfirmed, whatever its headers say. The run waits the settle time,
+  lists again and goes on.
 - A run also gives up after three tries in a row that get no further, and at once if the service
   otherwise refuses a change or can't be listed. It then prints no totals. A try got further if the
   next listing leaves fewer changes to make than any before it.

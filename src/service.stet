@@ -275,8 +275,10 @@ pub fn Service.delete(self, upload: Upload) {
 // Fails unless the answer is a 2xx. A call that gets a 429 is tried again for as long as `Patience`
 // lasts. The client retries other failures where that's safe, and soon gives up.
 fn Service.request(self, address: Url, plain_call: web.Request) -> web.Response {
-  retry = web.Retry { statuses: [502, 503, 504], keep_last_response: true }
-  api = web.Client { ..@api, retry }
+  // A write that gets a 503 is left unconfirmed, even a delete that could safely be repeated.
+  // The client counts a 507 with a Retry-After as a 503, unless it's listed.
+  statuses: List<u16> = if plain_call.is_write() { [502, 504, 507] } else { [502, 503, 504] }
+  api = web.Client { ..@api, retry: web.Retry { statuses, keep_last_response: true } }
 
   // Without `truncate_body`, a 429 whose body broke off would lose its Retry-After.
   call = web.Request { ..plain_call, truncate_body: true }

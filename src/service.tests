@@ -111,6 +111,15 @@ test "a Retry-After is waited out, unless it goes past the two minutes" {
     == (false, 0)
 }
 
+test "a 503 is only tried again at once in a listing" {
+  call = each(Call.all)
+  expect outcome(call, [web.reply(503)]) == (call is :list, 0)
+}
+
+test "a delete that's asked to wait for room is tried again" {
+  expect outcome(:delete, [web.reply(507, "", [("retry-after", "5")])]) == (true, 5)
+}
+
 test "a service that's down isn't waited for as a busy one is" {
   expect outcome(each(Call.all), List.filled(4, web.reply(502))) == (false, 0)
 }

@@ -260,8 +260,9 @@ fn try_upload(
 }
 
 // A call may have worked after all, or an entry that was to be deleted may be gone already.
+// `had_no_effect` is true of a 503 with a Retry-After, but the service makes no such promise.
 fn needs_a_fresh_look(failure: error.Error) -> Bool {
-  not failure.had_no_effect() or failure.cause is :missing
+  not failure.had_no_effect() or failure.code == "503" or failure.cause is :missing
 }
 
 // A long upload can survive any number of failures, as long as it keeps getting further.
