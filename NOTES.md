@@ -1,24 +1,7 @@
 # Notes
 
 ## Open questions about the spec
-- **What is the service's API?** The spec gives none, so README.md describes the one that this
-  program assumes. The rules below depend on the service keeping the promises that are listed there.
-- **Does a typed entry count on top of the devices' steps for the same time?** The service adds
-  everything up, so a walk that was both typed and recorded would count twice. For now the typed
-  entry wins, and nothing is uploaded for its stretch. So one that spans a whole day stands for
-  that whole day. An entry that another app uploaded is treated in the same way.
-- **What if the customer types in or edits an entry during a run?** The service has no way to hold
-  its entries still, so a run goes by its last listing. Until the next run, an upload may overlap
-  the new entry, and the printed totals may miss it, or count a typed entry both before and after
-  its edit. Rule 6 can't be kept for that one run unless the service offers a snapshot or a version.
-- **Which rows were recorded before a clock was put back?** It shows some times twice, and a row
-  doesn't say which it means. For now both get the same offset, so they overlap and only one counts.
-  A row whose end is before its start stops the run. Rows would need a sequence number or their
-  own offset.
-- **Can one customer's runs come from two folders, or differ in `--settle-time`?** For now it's
-  taken that they don't. Rule 1 rests on state/ and on that wait, so a copied folder, a removed
-  state/ or a shorter wait after a crash can upload an entry twice, until the next run. Only the
-  service could rule that out, by refusing overlaps or repeats.
+None.
 
 ## Rules that must always hold
 1. No moment is ever covered by two uploaded entries, even halfway through a repair, after a lost
@@ -27,11 +10,14 @@
 3. Entries that the customer typed in are never altered.
 4. Each stretch gets its steps from the most preferred device that recorded it while being worn.
 5. An uploaded entry that is still right is neither deleted nor sent again.
-6. The daily totals that are printed are what the service holds.
+6. The daily totals that are printed are what the service holds, going by the run's last listing
+   and the changes that the run made after it.
 7. A row of 0 steps never hides a walk that its device missed altogether.
 8. Without `--delete-missing`, no entry is deleted that has more steps than every row of its record.
 
 ## Other rules
+- A typed entry wins its whole stretch, and nothing is uploaded for that time. So one that spans a
+  whole day stands for that whole day. An entry that another app sent is treated in the same way.
 - An interval includes its start but not its end. A record with no length is refused.
 - A record's steps are taken to be spread evenly. At a cut, the running count is rounded down.
 - Take any row with steps. A more preferred device isn't worn for that whole row if none of its own
@@ -59,4 +45,3 @@
 - A run also gives up after three tries in a row that get no further, and at once if the service
   otherwise refuses a change or can't be listed. It then prints no totals. A try got further if the
   next listing leaves fewer changes to make than any before it.
-- An entry that's typed in or edited during a run is taken into account by the next run.

@@ -50,6 +50,14 @@ A busy service is waited for, up to about two minutes for each call that it turn
   does. So steps that a phone imagines in a car can count, even though the watch was worn.
 - A drop in a record's count can go unnoticed if the record was uploaded in pieces, as it is across
   midnight or around a better device's walk. Each entry is compared with the rows by itself.
+- A clock that's put back shows some times twice, and a row doesn't say which it means. Rows in the
+  repeated time get the same offset, so where they overlap, only one counts. A row whose end is
+  before its start stops the run.
+- A run goes by its last listing. If the customer types in or edits an entry during a run, then
+  until the next one an upload may overlap it, and the totals may miss it or count it both before
+  and after its edit.
+- Each customer has one folder and one settle time. A copied folder, a removed state/ or a shorter
+  `--settle-time` after a crash can upload an entry twice, until the next run.
 
 ## The service
 Calls go to `STEPS_URL`, with `STEPS_TOKEN` as a bearer token. They're all in src/service.stet.
@@ -113,16 +121,17 @@ what the customer does after that listing. They don't say that a run ever succee
   overlap, that no other entry is deleted, and that no upload overlaps one that it has listed.
   Simulations try lost replies, late calls, kills, power cuts and failing disks, on fixed and on
   drawn records, and runs that start at once. Other tests have the customer type in or edit an entry
-  between the calls of a repair.
+  between the calls of a repair, or lose or change a row after an upload.
+- **A busy service.** That's how long a run waits after a 429, that it obeys Retry-After, and that
+  it goes on after a write's 503.
 - **What the proofs start from and end with.** That's reading the files, which clock offset applies,
-  ties between one device's records, where days begin, the addresses and cursors of HTTP calls, the
-  JSON of an entry's fields, when a run gives up, the exit codes and the totals as noted above. So
-  is the rule that a record is only cut at midnight or where it loses its time.
+  which rows are too long, ties between one device's records, where days begin, the addresses and
+  cursors of HTTP calls, the JSON of an entry's fields, when a run gives up, the exit codes and the
+  totals as noted above. So is the rule that a record is only cut at midnight or where it loses its
+  time.
 - **Whole runs,** against a model that shares no code with the program (src/model.tests). Its
-  stories have three devices, clock offsets, four time zones, changes of preference, typed and
-  edited entries and another app's. After each run that succeeds, every entry and every total has
-  to match. Where nothing fails, no write may be wasted.
+  stories have three devices, rows of 0 steps, clock offsets, four time zones, changes of
+  preference, typed and edited entries and another app's. After each run that succeeds, every entry
+  and every total has to match. Where nothing fails, no write may be wasted.
 - **The built program,** on a year of records for every minute (534,000 records and 17,520
   entries). Entries are sent one at a time, so a first upload takes one round trip for each.
-
-Nothing keeps apart two runs that use different folders for one customer.
