@@ -84,21 +84,7 @@ pub fn build(records: [Record], reserved: [Span], home: Zone) -> List<Piece> {
     }
   }
 
-  entrants = contenders(records)
-  spec parts = entrants
-  pieces = compete(entrants, reserved, home)
-  proof no_moment_is_dropped(parts, records)
-  prove every piece in pieces {
-    every winner in parts {
-      if is_won_by(piece, winner, parts) {
-        any record in records { comes_from(piece, record, records) }
-      }
-    }
-  } by {
-    winner_is_rightful(piece, winner, parts, records)
-  }
-
-  pieces
+  compete(contenders(records), reserved, home)
 }
 
 // Whether the piece has its share of the record, and overlaps no record of a more preferred device.

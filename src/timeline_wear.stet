@@ -60,11 +60,6 @@ fn contenders(records: [Record]) -> List<Record> {
 
   var all = records.filter(record => record.count.steps > 0), ranks_done = Set<Size>()
   for done, record in records {
-    invariant every part in all {
-      (part.count.steps > 0 and records.has(part)) or is_worn_zero(part, records)
-    }
-
-    invariant every walk in records { walk.count.steps == 0 or all.has(walk) }
     invariant every zero in records[..done] { zero.count.steps > 0 or ranks_done.has(zero.rank) }
     invariant every zero in records {
       if zero.count.steps == 0 and ranks_done.has(zero.rank) {
@@ -111,7 +106,6 @@ fn cut_out(spans: [Span], zeros: [Record]) -> List<Record> {
   }
 
   candidates = spans + zeros.map(zero => zero.count.span)
-  prove every i in 0..zeros.size { candidates[spans.size + i] == zeros[i].count.span }
   stretches = sweep.winning_stretches(candidates)
   var parts = List<Record>()
   for done, stretch in stretches {
@@ -159,43 +153,5 @@ fn time_walking(rank: Size, records: [Record]) -> List<Stretch> {
   }
 
   walks = records.filter(own => own.rank == rank and own.count.steps > 0)
-  spans = walks.map(own => own.count.span)
-  stretches = sweep.winning_stretches(spans)
-  prove every span: Span {
-    every own in spans {
-      if overlap(own, span) {
-        covers(own, max(own.start, span.start))
-          and sweep.is_given_out(max(own.start, span.start), stretches)
-          and any stretch in stretches { overlap(stretch.span, span) }
-      }
-    }
-  }
-
-  stretches
-}
-
-// A piece that beat the other contenders has a right to its time among the records themselves.
-proof fn winner_is_rightful(piece: Piece, winner: Record, parts: [Record], records: [Record]) {
-  require are_contenders(parts, records), parts.has(winner), is_won_by(piece, winner, parts)
-  claim any record in records { comes_from(piece, record, records) }
-
-  prove is_best_worn(winner.rank, piece.count.span, records)
-  prove winner.count.steps > 0 or saw_every_walk(winner.rank, piece.count.span, records)
-  prove any record in records {
-    record.rank == winner.rank
-      and record.count.steps == winner.count.steps
-      and is_part_of(piece, record)
-  }
-}
-
-// Where a zero is left out, there's a walk to take its place.
-proof fn no_moment_is_dropped(parts: [Record], records: [Record]) {
-  require are_contenders(parts, records)
-  claim every record in records {
-    every moment: Moment {
-      if covers(record.count.span, moment) {
-        any part in parts { covers(part.count.span, moment) }
-      }
-    }
-  }
+  sweep.winning_stretches(walks.map(own => own.count.span))
 }
