@@ -134,4 +134,5 @@ what the customer does after that listing. They don't say that a run ever succee
   preference, typed and edited entries and another app's. After each run that succeeds, every entry
   and every total has to match. Where nothing fails, no write may be wasted.
 - **The built program,** on a year of records for every minute (534,000 records and 17,520
-  entries). Entries are sent one at a time, so a first upload takes one round trip for each.
+  entries), then with a year of zeros on top, and under a rate limit. Entries are sent one at a
+  time, so a first upload takes one round trip for each.

@@ -50,6 +50,10 @@ run = upload(total)
 assert run.stderr == f"keeping 0, deleting 0, adding {entry_count}\n", run.stderr
 assert run.stdout.splitlines()[-1] == "2026-12-31   14328  clip 14160, phone 168"
 
+# A watch that spent the year on its charger changes nothing.
+deliver("watch.csv", "watch", ((at, at + 1) for at in range(DAYS * 1440)), 0)
+assert upload(total).stderr == f"keeping {entry_count}, deleting 0, adding 0\n"
+
 deliver("watch.csv", "watch", [(10, 20)], 150)
 total += 50
 assert upload(total).stderr == f"keeping {entry_count - 1}, deleting 1, adding 3\n"
