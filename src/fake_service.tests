@@ -40,6 +40,7 @@ pub shared type FakeService {
   pub calls_per_minute: Int? = none,
   calls_by_minute: Map<Int, Int> = Map(),
   pub turned_away_at: List<Moment> = [],
+  pub times_since_refusal: List<Duration> = [],
   spell: BusySpell? = none,
   calls_before_spell: Int = 0,
   last_id: Int = 0,
@@ -67,6 +68,7 @@ pub fn FakeService.be_busy(edit self, spell: BusySpell?, after: Int = 0) {
   @spell = spell
   @calls_before_spell = @calls + after
   @turned_away_at = []
+  @times_since_refusal = []
 }
 
 pub fn FakeService.store(edit self, entry: Entry) {
@@ -127,8 +129,7 @@ fn FakeService.turn_away(edit self, now: Moment) -> FakeResponse? {
   spell = try @spell
   if @calls <= @calls_before_spell { return none }
 
-  // No call comes sooner than it was asked to.
-  if @turned_away_at.last() is some(last) { expect now - last >= 1s * (spell.retry_after else 0) }
+  if @turned_away_at.last() is some(last) { @times_since_refusal.push(now - last) }
   if now - (@turned_away_at.first() else now) >= 1s * spell.length { return none }
 
   @turned_away_at.push(now)

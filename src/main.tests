@@ -500,6 +500,7 @@ test "whichever call is turned away, a run only gives up once it can't be done i
     Peers.be_busy(spell, after: call)
     writes_due = Peers.writes + 4
     run = upload()
+    expect Peers.times_since_refusal.all(time => time >= 1s * (spell.retry_after else 0))
 
     // The service isn't hammered, and no wait goes far past the two minutes.
     times = Peers.turned_away_at.map(time => (time - Peers.turned_away_at[0]).seconds())
