@@ -272,29 +272,43 @@ pub fn Service.delete(self, upload: Upload) {
   require_done(@request("/customers/{@customer}/entries/{upload.id}", call))
 }
 
-// Fails unless the answer is a 2xx. A call that gets a 429 is tried again for as long as `Patience`
-// lasts. The client retries other failures where that's safe, and soon gives up.
-fn Service.request(self, address: Url, plain_call: web.Request) -> web.Response {
-  // A write that gets a 503 is left unconfirmed, even a delete that could safely be repeated.
-  // The client counts a 507 with a Retry-After as a 503, unless it's listed.
-  statuses: List<u16> = if plain_call.is_write() { [502, 504, 507] } else { [502, 503, 504] }
-  api = web.Client { ..@api, retry: web.Retry { statuses, keep_last_response: true } }
+// Whether it's a POST with nothing that would let the client repeat it.
+spec fn is_plain_post(call: web.Request) -> Bool {
+  call.method == "POST" and call.effect is :by_method and call.headers.is_empty()
+}
 
+// Fails unless the answer is a 2xx. A call that gets a 429 is tried again while `Patience` lasts.
+fn Service.request(self, address: Url, plain_call: web.Request) -> web.Response {
   // Without `truncate_body`, a 429 whose body broke off would lose its Retry-After.
   call = web.Request { ..plain_call, truncate_body: true }
   var patience = Patience()
   loop {
-    invariant call.method != "POST" or call.may_repeat() or nothing_was_done()
+    invariant not is_plain_post(call) or nothing_was_done()
 
-    sent = api.send(address, call)
-    may_try_again = sent is :response(response)
-      and response.status == 429
-      and (call.method != "POST" or response.shows_not_done())
+    sent = @send(address, call)
+    may_try_again = was_turned_away(sent, call)
     return sent.require_success(call) catch e {
       if may_try_again and patience.wait(e.wait()) { continue }
       fail e
     }
   }
+}
+
+// A new entry can't be sent again if the 429 leaves any doubt that it wasn't stored.
+fn was_turned_away(sent: web.SendResult, call: web.Request) -> Bool {
+  sent is :response(response)
+    and response.status == 429
+    and (call.method != "POST" or response.shows_not_done())
+}
+
+// The client retries failures other than a 429 where that's safe, and soon gives up.
+fn Service.send(self, address: Url, call: web.Request) -> web.SendResult {
+  claim if is_plain_post(call) and was_turned_away(result, call) { nothing_was_done() }
+
+  // A write that gets a 503 is left unconfirmed, even a delete that could safely be repeated.
+  // The client counts a 507 with a Retry-After as a 503, unless it's listed.
+  statuses: List<u16> = if call.method == "GET" { [502, 503, 504] } else { [502, 504, 507] }
+  web.Client { ..@api, retry: web.Retry { statuses, keep_last_response: true } }.send(address, call)
 }
 
 // A 202, for one, only says that the work is waiting to be done.
