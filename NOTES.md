@@ -6,7 +6,9 @@ None.
 ## Rules that must always hold
 1. No moment is ever covered by two uploaded entries, even halfway through a repair, after a lost
    reply or a crash, when two runs start at once, or however busy the service is.
-2. The pieces of a divided interval add up to its original whole step count.
+2. The pieces of a divided interval add up to its original whole step count. Steps that
+   `count_once_from` takes off go with the stretches that the row lost, so a row that lost no time
+   keeps every step.
 3. Entries that the customer typed in are never altered.
 4. Each stretch gets its steps from the most preferred device that recorded it while being worn.
 5. An uploaded entry that is still right is neither deleted nor sent again.
@@ -14,6 +16,10 @@ None.
    and the changes that the run made after it.
 7. A row of 0 steps never hides a walk that its device missed altogether.
 8. Without `--delete-missing`, no entry is deleted that has more steps than every row of its record.
+9. Once a run has finished, wherever a row under `count_once_from` uploads any steps, the service
+   has no more during its time than it counted.
+10. `count_once_from` never raises an entry, and never changes an earlier day.
+11. A preview changes nothing on the service, and shows the totals that a real run would leave.
 
 ## Other rules
 - A typed entry wins its whole stretch, and nothing is uploaded for that time. So one that spans a
@@ -30,6 +36,21 @@ None.
   if that would leave it none, or if the clock was put back and it may have ended before then.
 - Records are cut at the customer's midnights. A typed entry that crosses one is divided in the
   printed totals only, and one with no length counts on its day and displaces nothing.
+- `count_once_from` applies to each row whose corrected start is on that day or later, in the
+  customer's time zone. An earlier row isn't lowered, even if it reaches into that day. Anything but
+  a real date in the form 2027-01-05, even null, stops the run before any call.
+- Such a row's allowance is its count, less the steps that all other entries have during its time,
+  and never below 0. Those are typed entries, other apps' and any other row's, its own device's
+  included. One that's partly inside counts by its share of time, rounded as at any cut, and one
+  with no length counts nothing.
+- Rows are settled best first, in the order that decides overlaps, so another row's entries count as
+  they'll be uploaded. Who wins each stretch, and when a device isn't worn, go by the rows as
+  recorded.
+- Pieces that fit their row's allowance stay as they are. Otherwise it's divided among them in time
+  order, in proportion to their steps, with the running count rounded down. Their times stay the
+  same, and the time of one that's lowered to 0 goes to nobody else.
+- Adding, moving or removing `count_once_from` is an ordinary repair, as is a late row or typed
+  entry that changes an allowance. None of them needs `--delete-missing`.
 - A piece with no steps isn't uploaded, and a day or a source with none isn't printed.
 - Times have to be in the years 1 to 9998. A record in the future is uploaded like any other.
 - Every file in records/ is read, unless its name begins with a dot. One bad header, bad row or
@@ -37,6 +58,11 @@ None.
 - An entry's record counts as missing unless some row has its device, its start as the device wrote
   it, and at least the entry's steps.
 - A second run for the same folder waits for the first.
+- A preview prints a line for each day whose total would change, in order, with 0 for a side that
+  has no steps. Its present figure counts every listed entry, second copies included, and divides
+  any that crosses a midnight as a typed one is.
+- A preview waits for another run and for unconfirmed calls, is refused for missing records unless
+  it's given `--delete-missing`, and fails as a real run would.
 - A call that gets a 429, in a listing too, is tried again after a wait that doubles from 100 ms up
   to 10 s, or as long as Retry-After asks if that's longer. The run gives up once that call has been
   turned away for over two minutes, or is asked to wait past that.
