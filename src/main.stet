@@ -1,4 +1,4 @@
-// upload-steps [--delete-missing] [--settle-time 60s] FOLDER
+// upload-steps [--preview] [--delete-missing] [--settle-time 60s] FOLDER
 //
 // Uploads the records in a customer's folder as one timeline, and prints the daily totals.
 // STEPS_URL says where the service is, and STEPS_TOKEN is its token.
@@ -13,13 +13,15 @@ import ./turn
 // Nothing is changed on the service except by carrying out a plan.
 claim never uses network except [service.connect, service.Service.list, repair.Plan.carry_out]
 
-// So the claims of `try_upload` cover every call to the service, and every change to the marker.
-claim never uses network except [service.connect, sync.try_upload]
-claim never uses files except [turn.wait_for, history.read, sync.try_upload]
+// So the claims of `try_upload` and `preview` cover every call to the service, and every change to
+// the marker.
+claim never uses network except [service.connect, sync.try_upload, sync.preview]
+claim never uses files except [turn.wait_for, history.read, sync.try_upload, sync.preview]
 
 // Uploads a customer's step records as one timeline, and repairs earlier uploads.
 data Options {
   folder: cli.File,               // has customer.json and records/
+  preview: Bool,                  // change nothing, and print the days whose totals would change
   delete_missing: Bool,           // delete the entries whose records are gone or have fewer steps
   settle_time: SettleTime = 60s,  // how long after it's sent a call may still take effect
 }
@@ -47,11 +49,32 @@ fn run(options: Options) {
     turn.wait_for returned _ and our_turn.settle_time == options.settle_time
   }
 
-  // What's printed is what a finished upload of the folder returned, and success means that it was.
-  claim before io.write_stdout(text) { last sync.upload returned totals and text == totals.bytes }
+  claim before sync.preview(_, _, our_turn, _) {
+    turn.wait_for returned _ and our_turn.settle_time == options.settle_time
+  }
+
+  // A preview changes nothing on the service.
+  claim if options.preview { repair.Plan.carry_out never called }
+
+  // What's printed is what a finished upload or preview of the folder returned, and success means
+  // that it was.
+  claim before io.write_stdout(text) {
+    if options.preview {
+      last sync.preview returned changes and text == changes.bytes
+    } else {
+      last sync.upload returned totals and text == totals.bytes
+    }
+  }
+
   claim if succeeds { io.write_stdout returned _ }
   claim never uses Stdout except [io.write_stdout]
   claim before sync.upload(_, known, _, delete_missing) {
+    last history.read returned read
+      and identical(known, read)
+      and delete_missing == options.delete_missing
+  }
+
+  claim before sync.preview(_, known, _, delete_missing) {
     last history.read returned read
       and identical(known, read)
       and delete_missing == options.delete_missing
@@ -65,7 +88,11 @@ fn run(options: Options) {
   // Reading only now keeps a run that had to wait from undoing a newer one's work.
   known = history.read(folder) catch e { fail Trouble.bad_input.because("{e}") }
   remote = service.connect(known.customer.id) catch e { fail Trouble.bad_setting.because("{e}") }
-  totals = sync.upload(remote, known, our_turn, options.delete_missing) catch e {
+  totals = (if options.preview {
+    sync.preview(remote, known, our_turn, options.delete_missing)
+  } else {
+    sync.upload(remote, known, our_turn, options.delete_missing)
+  }) catch e {
     fail match e {
       sync.MissingRecord(missing) =>
         Trouble.bad_input.because("{missing}. Put it back, or pass --delete-missing")

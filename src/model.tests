@@ -216,8 +216,8 @@ fn label(entry: Entry) -> Text {
   if entry.origin == "manual" { "typed in" } else { "via {entry.origin}" }
 }
 
-// The totals of these entries, as the command should print them.
-pub fn Model.report(self, entries: [Entry]) -> Text {
+// The steps of these entries, by day and by label.
+fn Model.days(self, entries: [Entry]) -> Map<Text, Map<Text, Int>> {
   var days = Map<Text, Map<Text, Int>>()
   for at in first_tick..end_tick {
     for entry in entries {
@@ -229,12 +229,31 @@ pub fn Model.report(self, entries: [Entry]) -> Text {
     }
   }
 
+  days
+}
+
+// The totals of these entries, as the command should print them.
+pub fn Model.report(self, entries: [Entry]) -> Text {
   var report = ""
-  for date, sources in days {
+  for date, sources in @days(entries) {
     listed = sources.entry_list().sorted_by(source => (-source.value, source.key[..]))
     total = "{sources.values().sum()}".pad_start(7)
     report += "{date} {total}  {listed.map(source => "{source.key} {source.value}").join(", ")}\n"
   }
 
   report
+}
+
+// What a preview should print, if a run would leave the service with the entries in `after`.
+pub fn Model.changes(self, before: [Entry], after: [Entry]) -> Text {
+  var changes = ""
+  for date in ["2027-01-04", "2027-01-05"] {
+    from = "{@days(before).get(date).map(day => day.values().sum()) else 0}"
+    to = "{@days(after).get(date).map(day => day.values().sum()) else 0}"
+    if from != to {
+      changes += "{date} {from.pad_start(7)} -> {to.pad_start(7)}\n"
+    }
+  }
+
+  changes
 }

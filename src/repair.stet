@@ -108,6 +108,10 @@ pub fn Plan.new(uploads: [Upload], wanted: [Piece]) -> Plan {
 
 pub fn Plan.change_count(self) -> Int { @stale.size + @missing.size }
 
+pub fn Plan.summary(self) -> LogLine {
+  "keeping {@kept.size}, deleting {@stale.size}, adding {@missing.size}"
+}
+
 // Works forward in time, and deletes each stale entry as late as it can, so a repair that's cut
 // short leaves only a small hole. It stops at the first call that isn't confirmed.
 pub fn Plan.carry_out(self, remote: Service) {

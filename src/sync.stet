@@ -9,8 +9,8 @@ import ./timeline { Piece, Record, Source }
 import ./totals
 import ./turn { Turn }
 
-// `report` has the totals of what the service holds once the plan has been carried out.
-data Survey { plan: Plan, report: Text }
+// What the service holds, the uploads that it should have, and how to get there.
+data Survey { holdings: Holdings, wanted: List<Piece>, plan: Plan }
 
 pub table Lack  | message: LogLine {
   no_row        | "was uploaded, but isn't in records/"
@@ -125,10 +125,29 @@ fn survey(remote: Service, known: History, delete_missing: Bool) -> Survey {
   if not delete_missing { require_sources(holdings.uploads, known.records) }
 
   wanted = timeline_for(known, holdings)
-  Survey {
-    plan: Plan(holdings.uploads, wanted),
-    report: totals.report(wanted, holdings.others, known.customer.home),
+  plan = Plan(holdings.uploads, wanted)
+  Survey { holdings, wanted, plan }
+}
+
+// Returns the days whose totals `upload` would change.
+pub fn preview(remote: Service, known: History, our_turn: Turn, delete_missing: Bool) -> Text {
+  claim never uses network except [Service.list]
+
+  // Earlier calls are waited out before the listing, and only then does their marker go.
+  claim before Service.list(_) { our_turn.has_settled() }
+  claim never uses files except [io.exists, io.remove]
+  claim before io.remove(_, _) { our_turn.has_settled() }
+
+  // It shows the same timeline that `try_upload` would bring the service to.
+  claim if succeeds {
+    last Service.list(_) returned holdings
+      and result == totals.changes(timeline_for(known, holdings), holdings, known.customer.home)
   }
+
+  our_turn.settle()
+  found = survey(remote, known, delete_missing)
+  Log.line(found.plan.summary())
+  totals.changes(found.wanted, found.holdings, known.customer.home)
 }
 
 spec fn is_left_alone(upload: Upload) -> Bool {
@@ -239,9 +258,11 @@ fn try_upload(
   }
 
   our_turn.settle()
-  Survey { plan, report } = survey(remote, known, delete_missing)
+  found = survey(remote, known, delete_missing)
+  plan = found.plan
+  report = totals.report(found.wanted, found.holdings.others, known.customer.home)
   progress.note(plan.change_count())
-  Log.line("keeping {plan.kept.size}, deleting {plan.stale.size}, adding {plan.missing.size}")
+  Log.line(plan.summary())
   if plan.change_count() == 0 { return report }
 
   our_turn.write(() => plan.carry_out(remote)) catch error.Error(e) {

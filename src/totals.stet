@@ -3,7 +3,7 @@ import printf
 import time
 import zone { Zone }
 import ./calendar
-import ./service { OtherEntry }
+import ./service { Holdings, OtherEntry }
 import ./spans { Count, Instant, Steps }
 import ./timeline { Piece }
 
@@ -46,13 +46,23 @@ fn Totals.add(edit self, start: Instant, contributor: Contributor, steps: Steps)
   day.get_or_insert(contributor, 0) += steps
 }
 
-// One that crosses midnight is divided as a record is.
-fn Totals.add_other(edit self, entry: OtherEntry) {
-  span = entry.span() else return @add(entry.start, :origin(entry.origin), entry.steps)
-  for part in calendar.cut_at_midnights(span, @home) {
-    @add(part.start, :origin(entry.origin), Count { span, steps: entry.steps }.share(part))
+// An entry that crosses midnight is divided as a record is.
+fn Totals.add_divided(edit self, count: Count, contributor: Contributor) {
+  for part in calendar.cut_at_midnights(count.span, @home) {
+    @add(part.start, contributor, count.share(part))
   }
 }
+
+fn Totals.add_other(edit self, entry: OtherEntry) {
+  span = entry.span() else return @add(entry.start, :origin(entry.origin), entry.steps)
+  @add_divided(Count { span, steps: entry.steps }, :origin(entry.origin))
+}
+
+fn Totals.on(self, date: time.Date) -> i128 {
+  @by_day.get(date).map(day => day.values().sum()) else 0
+}
+
+fn column(total: i128) -> Text { "{total}".pad_start(7) }
 
 spec fn device_steps(pieces: [Piece], date: time.Date, name: Text, home: Zone) -> Int {
   newest = pieces.last() else return 0
@@ -88,8 +98,25 @@ pub fn report(pieces: [Piece], others: [OtherEntry], home: Zone) -> Text {
       .map((contributor, steps) => (steps, contributor.label()))
       .sorted_by(((steps, label)) => (-steps, label[..]))
       .map(((steps, label)) => "{printf.replace_control_chars(label)} {steps}")
-    total = "{day.value.values().sum()}"
-    lines += "{day.key} {total.pad_start(7)}  {sources.join(", ")}\n"
+    lines += "{day.key} {column(totals.on(day.key))}  {sources.join(", ")}\n"
+  }
+
+  lines
+}
+
+// Has a line for each day whose total would change if the pieces replaced the listed uploads.
+pub fn changes(pieces: [Piece], holdings: Holdings, home: Zone) -> Text {
+  // An upload can cross midnight too, if the customer has changed their time zone since.
+  var present = add_up([], holdings.others, home)
+  for upload in holdings.uploads {
+    present.add_divided(upload.piece.count, :device(upload.piece.source.device))
+  }
+
+  planned = add_up(pieces, holdings.others, home)
+  var lines = ""
+  for date in Set.of(present.by_day.keys() + planned.by_day.keys()).keys().sorted() {
+    (before, after) = (present.on(date), planned.on(date))
+    if before != after { lines += "{date} {column(before)} -> {column(after)}\n" }
   }
 
   lines
