@@ -58,6 +58,13 @@ pub spec fn Count.share_between(self, start: Instant, end: Instant) -> Int {
   if @span.start <= start < end <= @span.end { @share(Span { start, end }) } else { 0 }
 }
 
+// The steps that fall in another span, which may have all, some or none of this one's time.
+pub fn Count.share_during(self, other: Span) -> Steps {
+  if other.contains(@span) { return @steps }
+  (start, end) = (max(@span.start, other.start), min(@span.end, other.end))
+  if start < end { @share(Span { start, end }) } else { 0 }
+}
+
 // One cut loses no step, and with no cut the share is the whole.
 pub proof fn shares_join(count: Count, start: Instant, cut: Instant, end: Instant) {
   require count.span.start <= start <= cut <= end <= count.span.end
