@@ -26,7 +26,8 @@ The second run prints this, with the first line on standard error:
 Keep just one folder for each customer. [example/ann](example/ann) is a sample.
 - **customer.json** has the customer's id at the service, their time zone, and their devices with
   the most preferred first. A clock offset says how many seconds ahead a device's clock was, from
-  `since` by that clock, or else from the beginning. A slow clock's is negative.
+  `since` by that clock, or else from the beginning. A slow clock's is negative. It may also have
+  `"count_once_from": "2027-01-05"`, which is described below.
 - **records/** has every CSV file that has arrived, old ones included. The columns are `device`,
   `start`, `end` and `steps`, and times are RFC 3339, by the device's clock. Write a file under a
   name that begins with a dot, and rename it once it's whole.
@@ -42,16 +43,26 @@ Keep just one folder for each customer. [example/ann](example/ann) is a sample.
 The exit code is 0 when the service is up to date or a preview has been printed, 1 for a problem
 with the folder, 2 for a wrong option or environment variable, 3 if the upload isn't finished, and 4
 if the totals couldn't be printed. It's always safe to run it again. Until an unfinished repair is
-finished, some steps may be missing.
+finished, some steps may be missing, or a walk may still be counted twice.
 A busy service is waited for, up to about two minutes for each call that it turns away with a 429.
 
+## Counting a walk once
+Say that a watch counts 2,000 for 08:00–08:20, and a phone counts the same walk as 2,100 for
+08:00–09:00. The phone's count is spread over its hour, so 3,400 are uploaded. With
+`count_once_from`, a row that starts on that day or later uploads at most its count less what other
+entries have during its time. Here the phone uploads 100, which makes 2,100. [NOTES.md](NOTES.md) has
+the exact rules. Adding, moving or removing the setting rewrites history, so try `--preview` first.
+
 ## Limits
+- Under `count_once_from`, two different walks within one row's time, each seen by just one device,
+  are taken for the same walk.
 - A record can't be longer than 7 days (168 hours) once its clock is corrected, even with no steps.
   Such a row stops the run before anything is sent. Typed entries and other apps' may be any length.
 - A device's rows of 0 steps give way to a walk that it missed altogether, as a watch on its charger
   does. So steps that a phone imagines in a car can count, even though the watch was worn.
 - A drop in a record's count can go unnoticed if the record was uploaded in pieces, as it is across
-  midnight or around a better device's walk. Each entry is compared with the rows by itself.
+  midnight or around a better device's walk, or if `count_once_from` lowered it. Each entry is
+  compared with the rows by itself.
 - A clock that's put back shows some times twice, and a row doesn't say which it means. Rows in the
   repeated time get the same offset, so where they overlap, only one counts. A row whose end is
   before its start stops the run.

@@ -1,12 +1,26 @@
 // Counts a walk once, by lowering a row's steps to what other entries don't have during its time.
-import ./spans { Count, Instant, Span, Steps }
+import ./spans { Count, Instant, Span, Steps, overlap }
 
 // Some time that a row won, with its steps. `row` is a position in a list that has the best first.
 pub data Part { row: Size, count: Count }
 
-// Lowers the parts of each row that starts at `from` or later. The parts are in order of time, and
-// `others` are the entries that aren't ours.
+// Whether the parts are in order of time, and each is in its own row's time and in no better row's.
+pub spec fn are_rightly_won(parts: [Part], rows: [Count]) -> Bool {
+  (every j in 0..parts.size {
+    every i in 0..j { parts[i].count.span.end <= parts[j].count.span.start }
+  })
+    and every part in parts {
+      part.row < rows.size
+        and rows[part.row].span.contains(part.count.span)
+        and every better in 0..part.row { not overlap(rows[better].span, part.count.span) }
+    }
+}
+
+// Lowers the parts of each row that starts at `from` or later. `others` are the entries that aren't
+// ours.
 pub fn settle(edit parts: List<Part>, rows: [Count], others: [Count], from: Moment) {
+  proved require are_rightly_won(parts, rows)
+
   lookup = Lookup(others)
   uploading = Set.of(parts.filter(part => part.count.steps > 0).map(part => part.row))
 

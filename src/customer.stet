@@ -1,5 +1,6 @@
 // What's known of a customer: their time zone, their devices and those devices' clocks.
 import json { Json }
+import time
 import tzdata
 import web
 import zone { Zone }
@@ -9,6 +10,8 @@ pub type Id = Text where web.path_safe(it) == it, "can't be used in an address"
 
 type DeviceName = Text where not it.is_blank(), "can't be blank"
 
+type RealDate = time.Date where it.year >= 1, "there's no year 0"
+
 // From `since` on, by the device's own clock, that clock was this far ahead. With no `since`, the
 // offset holds from the beginning.
 pub data ClockOffset { since: Moment? = none, seconds_ahead: Int }
@@ -16,12 +19,14 @@ pub data ClockOffset { since: Moment? = none, seconds_ahead: Int }
 pub data Device { name: DeviceName, clock_offsets: List<ClockOffset> = [] }
   where clock_offsets.map(offset => offset.beginning()).is_sorted()
 
-// The most preferred device comes first.
-pub data Customer { id: Id, home: Zone, devices: List<Device> }
+// The most preferred device comes first. `count_once_from` is when that day begins at home.
+pub data Customer { id: Id, home: Zone, devices: List<Device>, count_once_from: Moment? }
 
 // What customer.json says. A device's offsets may be in any order there.
-data Profile is Json { id: Id, time_zone: Text, devices: List<DeviceProfile> }
+data Profile { id: Id, time_zone: Text, devices: List<DeviceProfile>, count_once_from: RealDate? }
 data DeviceProfile { name: DeviceName, clock_offsets: List<ClockOffset> = [] }
+
+Profile is Json { null_is_none = false }
 
 pub type Problem = unknown_zone(Text) | repeated_device(Text) | conflicting_offsets(Text)
 
@@ -53,7 +58,8 @@ pub fn parse(contents: [u8]) -> Customer {
     clock_offsets: device.clock_offsets.sorted_by(offset => offset.beginning()),
   })
 
-  Customer { id: profile.id, home, devices }
+  count_once_from = profile.count_once_from.map(date => home.start_of_day(date))
+  Customer { id: profile.id, home, devices, count_once_from }
 }
 
 fn ClockOffset.beginning(self) -> Int { @since?.micros() else Int.min_value() }

@@ -27,8 +27,12 @@ pub type Upload { pub readonly id: EntryId, pub readonly piece: Piece }
 // An entry that the customer typed in, or that another app sent. It may have no length.
 pub data OtherEntry { origin: Text, start: Instant, end: Instant, steps: Steps } where start <= end
 
-pub fn OtherEntry.span(self) -> Span? {
-  if @start < @end { Span { start: @start, end: @end } } else { none }
+pub fn OtherEntry.count(self) -> Count? {
+  if @start < @end {
+    Count { span: Span { start: @start, end: @end }, steps: @steps }
+  } else {
+    none
+  }
 }
 
 pub data Holdings { uploads: List<Upload> = [], others: List<OtherEntry> = [] }

@@ -80,11 +80,13 @@ fn timeline_for(known: History, holdings: Holdings) -> List<Piece> {
   }
 
   claim every piece in result {
-    any record in known.records { timeline.comes_from(piece, record, known.records) }
+    any record in known.records {
+      timeline.comes_from(piece, record, known.records, known.customer.count_once_from)
+    }
   }
 
-  reserved = holdings.others.filter_map(entry => entry.span())
-  timeline.build(known.records, reserved, known.customer.home)
+  others = holdings.others.filter_map(entry => entry.count())
+  timeline.build(known.records, others, known.customer.home, known.customer.count_once_from)
 }
 
 fn survey(remote: Service, known: History, delete_missing: Bool) -> Survey {

@@ -2,6 +2,7 @@
 part timeline_sums, timeline_wear
 
 import zone { Zone }
+import ./allowance { Part }
 import ./calendar
 import ./spans { Count, Instant, Span, covers, overlap }
 import ./sweep { Stretch }
@@ -19,10 +20,20 @@ pub data Record { source: Source, rank: Size, count: Count }
 // A part of a record, which lies within one of the customer's days.
 pub data Piece { source: Source, count: Count }
 
-spec fn is_part_of(piece: Piece, record: Record) -> Bool {
+// Whether the record is under the customer's `count_once_from`, whose day begins at `from`.
+spec fn counts_once(record: Record, from: Moment?) -> Bool {
+  from is some(start) and start <= record.count.span.start
+}
+
+// Whether the piece has its share of the record. Under the setting it may have less, but no more.
+spec fn is_part_of(piece: Piece, record: Record, from: Moment?) -> Bool {
   piece.source == record.source
     and record.count.span.contains(piece.count.span)
-    and piece.count.steps == record.count.share(piece.count.span)
+    and if counts_once(record, from) {
+      piece.count.steps <= record.count.share(piece.count.span)
+    } else {
+      piece.count.steps == record.count.share(piece.count.span)
+    }
 }
 
 // Whether a more preferred device only recorded any of the span as zeros, while it wasn't worn.
@@ -45,10 +56,10 @@ spec fn saw_every_walk(rank: Int, span: Span, records: [Record]) -> Bool {
   }
 }
 
-// Whether the piece has its share of the record, and the record has a right to that time. A row of
+// Whether the piece is part of the record, and the record has a right to that time. A row of
 // 0 steps never hides a walk that its device missed altogether, or one of its own.
-pub spec fn comes_from(piece: Piece, record: Record, records: [Record]) -> Bool {
-  is_part_of(piece, record)
+pub spec fn comes_from(piece: Piece, record: Record, records: [Record], from: Moment?) -> Bool {
+  is_part_of(piece, record, from)
     and is_best_worn(record.rank, piece.count.span, records)
     and (record.count.steps > 0 or saw_every_walk(record.rank, piece.count.span, records))
 }
@@ -63,101 +74,91 @@ pub spec fn is_in_a_piece(moment: Moment, pieces: [Piece]) -> Bool {
   any piece in pieces { covers(piece.count.span, moment) }
 }
 
-// `reserved` is the time that's counted already, by entries that aren't ours to change.
-pub fn build(records: [Record], reserved: [Span], home: Zone) -> List<Piece> {
+// `others` are the entries that aren't ours to change, whose time is counted already. A record that
+// starts at `from` or later only adds the steps that other entries don't have during its time.
+pub fn build(records: [Record], others: [Count], home: Zone, from: Moment?) -> List<Piece> {
   claim are_in_order(result)
   claim every piece in result { calendar.is_within_a_day(piece.count.span, home) }
   claim every piece in result {
-    any record in records { comes_from(piece, record, records) }
+    any record in records { comes_from(piece, record, records, from) }
   }
 
   claim every piece in result {
-    every span in reserved { not overlap(span, piece.count.span) }
+    every other in others { not overlap(other.span, piece.count.span) }
   }
 
   // No recorded moment is left out.
   claim every record in records {
     every moment: Moment {
       if covers(record.count.span, moment) {
-        is_in_a_piece(moment, result) or any span in reserved { covers(span, moment) }
+        is_in_a_piece(moment, result) or any other in others { covers(other.span, moment) }
       }
     }
   }
 
-  compete(contenders(records), reserved, home)
+  ranked = best_first(contenders(records))
+  rows = ranked.map(record => record.count)
+  var parts = compete(rows, others.map(other => other.span), home)
+  if from is some(start) { allowance.settle(edit parts, rows, others, start) }
+  parts.map(part => Piece { source: ranked[part.row].source, count: part.count })
 }
 
-// Whether the piece has its share of the record, and overlaps no record of a more preferred device.
-// A zero's doesn't overlap its own device's steps either.
-spec fn is_won_by(piece: Piece, record: Record, records: [Record]) -> Bool {
-  is_part_of(piece, record) and every rival in records {
-    if (rival.rank, rival.count.steps == 0) < (record.rank, record.count.steps == 0) {
-      not overlap(rival.count.span, piece.count.span)
-    }
-  }
+spec fn is_in_a_part(moment: Moment, parts: [Part]) -> Bool {
+  any part in parts { covers(part.count.span, moment) }
 }
 
-// Gives each moment that isn't reserved to the best record that has it.
-fn compete(take records: List<Record>, reserved: [Span], home: Zone) -> List<Piece> {
-  claim are_in_order(result)
-  claim every piece in result { calendar.is_within_a_day(piece.count.span, home) }
-  claim every piece in result {
-    any record in old records { is_won_by(piece, record, old records) }
+// Gives each moment that isn't reserved to the first of the rows that has it.
+fn compete(rows: [Count], reserved: [Span], home: Zone) -> List<Part> {
+  claim allowance.are_rightly_won(result, rows)
+  claim every part in result { part.count.steps == rows[part.row].share(part.count.span) }
+  claim every part in result { calendar.is_within_a_day(part.count.span, home) }
+  claim every part in result {
+    every span in reserved { not overlap(span, part.count.span) }
   }
 
-  claim every piece in result {
-    every span in reserved { not overlap(span, piece.count.span) }
-  }
-
-  claim every record in old records {
+  claim every row in rows {
     every moment: Moment {
-      if covers(record.count.span, moment) {
-        is_in_a_piece(moment, result) or any span in reserved { covers(span, moment) }
+      if covers(row.span, moment) {
+        is_in_a_part(moment, result) or any span in reserved { covers(span, moment) }
       }
     }
   }
 
-  ranked = best_first(records)
-  candidates = reserved + ranked.map(record => record.count.span)
-  prove every i in 0..ranked.size { candidates[reserved.size + i] == ranked[i].count.span }
+  candidates = reserved + rows.map(row => row.span)
+  prove every i in 0..rows.size { candidates[reserved.size + i] == rows[i].span }
   stretches = sweep.winning_stretches(candidates)
 
-  var pieces = List<Piece>()
+  var parts = List<Part>()
   for done, stretch in stretches {
-    invariant are_in_order(pieces)
-    invariant every piece in pieces {
-      done > 0 and piece.count.span.end <= stretches[done - 1].span.end
+    invariant allowance.are_rightly_won(parts, rows)
+    invariant every part in parts {
+      done > 0 and part.count.span.end <= stretches[done - 1].span.end
     }
 
     invariant every i in 0..done {
       every moment: Moment {
         if stretches[i].winner >= reserved.size and covers(stretches[i].span, moment) {
-          is_in_a_piece(moment, pieces)
+          is_in_a_part(moment, parts)
         }
       }
     }
 
     if stretch.winner < reserved.size { continue }
-    add_pieces(edit pieces, ranked[stretch.winner - reserved.size], stretch.span, home)
+    add_parts(edit parts, rows, stretch.winner - reserved.size, stretch.span, home)
   }
 
-  pieces
+  parts
 }
 
-fn add_pieces(edit pieces: List<Piece>, record: Record, stretch: Span, home: Zone) {
-  require record.count.span.contains(stretch)
+fn add_parts(edit parts: List<Part>, rows: [Count], row: Size, stretch: Span, home: Zone) {
+  require row < rows.size, rows[row].span.contains(stretch)
   claim every moment: Moment {
-    if is_in_a_piece(moment, old pieces) or covers(stretch, moment) {
-      is_in_a_piece(moment, pieces)
-    }
+    if is_in_a_part(moment, old parts) or covers(stretch, moment) { is_in_a_part(moment, parts) }
   }
 
-  parts = calendar.cut_at_midnights(stretch, home)
-  proof spans.tiles_leave_no_gap(parts, stretch)
-  pieces += parts.map(span => Piece {
-    source: record.source,
-    count: Count { span, steps: record.count.share(span) },
-  })
+  days = calendar.cut_at_midnights(stretch, home)
+  proof spans.tiles_leave_no_gap(days, stretch)
+  parts += days.map(span => Part { row, count: Count { span, steps: rows[row].share(span) } })
 }
 
 // Among one device's records, steps beat a zero. Otherwise a longer one or a higher count is taken

@@ -9,7 +9,8 @@ fn Device.recorded(self, start: Int, end: Int, steps: Steps) -> Record {
 }
 
 fn timeline(records: [Record], reserved: [Span] = []) -> List<(Text, Count)> {
-  build(records, reserved, Zone.new_utc()).map(piece => (piece.source.device, piece.count))
+  others = reserved.map(span => Count { span, steps: 0 })
+  build(records, others, Zone.new_utc(), none).map(piece => (piece.source.device, piece.count))
 }
 
 test "the preferred device gets its stretch, and the other keeps its share of the rest" {

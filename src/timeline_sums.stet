@@ -1,18 +1,26 @@
 // Proves that the pieces which `build` returns add up to their records' step counts.
 part of timeline
 
-spec fn steps_kept(record: Record, pieces: [Piece]) -> Int {
-  pieces.sum(piece => if is_part_of(piece, record) { piece.count.steps } else { 0 })
+spec fn steps_kept(record: Record, from: Moment?, pieces: [Piece]) -> Int {
+  pieces.sum(piece => if is_part_of(piece, record, from) { piece.count.steps } else { 0 })
+}
+
+spec fn steps_taken_off(record: Record, from: Moment?, pieces: [Piece]) -> Int {
+  pieces.sum(piece => if is_part_of(piece, record, from) {
+    record.count.share(piece.count.span) - piece.count.steps
+  } else {
+    0
+  })
 }
 
 // The record's shares of the gaps around its pieces, as far as `until`.
-spec fn steps_displaced(record: Record, pieces: [Piece], until: Instant) -> Int {
+spec fn steps_displaced(record: Record, from: Moment?, pieces: [Piece], until: Instant) -> Int {
   claim result >= 0
 
   newest = pieces.last() else return record.count.share_between(record.count.span.start, until)
   earlier = pieces[..pieces.size - 1]
-  if not is_part_of(newest, record) { return steps_displaced(record, earlier, until) }
-  steps_displaced(record, earlier, newest.count.span.start)
+  if not is_part_of(newest, record, from) { return steps_displaced(record, from, earlier, until) }
+  steps_displaced(record, from, earlier, newest.count.span.start)
     + record.count.share_between(newest.count.span.end, until)
 }
 
@@ -26,42 +34,48 @@ spec fn challenges(rival: Record, record: Record, records: [Record]) -> Bool {
   }
 }
 
-// Whether no reserved time overlaps the record, and no other record that challenges it.
-spec fn is_unchallenged(record: Record, records: [Record], reserved: [Span]) -> Bool {
-  (every span in reserved { not overlap(span, record.count.span) }) and every rival in records {
-    rival == record
-      or not challenges(rival, record, records)
-      or not overlap(rival.count.span, record.count.span)
-  }
+// Whether no other entry overlaps the record, and no other record that challenges it.
+spec fn is_unchallenged(record: Record, records: [Record], others: [Count]) -> Bool {
+  (every other in others { not overlap(other.span, record.count.span) })
+    and every rival in records {
+      rival == record
+        or not challenges(rival, record, records)
+        or not overlap(rival.count.span, record.count.span)
+    }
 }
 
-// A record's pieces, and its shares of the stretches that it lost, add up to its whole count.
+// A record's pieces, its shares of the stretches that it lost, and the steps that the setting took
+// off to go with those, add up to its whole count.
 pub proof fn no_step_is_lost_or_gained(
   records: [Record],
-  reserved: [Span],
+  others: [Count],
   home: Zone,
+  from: Moment?,
   record: Record,
 ) {
   require records.has(record)
-  claim if build(records, reserved, home) returns pieces {
-    steps_kept(record, pieces) + steps_displaced(record, pieces, record.count.span.end)
+  claim if build(records, others, home, from) returns pieces {
+    steps_kept(record, from, pieces)
+        + steps_taken_off(record, from, pieces)
+        + steps_displaced(record, from, pieces, record.count.span.end)
       == record.count.steps
   }
 
-  if build(records, reserved, home) returns pieces {
-    sums_agree(record, pieces, record.count.span.end)
+  if build(records, others, home, from) returns pieces {
+    sums_agree(record, from, pieces, record.count.span.end)
   }
 }
 
 // If it lost none, the timeline has exactly its count over its time, however often that was cut.
 pub proof fn a_winner_keeps_every_step(
   records: [Record],
-  reserved: [Span],
+  others: [Count],
   home: Zone,
+  from: Moment?,
   record: Record,
 ) {
-  require records.has(record), is_unchallenged(record, records, reserved)
-  claim if build(records, reserved, home) returns pieces {
+  require records.has(record), is_unchallenged(record, records, others)
+  claim if build(records, others, home, from) returns pieces {
     pieces.sum(piece => if overlap(piece.count.span, record.count.span) {
       piece.count.steps
     } else {
@@ -69,59 +83,61 @@ pub proof fn a_winner_keeps_every_step(
     }) == record.count.steps
   }
 
-  if build(records, reserved, home) returns pieces {
+  if build(records, others, home, from) returns pieces {
     prove every piece in pieces {
-      overlap(piece.count.span, record.count.span) == is_part_of(piece, record)
+      overlap(piece.count.span, record.count.span) == is_part_of(piece, record, from)
     }
 
-    no_step_is_lost_or_gained(records, reserved, home, record)
-    nothing_is_displaced(record, pieces, record.count.span.end)
+    no_step_is_lost_or_gained(records, others, home, from, record)
+    nothing_is_displaced(record, from, pieces, record.count.span.end)
   }
 }
 
-spec fn has_no_part_after(record: Record, pieces: [Piece], until: Instant) -> Bool {
+spec fn has_no_part_after(record: Record, from: Moment?, pieces: [Piece], until: Instant) -> Bool {
   record.count.span.start <= until <= record.count.span.end and every piece in pieces {
-    if is_part_of(piece, record) { piece.count.span.end <= until }
+    if is_part_of(piece, record, from) { piece.count.span.end <= until }
   }
 }
 
-proof fn sums_agree(record: Record, pieces: [Piece], until: Instant) {
-  require are_in_order(pieces), has_no_part_after(record, pieces, until)
-  claim steps_kept(record, pieces) + steps_displaced(record, pieces, until)
+proof fn sums_agree(record: Record, from: Moment?, pieces: [Piece], until: Instant) {
+  require are_in_order(pieces), has_no_part_after(record, from, pieces, until)
+  claim steps_kept(record, from, pieces)
+      + steps_taken_off(record, from, pieces)
+      + steps_displaced(record, from, pieces, until)
     == record.count.share_between(record.count.span.start, until)
 
   if pieces.last() is some(newest) {
     earlier = pieces[..pieces.size - 1]
-    if is_part_of(newest, record) {
+    if is_part_of(newest, record, from) {
       span = newest.count.span
-      sums_agree(record, earlier, span.start)
+      sums_agree(record, from, earlier, span.start)
       spans.shares_join(record.count, record.count.span.start, span.start, span.end)
       spans.shares_join(record.count, record.count.span.start, span.end, until)
     } else {
-      sums_agree(record, earlier, until)
+      sums_agree(record, from, earlier, until)
     }
   }
 }
 
-proof fn nothing_is_displaced(record: Record, pieces: [Piece], until: Instant) {
-  require are_in_order(pieces), has_no_part_after(record, pieces, until)
+proof fn nothing_is_displaced(record: Record, from: Moment?, pieces: [Piece], until: Instant) {
+  require are_in_order(pieces), has_no_part_after(record, from, pieces, until)
   require every moment: Moment {
     if record.count.span.start <= moment < until {
       any piece in pieces {
-        is_part_of(piece, record) and covers(piece.count.span, moment)
+        is_part_of(piece, record, from) and covers(piece.count.span, moment)
       }
     }
   }
 
-  claim steps_displaced(record, pieces, until) == 0
+  claim steps_displaced(record, from, pieces, until) == 0
 
   if pieces.last() is some(newest) {
     earlier = pieces[..pieces.size - 1]
-    if is_part_of(newest, record) {
+    if is_part_of(newest, record, from) {
       prove newest.count.span.end == until
-      nothing_is_displaced(record, earlier, newest.count.span.start)
+      nothing_is_displaced(record, from, earlier, newest.count.span.start)
     } else {
-      nothing_is_displaced(record, earlier, until)
+      nothing_is_displaced(record, from, earlier, until)
     }
   }
 }

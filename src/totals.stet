@@ -54,8 +54,8 @@ fn Totals.add_divided(edit self, count: Count, contributor: Contributor) {
 }
 
 fn Totals.add_other(edit self, entry: OtherEntry) {
-  span = entry.span() else return @add(entry.start, :origin(entry.origin), entry.steps)
-  @add_divided(Count { span, steps: entry.steps }, :origin(entry.origin))
+  count = entry.count() else return @add(entry.start, :origin(entry.origin), entry.steps)
+  @add_divided(count, :origin(entry.origin))
 }
 
 fn Totals.on(self, date: time.Date) -> i128 {
