@@ -7,7 +7,7 @@ import server/scenarios {
 }
 import ./fake_service { BusySpell, Entry, FakeService, Fault, Seconds }
 import ./helpers { minute }
-import ./model { Change, Damage, Model, Walk }
+import ./model { Change, Damage, FirstDay, Model, Walk }
 
 with scenarios
 with Peers = FakeService()
@@ -799,9 +799,9 @@ fn write_folder(model: Model) {
 }
 
 // The folder has only these walks, and nothing has been uploaded yet.
-fn start_model(walks: [Walk]) -> Model {
+fn start_model(walks: [Walk], first_day: FirstDay?) -> Model {
   remove_file("ann/records/phone.csv")
-  model = Model(walks)
+  model = Model(walks, first_day)
   write_folder(model)
   model
 }
@@ -827,11 +827,12 @@ fn expect_finished(run: CommandResult, model: Model) {
 
 test "whatever changes, each entry, total and preview matches the model, and no write is wasted" (
   walks: Walks,
+  first_day: FirstDay?,
   changes: Changes,
 ) {
   set_time_limit(120s)
   with_ann(() => {
-    var model = start_model(walks)
+    var model = start_model(walks, first_day)
     expect_finished(upload(), model)
     for change in changes {
       make_change(edit model, change)
@@ -854,10 +855,11 @@ test "whatever changes, each entry, total and preview matches the model, and no 
 
 test "whichever row is lost or changed, a run is refused just when an upload has too many steps" (
   walks: Walks,
+  first_day: FirstDay?,
   damage: Damage,
 ) {
   with_ann(() => {
-    var model = start_model(walks)
+    var model = start_model(walks, first_day)
     expect_finished(upload(), model)
     for number in 0..walks.size { remove_file("ann/records/{number}.csv") }
     model.damage(damage)
@@ -891,10 +893,14 @@ type FewWrites = Int where 0 <= it <= 3
 type Outage = failing_writes(Fault, after: FewWrites) | flaky | busy(BusySpell, after: FewWrites)
 type Rounds = List<(Change, Outage)> where it.size <= 8
 
-test "changes can keep arriving while repairs are left unfinished" (walks: Walks, rounds: Rounds) {
+test "changes can keep arriving while repairs are left unfinished" (
+  walks: Walks,
+  first_day: FirstDay?,
+  rounds: Rounds,
+) {
   set_time_limit(120s)
   with_ann(() => {
-    var model = start_model(walks)
+    var model = start_model(walks, first_day)
     for (change, outage) in rounds {
       make_change(edit model, change)
       match outage {
@@ -917,12 +923,13 @@ test "changes can keep arriving while repairs are left unfinished" (walks: Walks
 
 test "whatever fails in a drawn repair, the next run finishes it with newer records" (
   walks: Walks,
+  first_day: FirstDay?,
   late_walks: [Walk; 2],
   change: Change,
 ) {
   set_time_limit(120s)
   with_ann(() => {
-    var model = start_model(walks)
+    var model = start_model(walks, first_day)
     expect_finished(upload(), model)
     make_change(edit model, change)
     make_change(edit model, :record(late_walks[0]))

@@ -31,6 +31,12 @@ fn Home.date_at(self, at: Int) -> Text {
   if at < @midnight { "2027-01-04" } else { "2027-01-05" }
 }
 
+pub table FirstDay | date: Str    | days_after_the_5th: Int {
+  fourth           | "2027-01-04" | -1
+  fifth            | "2027-01-05" | 0
+  sixth            | "2027-01-06" | 1
+}
+
 // `shown_start` is by the device's clock. Drawing none for 0 steps makes those common.
 pub data Walk { device: Device, shown_start: Start, length: Length, count: u8? }
 
@@ -41,6 +47,7 @@ pub type Change =
   | learn_offset(Device, since: Start?, TicksAhead)
   | prefer(Device)
   | move(Home)
+  | count_once_from(FirstDay?)
   | enter(Origin, Start, LengthOrZero, steps: u8)
   | edit_entry(position: u8, steps: u8)
 
@@ -49,10 +56,11 @@ pub type Model {
   home: Home = :berlin,
   preference: List<Device> = [:watch, :clip, :phone],
   offsets: Map<(Device, Start?), TicksAhead> = Map(),
+  first_day: FirstDay? = none,
   walks: List<Walk> = [],
 }
 
-pub fn Model.new(walks: [Walk]) -> Model { Model { walks } }
+pub fn Model.new(walks: [Walk], first_day: FirstDay?) -> Model { Model { walks, first_day } }
 
 // Returns the action if the change is one that's made at the service, which holds `entries`.
 pub fn Model.apply(edit self, change: Change, entries: [Entry]) -> CustomerAction? {
@@ -61,6 +69,7 @@ pub fn Model.apply(edit self, change: Change, entries: [Entry]) -> CustomerActio
     :learn_offset(device, since, ahead) => @offsets[(device, since)] = ahead
     :prefer(device) => @preference.sort_by(other => other != device)
     :move(home) => @home = home
+    :count_once_from(first_day) => @first_day = first_day
     :enter(origin, start, length, steps) => return :type_in(Entry {
       origin: origin.name,
       start: tick(start),
@@ -107,7 +116,8 @@ pub fn Model.profile(self) -> Text {
     "\{\"name\": \"{device.name}\", \"clock_offsets\": [{offsets.join(", ")}]\}"
   })
 
-  "\{\"id\": \"ann\", \"time_zone\": \"{@home.zone}\", \"devices\": [{devices.join(", ")}]\}"
+  setting = @first_day.map(day => ", \"count_once_from\": \"{day.date}\"") else ""
+  "\{\"id\": \"ann\", \"time_zone\": \"{@home.zone}\", \"devices\": [{devices.join(", ")}]{setting}\}"
 }
 
 // A line of a records file for each walk.
@@ -162,19 +172,22 @@ fn Model.is_worn(self, device: Device, at: Int) -> Bool {
     .all(walk => @has_steps_during(device, walk))
 }
 
+// Of two walks that overlap, the one with the lower key wins.
+fn Model.key(self, walk: Walk) -> (Int, Bool, Int, Int, Int, Int) {
+  (
+    @place(walk.device),
+    walk.steps() == 0,
+    -@true_length(walk),
+    @true_start(walk),
+    -walk.steps(),
+    walk.shown_start,
+  )
+}
+
 fn Model.best_walk_at(self, at: Int) -> Walk? {
   @walks_at(at)
     .filter(walk => walk.steps() > 0 or @is_worn(walk.device, at))
-    .min_by(
-      walk => (
-        @place(walk.device),
-        walk.steps() == 0,
-        -@true_length(walk),
-        @true_start(walk),
-        -walk.steps(),
-        walk.shown_start,
-      )
-    )
+    .min_by(walk => @key(walk))
 }
 
 // The steps in one tick, of a count that's spread over `length` ticks.
@@ -182,25 +195,60 @@ fn steps_in(elapsed: Int, length: Int, steps: Int) -> Int {
   steps * (elapsed + 1) / length - steps * elapsed / length
 }
 
+// An entry, and the walk that it comes from.
+data Planned { walk: Walk, entry: Entry }
+
+fn Model.steps_during(self, walk: Walk, entry: Entry) -> Int {
+  length = tick_of(entry.end) - tick_of(entry.start)
+  var steps = 0
+  for at in @true_start(walk)..@true_start(walk) + @true_length(walk) {
+    elapsed = at - tick_of(entry.start)
+    if 0 <= elapsed < length { steps += steps_in(elapsed, length, entry.steps) }
+  }
+
+  steps
+}
+
+fn Model.count_once(self, edit plan: List<Planned>, others: [Entry]) {
+  first_day = @first_day else return
+  for walk in Set.of(@walks).keys().sorted_by(walk => @key(walk)) {
+    if @true_start(walk) < @home.midnight + 48 * first_day.days_after_the_5th { continue }
+    rivals = plan.filter(planned => planned.walk != walk).map(planned => planned.entry) + others
+    allowance = max(walk.steps() - rivals.sum(entry => @steps_during(walk, entry)), 0)
+    own = plan.filter(planned => planned.walk == walk).map(planned => planned.entry.steps)
+    if own.sum() <= allowance { continue }
+
+    var done = 0
+    for edit planned in plan {
+      if planned.walk != walk { continue }
+      planned.entry.steps =
+        allowance * own[..done + 1].sum() / own.sum() - allowance * own[..done].sum() / own.sum()
+      done += 1
+    }
+  }
+}
+
 // The uploads that the service should hold beside the other entries, in order and with no ids.
 pub fn Model.uploads(self, others: [Entry]) -> List<Entry> {
-  var uploads = List<Entry>(), previous: Walk? = none
+  var plan = List<Planned>(), previous: Walk? = none
   for at in first_tick..end_tick {
     is_taken = others.any(other => other.start <= tick(at) < other.end)
     best = if is_taken { none } else { @best_walk_at(at) }
     if best is some(walk) {
       if best != previous or at == @home.midnight {
-        uploads.push(Entry {
+        entry = Entry {
           origin: "step-history-uploader",
           start: tick(at),
           end: tick(at),
           steps: 0,
           device: walk.device.name,
           record_start: tick(walk.shown_start),
-        })
+        }
+
+        plan.push(Planned { walk, entry })
       }
 
-      edit upload = uploads[uploads.size - 1]
+      edit upload = plan[plan.size - 1].entry
       upload.end = tick(at + 1)
       upload.steps += steps_in(at - @true_start(walk), @true_length(walk), walk.steps())
     }
@@ -208,7 +256,8 @@ pub fn Model.uploads(self, others: [Entry]) -> List<Entry> {
     previous = best
   }
 
-  uploads.filter(upload => upload.steps > 0)
+  @count_once(edit plan, others)
+  plan.map(planned => planned.entry).filter(upload => upload.steps > 0)
 }
 
 fn label(entry: Entry) -> Text {

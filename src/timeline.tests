@@ -107,6 +107,39 @@ test "zeros take nothing from a walk that no better device counted" (drawn: Rows
   }
 }
 
+test "counting once only lowers, and leaves a row that uploads with at most its count" (
+  drawn: Rows,
+  typed: List<(Minute, Minute, u16)>,
+  first: Minute,
+) {
+  records = near_midnight(drawn)
+  others =
+    typed.map(((start, extra, steps)) => counted(2 * start - 8, 2 * start - 7 + extra, steps))
+  from = minute(first - 6)
+  before = build(records, others, Zone.new_utc(), none)
+  after = build(records, others, Zone.new_utc(), from)
+  entries = after.map(piece => piece.count) + others
+
+  expect after.size == before.size
+  for at, piece in after {
+    expect piece.source == before[at].source and piece.count.span == before[at].count.span
+    expect piece.count.steps <= before[at].count.steps
+    if piece.source.start < from or before[at].count.steps == 0 {
+      expect piece == before[at]
+      continue
+    }
+
+    row = records
+        .filter(record => record.source == piece.source and record.count.steps > 0)
+        .map(record => record.count)
+        .max_by(count => (count.span.length(), count.steps))
+      else panic("a piece has a row")
+    held = entries.sum(entry => Int(entry.share_during(row.span)))
+    if piece.count.steps > 0 { expect held <= row.steps }
+    if piece != before[at] { expect held >= row.steps }
+  }
+}
+
 test "what's kept of a record and what's left out add up to it" (
   steps: Steps,
   a: Minute,
