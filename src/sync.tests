@@ -1,0 +1,38 @@
+import ./customer
+import ./fake_service { Entry }
+import ./model { Change, FirstDay, Model, Walk }
+import ./records
+import ./service { OtherEntry }
+
+type Walks = List<Walk> where it.size <= 6
+type Changes = List<Change> where it.size <= 4
+
+// Few stories have a row that's lowered in several pieces. With no service, many more can be tried.
+test "the timeline matches the model when walks count once" (
+  walks: Walks,
+  first_day: FirstDay,
+  changes: Changes,
+) {
+  var story = Model(walks, first_day), typed = List<Entry>()
+  for change in changes {
+    if story.apply(change, []) is some(:type_in(entry)) { typed.push(entry) }
+  }
+
+  owner = customer.parse(story.profile())
+  rows = records.parse("device,start,end,steps\n{story.rows().join("")}", owner.devices)
+  others = typed.map(entry => {
+    OtherEntry { origin: entry.origin, start: entry.start, end: entry.end, steps: entry.steps }
+  })
+
+  pieces = timeline_for(History { customer: owner, records: rows }, Holdings { others })
+  uploads = pieces.filter(piece => piece.count.steps > 0).map(piece => Entry {
+    origin: "step-history-uploader",
+    start: piece.count.span.start,
+    end: piece.count.span.end,
+    steps: piece.count.steps,
+    device: piece.source.device,
+    record_start: piece.source.start,
+  })
+
+  expect uploads == story.uploads(typed)
+}
