@@ -1,5 +1,5 @@
 #!/usr/bin/env python3
-"""Runs the built program over a real socket: a year of records, a late repair, and a kill."""
+"""Runs the built program over a real socket: a year of records, repairs, a kill and previews."""
 import datetime
 import json
 import os
@@ -75,3 +75,24 @@ run = upload(total, "--settle-time", "6s")
 assert run.stderr == (
     f"waiting 6s for unconfirmed calls to settle\nkeeping {entry_count + 2}, deleting 0, adding 2\n"
 ), run.stderr
+
+
+def preview():
+    before = dict(service.entries)
+    run = subprocess.run(command + ["--preview"], env=env, capture_output=True, text=True)
+    assert run.returncode == 0 and service.entries == before, run.stderr
+    return run.stdout.splitlines()
+
+
+# The phone also has a row for every hour. Counting once, each hour comes to just that row's count.
+deliver("phone-hours.csv", "phone", ((at, at + 60) for at in range(0, DAYS * 1440, 60)), 595)
+profile["count_once_from"] = "2026-01-01"
+pathlib.Path("ann/customer.json").write_text(json.dumps(profile))
+changes = preview()
+assert len(changes) == DAYS and changes[-1] == "2026-12-31   14328 ->   14280", changes[-1]
+upload(DAYS * 24 * 595)
+assert preview() == []
+
+# For a month, a week-long row begins every minute. Each has 10,079 other entries during its time.
+deliver("weeks.csv", "watch", ((at, at + 7 * 1440) for at in range(31 * 1440)), 7 * 14400)
+assert preview()[30] == "2026-01-31   14280 ->   14400"
