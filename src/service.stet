@@ -28,6 +28,11 @@ pub type Upload { pub readonly id: EntryId, pub readonly piece: Piece }
 pub data OtherEntry { origin: Text, start: Instant, end: Instant, steps: Steps } where start <= end
 
 pub fn OtherEntry.count(self) -> Count? {
+  claim (result is none) == (@start == @end)
+  claim if result is some(count) {
+    (count.span.start, count.span.end, count.steps) == (@start, @end, @steps)
+  }
+
   if @start < @end {
     Count { span: Span { start: @start, end: @end }, steps: @steps }
   } else {

@@ -60,9 +60,15 @@ pub spec fn Count.share_between(self, start: Instant, end: Instant) -> Int {
 
 // The steps that fall in another span, which may have all, some or none of this one's time.
 pub fn Count.share_during(self, other: Span) -> Steps {
+  claim result == @share_between(max(@span.start, other.start), min(@span.end, other.end))
+
   if other.contains(@span) { return @steps }
   (start, end) = (max(@span.start, other.start), min(@span.end, other.end))
   if start < end { @share(Span { start, end }) } else { 0 }
+}
+
+pub spec fn steps_during(counts: [Count], span: Span) -> Int {
+  counts.sum(count => count.share_during(span))
 }
 
 // One cut loses no step, and with no cut the share is the whole.

@@ -79,9 +79,17 @@ fn timeline_for(known: History, holdings: Holdings) -> List<Piece> {
     }
   }
 
+  spec from = known.customer.count_once_from
   claim every piece in result {
     any record in known.records {
-      timeline.comes_from(piece, record, known.records, known.customer.count_once_from)
+      timeline.comes_from(piece, record, known.records, from)
+        and timeline.is_settled(
+          piece,
+          record,
+          result,
+          holdings.others.filter_map(entry => entry.count()),
+          from,
+        )
     }
   }
 

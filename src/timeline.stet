@@ -4,7 +4,7 @@ part timeline_sums, timeline_wear
 import zone { Zone }
 import ./allowance { Part }
 import ./calendar
-import ./spans { Count, Instant, Span, covers, overlap }
+import ./spans { Count, Instant, Span, covers, overlap, steps_during }
 import ./sweep { Stretch }
 
 // Names a record. `start` is by the device's own clock, so a new offset doesn't change it.
@@ -64,6 +64,22 @@ pub spec fn comes_from(piece: Piece, record: Record, records: [Record], from: Mo
     and (record.count.steps > 0 or saw_every_walk(record.rank, piece.count.span, records))
 }
 
+// Whether the entries in the record's time have at most its count if the piece has any steps, and
+// at least its count if the piece was lowered.
+pub spec fn is_settled(
+  piece: Piece,
+  record: Record,
+  pieces: [Piece],
+  others: [Count],
+  from: Moment?,
+) -> Bool {
+  span = record.count.span
+  held = pieces.sum(entry => entry.count.share_during(span)) + steps_during(others, span)
+  share = record.count.share_during(piece.count.span)
+  not counts_once(record, from)
+    or allowance.is_rightly_settled(share, piece.count.steps, record.count, held)
+}
+
 pub spec fn are_in_order(pieces: [Piece]) -> Bool {
   every j in 0..pieces.size {
     every i in 0..j { pieces[i].count.span.end <= pieces[j].count.span.start }
@@ -80,7 +96,9 @@ pub fn build(records: [Record], others: [Count], home: Zone, from: Moment?) -> L
   claim are_in_order(result)
   claim every piece in result { calendar.is_within_a_day(piece.count.span, home) }
   claim every piece in result {
-    any record in records { comes_from(piece, record, records, from) }
+    any record in records {
+      comes_from(piece, record, records, from) and is_settled(piece, record, result, others, from)
+    }
   }
 
   claim every piece in result {
@@ -96,11 +114,58 @@ pub fn build(records: [Record], others: [Count], home: Zone, from: Moment?) -> L
     }
   }
 
-  ranked = best_first(contenders(records))
+  assemble(contenders(records), others, home, from)
+}
+
+// Whether the piece is part of the record, and overlaps no record of a more preferred device.
+// A zero's doesn't overlap its own device's steps either.
+spec fn is_won_by(piece: Piece, record: Record, records: [Record], from: Moment?) -> Bool {
+  is_part_of(piece, record, from) and every rival in records {
+    if (rival.rank, rival.count.steps == 0) < (record.rank, record.count.steps == 0) {
+      not overlap(rival.count.span, piece.count.span)
+    }
+  }
+}
+
+// Gives each moment that no other entry has to the best record that has it, and settles its steps.
+fn assemble(take records: List<Record>, others: [Count], home: Zone, from: Moment?) -> List<Piece> {
+  claim are_in_order(result)
+  claim every piece in result { calendar.is_within_a_day(piece.count.span, home) }
+  claim every piece in result {
+    any record in old records {
+      is_won_by(piece, record, old records, from)
+        and is_settled(piece, record, result, others, from)
+    }
+  }
+
+  claim every piece in result {
+    every other in others { not overlap(other.span, piece.count.span) }
+  }
+
+  claim every record in old records {
+    every moment: Moment {
+      if covers(record.count.span, moment) {
+        is_in_a_piece(moment, result) or any other in others { covers(other.span, moment) }
+      }
+    }
+  }
+
+  ranked = best_first(records)
   rows = ranked.map(record => record.count)
   var parts = compete(rows, others.map(other => other.span), home)
   if from is some(start) { allowance.settle(edit parts, rows, others, start) }
-  parts.map(part => Piece { source: ranked[part.row].source, count: part.count })
+  pieces = parts.map(part => Piece { source: ranked[part.row].source, count: part.count })
+  prove every i in 0..parts.size { is_won_by(pieces[i], ranked[parts[i].row], ranked, from) }
+  prove every row in rows {
+    pieces.sum(piece => piece.count.share_during(row.span))
+      == allowance.steps_of_parts(parts, row.span)
+  }
+
+  prove every i in 0..parts.size {
+    is_settled(pieces[i], ranked[parts[i].row], pieces, others, from)
+  }
+
+  pieces
 }
 
 spec fn is_in_a_part(moment: Moment, parts: [Part]) -> Bool {

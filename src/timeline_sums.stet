@@ -90,6 +90,24 @@ pub proof fn a_winner_keeps_every_step(
 
     no_step_is_lost_or_gained(records, others, home, from, record)
     nothing_is_displaced(record, from, pieces, record.count.span.end)
+
+    // A piece is only lowered if its record's time has its whole count anyway, and nothing else is
+    // there.
+    prove steps_during(others, record.count.span) == 0
+    prove pieces.sum(piece => piece.count.share_during(record.count.span))
+      == steps_kept(record, from, pieces)
+    prove every piece in pieces {
+      if is_part_of(piece, record, from) and record.count.steps > 0 {
+        is_settled(piece, record, pieces, others, from)
+      }
+    }
+
+    prove steps_taken_off(record, from, pieces) >= 0
+    prove if steps_kept(record, from, pieces) < record.count.steps {
+      steps_taken_off(record, from, pieces) == 0
+    }
+
+    prove steps_kept(record, from, pieces) == record.count.steps
   }
 }
 
@@ -138,6 +156,19 @@ proof fn nothing_is_displaced(record: Record, from: Moment?, pieces: [Piece], un
       nothing_is_displaced(record, from, earlier, newest.count.span.start)
     } else {
       nothing_is_displaced(record, from, earlier, until)
+    }
+  }
+}
+
+// The setting changes no piece's time, raises none, and leaves those before its day as they were.
+pub proof fn the_setting_only_lowers(records: [Record], others: [Count], home: Zone, from: Moment) {
+  claim if build(records, others, home, none) returns before
+      and build(records, others, home, from) returns after {
+    after.size == before.size and every i in 0..after.size {
+      after[i].source == before[i].source
+        and after[i].count.span == before[i].count.span
+        and after[i].count.steps <= before[i].count.steps
+        and (from <= after[i].count.span.start or after[i] == before[i])
     }
   }
 }
