@@ -78,6 +78,8 @@ pub fn settle(edit parts: List<Part>, rows: [Count], others: [Count], from: Mome
     if row.span.start < from or not uploading.has(number) { continue }
     spec before = parts
     settle_row(edit parts, rows, number, lookup.steps_during(row.span))
+
+    // This row has no part in a better one's time, so that one stays settled.
     prove every better in 0..number {
       steps_of_parts(parts, rows[better].span) == steps_of_parts(before, rows[better].span)
     } by {
@@ -103,6 +105,8 @@ fn settle_row(edit parts: [Part], rows: [Count], number: Size, elsewhere: i128) 
   row = rows[number]
   first = parts.partition_point(part => part.count.span.end <= row.span.start)
   end = parts.partition_point(part => part.count.span.start < row.span.end)
+
+  // No other part has any of the row's time, so these are all that count.
   prove every i in 0..parts.size {
     first <= i < end or not overlap(parts[i].count.span, row.span)
   }
@@ -111,6 +115,7 @@ fn settle_row(edit parts: [Part], rows: [Count], number: Size, elsewhere: i128) 
   proof sum_of_window(parts, first, end, part => part.count.share_during(row.span))
 }
 
+// Lowers the row's own parts, among those in its time, if they don't fit its allowance.
 fn fit(edit parts: [Part], number: Size, row: Count, elsewhere: i128) {
   proved require every part in parts { part.row != number or row.span.contains(part.count.span) }
   claim are_lowered(parts, old parts)
@@ -125,7 +130,6 @@ fn fit(edit parts: [Part], number: Size, row: Count, elsewhere: i128) {
 
   var own: Steps = 0, taken = elsewhere
   for done, part in parts {
-    invariant own == own_steps(parts[..done], number)
     invariant taken == elsewhere + rival_steps(parts[..done], number, row.span)
 
     if part.row == number {
@@ -146,9 +150,6 @@ fn fit(edit parts: [Part], number: Size, row: Count, elsewhere: i128) {
 
   prove steps_of_parts(parts, row.span)
     == own_steps(parts, number) + rival_steps(parts, number, row.span)
-  prove every part in parts {
-    part.row != number or part.count.steps <= own_steps(parts, number)
-  }
 }
 
 // Divides the allowance among the row's parts, in proportion to their steps, which add up to `own`.
@@ -160,10 +161,6 @@ fn divide(edit parts: [Part], number: Size, allowance: Steps, own: Steps) {
   var counted = 0, given = 0
   for done, edit part in parts {
     invariant are_lowered(parts, old parts)
-    invariant every i in 0..parts.size {
-      (i < done and parts[i].row == number) or parts[i] == (old parts)[i]
-    }
-
     invariant counted == own_steps((old parts)[..done], number)
     invariant given == own_steps(parts[..done], number)
     invariant given * own <= allowance * counted < (given + 1) * own
@@ -192,11 +189,7 @@ fn Lookup.new(entries: [Count]) -> Lookup {
 
   by_start = entries.sorted_by(entry => entry.span.start)
   var reach = List<Instant>()
-  for done, entry in by_start {
-    invariant reach.size == done and every j in 0..done {
-      every i in 0..=j { by_start[i].span.end <= reach[i] <= reach[j] }
-    }
-
+  for entry in by_start {
     reach.push(max(entry.span.end, reach.last() else entry.span.end))
   }
 
@@ -216,9 +209,6 @@ proof fn sum_of_window<T: Exact>(items: [T], first: Int, end: Int, term: fn(T) -
   require 0 <= first <= end <= items.size
   require every i in 0..items.size { first <= i < end or term(items[i]) == 0 }
   claim items.sum(term) == items[first..end].sum(term)
-
-  sum_bounds(items[..first], term, 0, 0)
-  sum_bounds(items[end..], term, 0, 0)
 }
 
 proof fn sums_match<T: Exact>(a: [T], b: [T], term: fn(T) -> Int) {
