@@ -534,6 +534,14 @@ test "whatever fails in a repair, the next run finishes it" {
   })
 }
 
+test "whatever fails in a preview, it changes nothing and shows nothing false" {
+  with_repair_due(() => {
+    run = simulate(() => preview())
+    expect run.stdout == if run.exit_code == 0 { "2027-01-05    4277 ->    4477\n" } else { "" }
+    expect_next_run_to_finish()
+  })
+}
+
 test "whatever fails in an upload, a better source can follow at once" {
   with_ann(() => {
     type_in(120, 130, 777)
