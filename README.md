@@ -50,8 +50,9 @@ A busy service is waited for, up to about two minutes for each call that it turn
 Say that a watch counts 2,000 for 08:00–08:20, and a phone counts the same walk as 2,100 for
 08:00–09:00. The phone's count is spread over its hour, so 3,400 are uploaded. With
 `count_once_from`, a row that starts on that day or later uploads at most its count less what other
-entries have during its time. Here the phone uploads 100, which makes 2,100. [NOTES.md](NOTES.md) has
-the exact rules. Adding, moving or removing the setting rewrites history, so try `--preview` first.
+entries have during its time. Here the phone uploads 100, which makes 2,100. Adding, moving or
+removing the setting rewrites history, so try `--preview` first. [NOTES.md](NOTES.md) has the exact
+rules.
 
 ## Limits
 - Under `count_once_from`, two different walks within one row's time, each seen by just one device,
@@ -108,15 +109,22 @@ what the customer does after that listing. They don't say that a run ever succee
   service. Before each listing it looks for the note of an unconfirmed call, and if that's there,
   waits the whole settle time. The note is synced to disk before the first write, and a write that
   fails leaves it there. That two runs find the same lock and the same note is only tested.
-- **Success means that the service is up to date.** Totals are only printed once every piece with
-  steps has been listed or confirmed, and every upload that isn't a piece has been confirmed
-  deleted, second copies included. They're made from that same timeline and the listing's other
-  entries. Each device's figure for a day is the sum of its pieces on that day. The figures of other
-  entries, each day's total and the printed text are only tested.
-- **No step is lost in a cut.** A record's pieces in the timeline, and its shares of the stretches
-  that it lost, add up to its whole count. If a record with steps only overlaps zeros and less
-  preferred devices' records, the timeline has exactly its count over its time. Each share is less
-  than a step from the exact proportion.
+- **Success means that the service is up to date,** except in a preview. Totals are only printed
+  once every piece with steps has been listed or confirmed, and every upload that isn't a piece has
+  been confirmed deleted, second copies included. They're made from that same timeline and the
+  listing's other entries. Each device's figure for a day is the sum of its pieces on that day. The
+  figures of other entries, each day's total and the printed text are only tested.
+- **A preview changes nothing on the service.** It only lists, and what it prints is made from that
+  listing and the timeline that a real run would upload. Its figures and its text are only tested.
+- **No step is lost in a cut.** A record's pieces in the timeline, its shares of the stretches that
+  it lost, and any steps that `count_once_from` took off, add up to its whole count. If a record
+  with steps only overlaps zeros and less preferred devices' records, the timeline has exactly its
+  count over its time, with or without the setting. Each share is less than a step from the exact
+  proportion.
+- **A walk counts once.** Where a row under `count_once_from` has a piece with steps, the timeline
+  and the other entries have no more during its time than it counted. Where a row was lowered, they
+  have no less. The setting raises no piece, changes no piece's time, and leaves alone every piece
+  of a row that starts before its day. How an allowance is divided among the pieces is only tested.
 - **Typed entries are safe.** Only an entry that the service listed with our origin is deleted. No
   entry that's sent overlaps a listed one that was typed in or that another app sent.
 - **The preferred device wins.** No piece overlaps a more preferred device's record, except a zero
@@ -138,14 +146,15 @@ what the customer does after that listing. They don't say that a run ever succee
 - **A busy service.** That's how long a run waits after a 429, that it obeys Retry-After, and that
   it goes on after a write's 503.
 - **What the proofs start from and end with.** That's reading the files, which clock offset applies,
-  which rows are too long, ties between one device's records, where days begin, the addresses and
-  cursors of HTTP calls, the JSON of an entry's fields, when a run gives up, the exit codes and the
-  totals as noted above. So is the rule that a record is only cut at midnight or where it loses its
-  time.
+  which rows are too long, ties between one device's records, where days begin (the setting's too),
+  the addresses and cursors of HTTP calls, the JSON of an entry's fields, when a run gives up, when
+  a preview is refused, the exit codes and the totals as noted above. So is the rule that a record
+  is only cut at midnight or where it loses its time.
 - **Whole runs,** against a model that shares no code with the program (src/model.tests). Its
   stories have three devices, rows of 0 steps, clock offsets, four time zones, changes of
-  preference, typed and edited entries and another app's. After each run that succeeds, every entry
-  and every total has to match. Where nothing fails, no write may be wasted.
+  preference and of `count_once_from`, typed and edited entries and another app's. After each run
+  that succeeds, every entry and every total has to match. Where nothing fails, no write may be
+  wasted, and a preview has to show what the next run does.
 - **The built program,** on a year of records for every minute (534,000 records and 17,520
-  entries), then with a year of zeros on top, and under a rate limit. Entries are sent one at a
-  time, so a first upload takes one round trip for each.
+  entries), then with a year of zeros on top, with `count_once_from` and previews, and under a rate
+  limit. Entries are sent one at a time, so a first upload takes one round trip for each.
