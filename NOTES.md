@@ -20,6 +20,10 @@ None.
    has no more during its time than it counted.
 10. `count_once_from` never raises an entry, and never changes an earlier day.
 11. A preview changes nothing on the service, and shows the totals that a real run would leave.
+12. With `--newest-first` or without it, a run in which nothing fails makes the same deletes and
+    adds, and prints the same totals.
+13. If a run with `--newest-first` is cut short, every day later than the one that it was working on
+    is up to date.
 
 ## Other rules
 - A typed entry wins its whole stretch, and nothing is uploaded for that time. So one that spans a
@@ -63,6 +67,13 @@ None.
   any that crosses a midnight as a typed one is.
 - A preview waits for another run and for unconfirmed calls, is refused for missing records unless
   it's given `--delete-missing`, and fails as a real run would.
+- A run works forward in time, and deletes each wrong entry just before the first add that ends
+  after that entry starts, or else last. With `--newest-first` it does that for one of the customer's
+  days at a time, from the latest that needs any change, even if that's in the future. Each new
+  listing starts from the latest again, and nothing about the order is remembered between runs.
+- An upload can cross midnight after a change of time zone. With `--newest-first` it's deleted in
+  the turn of the last day that it has any time in, so the day before lacks those steps until its
+  own turn.
 - A call that gets a 429, in a listing too, is tried again after a wait that doubles from 100 ms up
   to 10 s, or as long as Retry-After asks if that's longer. The run gives up once that call has been
   turned away for over two minutes, or is asked to wait past that.
