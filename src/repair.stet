@@ -1,6 +1,6 @@
 // Brings the service's entries in line with the timeline, in an order that's safe to stop at.
 import ./service { Service, Upload, have_distinct_ids }
-import ./spans { overlap }
+import ./spans { Instant, overlap }
 import ./timeline { Piece, are_in_order }
 
 pub type Plan {
@@ -9,11 +9,6 @@ pub type Plan {
   pub readonly missing: List<Piece>,
 }
   claim are_in_order(@missing)
-  claim every j in 0..@stale.size {
-    every i in 0..j {
-      @stale[i].piece.count.span.start <= @stale[j].piece.count.span.start
-    }
-  }
   claim every upload in @kept {
     every piece in @missing { not overlap(upload.piece.count.span, piece.count.span) }
   }
@@ -98,7 +93,6 @@ pub fn Plan.new(uploads: [Upload], wanted: [Piece]) -> Plan {
     }
   }
 
-  stale.sort_by(upload => upload.piece.count.span.start)
   Plan {
     kept,
     stale,
@@ -112,8 +106,30 @@ pub fn Plan.summary(self) -> LogLine {
   "keeping {@kept.size}, deleting {@stale.size}, adding {@missing.size}"
 }
 
-// Works forward in time, and deletes each stale entry as late as it can, so a repair that's cut
-// short leaves only a small hole. It stops at the first call that isn't confirmed.
+type Change = delete(Upload) | add(Piece)
+
+// An entry is deleted at its start and added at its end, and an add wins a tie. So each stale entry
+// goes as late as it can, and a repair that's cut short leaves only a small hole.
+fn Change.place_in_time(self) -> (Instant, Bool) {
+  match self {
+    :add(piece) => (piece.count.span.end, false)
+    :delete(upload) => (upload.piece.count.span.start, true)
+  }
+}
+
+// The changes in the order that they're made, which is forward in time.
+fn Plan.changes(self) -> List<Change> {
+  claim every j in 0..result.size {
+    every i in 0..j { result[i].place_in_time() <= result[j].place_in_time() }
+  }
+
+  var changes = @stale.map(upload => Change.delete(upload))
+  changes += @missing.map(piece => Change.add(piece))
+  changes.sort_by(change => change.place_in_time())
+  changes
+}
+
+// It stops at the first call that isn't confirmed.
 pub fn Plan.carry_out(self, remote: Service) {
   // Whatever overlaps a new entry is gone before that entry is sent.
   claim before Service.add(_, piece) {
@@ -147,18 +163,10 @@ pub fn Plan.carry_out(self, remote: Service) {
   claim if succeeds { Service.add never failed and Service.delete never failed }
   claim never uses files
 
-  var deleted = 0
-  for piece in @missing {
-    invariant 0 <= deleted <= @stale.size
-    invariant every i in 0..deleted { Service.delete(_, @stale[i]) returned _ }
-
-    while deleted < @stale.size and @stale[deleted].piece.count.span.start < piece.count.span.end {
-      remote.delete(@stale[deleted])
-      deleted += 1
+  for change in @changes() {
+    match change {
+      :delete(upload) => remote.delete(upload)
+      :add(piece) => remote.add(piece)
     }
-
-    remote.add(piece)
   }
-
-  for upload in @stale[deleted..] { remote.delete(upload) }
 }
