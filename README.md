@@ -38,6 +38,7 @@ Keep just one folder for each customer. [example/ann](example/ann) is a sample.
 |-|-|
 | `--preview` | Work out the run, but send no add or delete. In place of the totals, print each day whose total would change, with what the service holds now and what it would hold, as in `2027-01-05    3400 ->    2100`. |
 | `--delete-missing` | Delete or replace the entries whose records are missing, which means that no row in records/ has the same device and start and at least the entry's steps. Without it, such a run is refused. So lowering a count may need it. |
+| `--newest-first` | Work through the customer's days from the latest to the earliest, and finish each day's deletes and adds before the day before it. So if the run is cut short, it's the old days that are left. Only the order of the calls changes, and a preview is the same with it or without. |
 | `--settle-time 60s` | How long after it's sent a call may still take effect. After a crash or a lost reply, the command waits this long, and then asks the service what it holds. Give every run the same value. |
 
 The exit code is 0 when the service is up to date or a preview has been printed, 1 for a problem

@@ -30,10 +30,14 @@ pub data BusySpell { length: Seconds, retry_after: Seconds? }
 // What a customer can do in the service's own app. An edit sets an entry's steps.
 pub type CustomerAction = type_in(Entry) | edit_entry(id: Text, steps: Int)
 
-// `writes` counts the entries that were added or deleted by a call.
+pub type Edit = added(Entry) | deleted(Entry)
+
+// `writes` counts the entries that were added or deleted by a call, and `edits` lists them in
+// order.
 pub shared type FakeService {
   pub entries: List<Entry> = [],
   pub writes: Int = 0,
+  pub edits: List<Edit> = [],
   pub failed_writes: Int = 0,
   pub error_reply: FakeResponse = FakeResponse { status: 500 },
   pub page_size: Int = 3,
@@ -164,6 +168,7 @@ fn FakeService.serve(edit self, request: PeerRequest) -> FakeResponse {
       // Nor is a typed entry's time uploaded, or another app's, once the program could know of it.
       expect not overlapped.any(other => @listed_ids.has(other.id))
       @store(entry)
+      @edits.push(:added(entry))
       @writes += 1
       FakeResponse { status: 201 }
     }
@@ -172,7 +177,7 @@ fn FakeService.serve(edit self, request: PeerRequest) -> FakeResponse {
 
       // Entries that the customer typed in are never altered.
       expect @entries[at].is_uploaded()
-      _ = @entries.remove(at)
+      @edits.push(:deleted(@entries.remove(at)))
       @writes += 1
       FakeResponse { status: 204 }
     }

@@ -1,11 +1,11 @@
-// upload-steps [--preview] [--delete-missing] [--settle-time 60s] FOLDER
+// upload-steps [--preview] [--delete-missing] [--newest-first] [--settle-time 60s] FOLDER
 //
 // Uploads the records in a customer's folder as one timeline, and prints the daily totals.
 // STEPS_URL says where the service is, and STEPS_TOKEN is its token.
 import cli
 import io
 import ./history
-import ./repair
+import ./repair { Order }
 import ./service
 import ./sync
 import ./turn
@@ -23,6 +23,7 @@ data Options {
   folder: cli.File,               // has customer.json and records/
   preview: Bool,                  // change nothing, and print the days whose totals would change
   delete_missing: Bool,           // delete the entries whose records are gone or have fewer steps
+  newest_first: Bool,             // work through the days from the latest to the earliest
   settle_time: SettleTime = 60s,  // how long after it's sent a call may still take effect
 }
 
@@ -45,7 +46,7 @@ fn run(options: Options) {
   // There's one turn. It begins before the folder is read, and lasts while the upload borrows it.
   claim turn.wait_for.calls.size <= 1
   claim before history.read(folder) { turn.wait_for(folder) returned _ }
-  claim before sync.try_upload(_, _, our_turn, _, _) {
+  claim before sync.try_upload(_, _, our_turn, _, _, _) {
     turn.wait_for returned _ and our_turn.settle_time == options.settle_time
   }
 
@@ -68,10 +69,11 @@ fn run(options: Options) {
 
   claim if succeeds { io.write_stdout returned _ }
   claim never uses Stdout except [io.write_stdout]
-  claim before sync.upload(_, known, _, delete_missing) {
+  claim before sync.upload(_, known, _, delete_missing, order) {
     last history.read returned read
       and identical(known, read)
       and delete_missing == options.delete_missing
+      and (order is :newest_first) == options.newest_first
   }
 
   claim before sync.preview(_, known, _, delete_missing) {
@@ -91,7 +93,8 @@ fn run(options: Options) {
   totals = (if options.preview {
     sync.preview(remote, known, our_turn, options.delete_missing)
   } else {
-    sync.upload(remote, known, our_turn, options.delete_missing)
+    order: Order = if options.newest_first { :newest_first } else { :oldest_first }
+    sync.upload(remote, known, our_turn, options.delete_missing, order)
   }) catch e {
     fail match e {
       sync.MissingRecord(missing) =>

@@ -507,6 +507,169 @@ test "the first day is checked before the service's address is" {
   })
 }
 
+// ## The newest days first
+
+fn on_day(day: Int, hour: Int) -> Int { at(24 * (day - 5) + hour) }
+
+fn hour_row(device: Str, day: Int, hour: Int, steps: Int) -> Text {
+  row(device, on_day(day, hour), on_day(day, hour + 1), steps)
+}
+
+// The phone's row of the 6th is in a file of its own.
+fn with_three_days(story: fn()) {
+  rows = [hour_row("phone", 4, 8, 100), hour_row("phone", 5, 8, 200), hour_row("phone", 5, 10, 300)]
+  with_rows(rows, () => {
+    deliver("sixth.csv", [hour_row("phone", 6, 8, 400)])
+    story()
+  })
+}
+
+const three_days =
+  "2027-01-04     100  phone 100\n2027-01-05     500  phone 500\n2027-01-06     400  phone 400\n"
+
+// The steps of each entry that was added or deleted since the last look, in order.
+fn new_edits() -> Text {
+  edits = Peers.edits.map(change => match change {
+    :added(entry) => "+{entry.steps}"
+    :deleted(entry) => "-{entry.steps}"
+  })
+
+  Peers.edits = []
+  edits.join(" ")
+}
+
+test "the latest day is sent first if that's asked for, and the totals stay in order" {
+  (arguments, edits) =
+    each(("--newest-first ann", "+400 +200 +300 +100"), ("ann", "+100 +200 +300 +400"))
+  with_three_days(() => {
+    expect run_command(arguments)
+      == CommandResult { stdout: three_days, stderr: "keeping 0, deleting 0, adding 4\n" }
+    expect new_edits() == edits
+  })
+}
+
+fn with_three_days_uploaded(story: fn()) {
+  with_three_days(() => {
+    expect upload().stdout == three_days and new_edits() == "+100 +200 +300 +400"
+    story()
+  })
+}
+
+fn deliver_watch_for_two_days() {
+  deliver("watch.csv", [hour_row("watch", 4, 8, 150), hour_row("watch", 6, 8, 450)])
+}
+
+test "a day's repair is finished before the day before it, and a preview is the same" {
+  with_three_days_uploaded(() => {
+    deliver_watch_for_two_days()
+    stdout = "2027-01-04     100 ->     150\n2027-01-06     400 ->     450\n"
+    stderr = "keeping 2, deleting 2, adding 2\n"
+    expect preview(each("--newest-first", "")) == CommandResult { stdout, stderr }
+
+    run = run_command("--newest-first ann")
+    expect run.exit_code == 0 and run.stderr == stderr and new_edits() == "-400 +450 -100 +150"
+  })
+}
+
+test "the days that take turns are the customer's own" {
+  rows = [hour_row("phone", 6, 1, 50), row("phone", on_day(6, 4), on_day(6, 6), 1201)]
+  with_rows(rows, () => {
+    write_file("ann/customer.json", profile.replace("UTC", "America/New_York"))
+    expect run_command("--newest-first ann").stdout
+      == "2027-01-05     650  phone 650\n2027-01-06     601  phone 601\n"
+    expect new_edits() == "+601 +50 +600"
+    expect held() == ["01:00-02:00 phone 50", "04:00-05:00 phone 600", "05:00-06:00 phone 601"]
+  })
+}
+
+test "a run that's cut short leaves the old days, and can be finished in either order" {
+  (arguments, edits) = each(("ann", "+100 +300"), ("--newest-first ann", "+300 +100"))
+  with_three_days(() => {
+    Peers.script_writes([none, none, :refusal])
+    run = run_command("--newest-first ann")
+    expect run.exit_code == 3 and run.stdout == "" and new_edits() == "+400 +200"
+    expect held() == ["08:00-09:00 phone 200", "08:00-09:00 phone 400"]
+
+    expect run_command(arguments).stdout == three_days and new_edits() == edits
+  })
+}
+
+test "a day with only deletes takes its turn, as does one with only adds" {
+  with_three_days_uploaded(() => {
+    remove_file("ann/records/sixth.csv")
+    deliver("noon.csv", [hour_row("phone", 5, 12, 500)])
+    expect run_command("--newest-first --delete-missing ann").stdout
+      == "2027-01-04     100  phone 100\n2027-01-05    1000  phone 1000\n"
+    expect new_edits() == "-400 +500"
+  })
+}
+
+test "days far in the future or the past take their turns" {
+  with_three_days(() => {
+    zone_name = each("Etc/GMT+12", "Etc/GMT-14")
+    write_file("ann/customer.json", profile.replace("UTC", zone_name))
+    remove_file("ann/records/first.csv")
+    deliver("far.csv", [
+      "phone,0001-01-01T00:00:00Z,0001-01-01T00:00:00.000001Z,1\n",
+      "phone,9998-12-31T23:00:00Z,9998-12-31T23:59:59.999999Z,9998\n",
+    ])
+    expect run_command("--newest-first ann").exit_code == 0 and new_edits() == "+9998 +400 +1"
+  })
+}
+
+test "after an unconfirmed call, a run goes on from the latest day that needs a change" {
+  with_three_days_uploaded(() => {
+    deliver_watch_for_two_days()
+    Peers.script_writes([none, each(Fault.before_the_work, Fault.after_the_work)])
+    run = run_command("--newest-first --settle-time 5s ann")
+    expect run.exit_code == 0 and run.stderr.count("waiting 5s") == 1
+    expect new_edits() == "-400 +450 -100 +150"
+  })
+}
+
+test "an entry that's typed in while a run waits takes it back to a later day" {
+  with_three_days(() => {
+    // The calls are a list, the 400, the 200 and the 300, which fails.
+    Peers.script_writes([none, none, :before_the_work])
+    typed = Entry { origin: "manual", start: minute(at(32)), end: minute(at(32, 15)), steps: 7 }
+    Peers.act_after(4, :type_in(typed))
+    expect run_command("--newest-first ann").exit_code == 0
+    expect new_edits() == "+400 +200 -400 +300 +300 +100"
+    expect held()[3..] == ["08:00-08:15 manual 7", "08:15-09:00 phone 300"]
+  })
+}
+
+test "an upload that now crosses midnight goes with its last day, unless it only ends there" {
+  // In the Azores, the 5th begins at 01:00 UTC.
+  (end, edits) = each((80, "-400 +200 +9 +200"), (60, "+9 -400 +400"))
+  with_rows([row("phone", 40, end, 400)], () => {
+    expect upload().exit_code == 0 and new_edits() == "+400"
+    write_file("ann/customer.json", profile.replace("UTC", "Atlantic/Azores"))
+    deliver("late.csv", [row("watch", 40, end, 400), row("phone", 120, 130, 9)])
+    expect run_command("--newest-first ann").exit_code == 0 and new_edits() == edits
+  })
+}
+
+test "the option is in the help, takes no value, and goes with any other" {
+  too_long = "watch,2025-03-01T00:00:00Z,2025-03-09T00:00:00Z,300\n"
+  every_option = "--preview --newest-first --delete-missing --settle-time 5s ann"
+  cases: [(Str, Str?, Text, u8, Str)] = [
+    ("--newest-first ann", none, "", 2, "STEPS_URL"),
+    (every_option, "2027-01-05", "", 2, "STEPS_URL"),
+    ("--newest-first=yes ann", none, "", 2, "value"),
+    ("--newest-first ann", none, too_long, 1, "longer"),
+  ]
+
+  (arguments, day, more_rows, exit_code, complaint) = cases[each(0..4)]
+  scenarios.run(main, autostart: false, () => {
+    count_once_from(day)
+    deliver("days.csv", [hour_row("phone", 4, 8, 100), hour_row("phone", 6, 8, 400), more_rows])
+    run = run_command(arguments)
+    expect run.exit_code == exit_code and run.stdout == "" and run.stderr.contains(complaint)
+    expect run_command("--help").stdout.contains("--newest-first")
+  })
+}
+
 // ## Failures. The fake checks for overlaps at every call.
 
 // Another run finishes the repair, and no call that was still on its way spoils it afterward.

@@ -1,4 +1,6 @@
 // Brings the service's entries in line with the timeline, in an order that's safe to stop at.
+import zone { Zone }
+import ./calendar
 import ./service { Service, Upload, have_distinct_ids }
 import ./spans { Instant, overlap }
 import ./timeline { Piece, are_in_order }
@@ -106,6 +108,9 @@ pub fn Plan.summary(self) -> LogLine {
   "keeping {@kept.size}, deleting {@stale.size}, adding {@missing.size}"
 }
 
+// Which of the customer's days a run begins with. Within a day, it always works forward in time.
+pub type Order = oldest_first | newest_first
+
 type Change = delete(Upload) | add(Piece)
 
 // An entry is deleted at its start and added at its end, and an add wins a tie. So each stale entry
@@ -117,20 +122,37 @@ fn Change.place_in_time(self) -> (Instant, Bool) {
   }
 }
 
-// The changes in the order that they're made, which is forward in time.
-fn Plan.changes(self) -> List<Change> {
-  claim every j in 0..result.size {
-    every i in 0..j { result[i].place_in_time() <= result[j].place_in_time() }
+// The change belongs to the day that has this moment. After a change of time zone, an upload can
+// cross midnight. It goes with its last day, where it's first in the way.
+fn Change.last_moment(self) -> Instant {
+  match self {
+    :add(piece) => piece.count.span.end - 1us
+    :delete(upload) => upload.piece.count.span.end - 1us
+  }
+}
+
+// The changes in the order that they're made.
+fn Plan.changes(self, order: Order, home: Zone) -> List<Change> {
+  claim if order is :oldest_first {
+    every j in 0..result.size {
+      every i in 0..j { result[i].place_in_time() <= result[j].place_in_time() }
+    }
   }
 
   var changes = @stale.map(upload => Change.delete(upload))
   changes += @missing.map(piece => Change.add(piece))
-  changes.sort_by(change => change.place_in_time())
+  match order {
+    :oldest_first => changes.sort_by(change => change.place_in_time())
+    :newest_first => changes.sort_by(change => {
+      (-calendar.day_at(change.last_moment(), home).date.day_number(), change.place_in_time())
+    })
+  }
+
   changes
 }
 
 // It stops at the first call that isn't confirmed.
-pub fn Plan.carry_out(self, remote: Service) {
+pub fn Plan.carry_out(self, remote: Service, order: Order, home: Zone) {
   // Whatever overlaps a new entry is gone before that entry is sent.
   claim before Service.add(_, piece) {
     every upload in @stale {
@@ -163,7 +185,7 @@ pub fn Plan.carry_out(self, remote: Service) {
   claim if succeeds { Service.add never failed and Service.delete never failed }
   claim never uses files
 
-  for change in @changes() {
+  for change in @changes(order, home) {
     match change {
       :delete(upload) => remote.delete(upload)
       :add(piece) => remote.add(piece)

@@ -40,7 +40,7 @@ fn uploaded(pieces: [Piece]) -> List<Upload> {
 fn calls(plan: Plan, statuses: [u16]) -> Text {
   var http = web.FakeHttp { replies: statuses.map(status => web.reply(status)) }
   with Http = edit http {
-    plan.carry_out(remote()) catch _ {}
+    plan.carry_out(remote(), :oldest_first, Zone.new_utc()) catch _ {}
   }
 
   http.sent.map(request => request.method).join(" ")

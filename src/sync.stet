@@ -2,7 +2,7 @@
 import error
 import io
 import ./history { History }
-import ./repair { Plan }
+import ./repair { Order, Plan }
 import ./service { Holdings, Service, Upload }
 import ./spans { Steps, covers, overlap }
 import ./timeline { Piece, Record, Source }
@@ -192,17 +192,23 @@ spec fn has_only(wanted: [Piece], listed: [Upload]) -> Bool {
 
 // Returns the daily totals. After a call that's in doubt, it starts again from what the service
 // lists.
-pub fn upload(remote: Service, known: History, our_turn: Turn, delete_missing: Bool) -> Text {
+pub fn upload(
+  remote: Service,
+  known: History,
+  our_turn: Turn,
+  delete_missing: Bool,
+  order: Order,
+) -> Text {
   // It only succeeds with the totals of a try that finished, after which nothing is sent.
   claim if succeeds { last try_upload returned some(report) and result == report }
   claim never uses network except [try_upload]
-  claim before try_upload(_, from, _, may_delete, _) {
-    identical(from, known) and may_delete == delete_missing
+  claim before try_upload(_, from, _, may_delete, each_order, _) {
+    identical(from, known) and may_delete == delete_missing and each_order == order
   }
 
   var progress = Progress {}
   loop {
-    if try_upload(remote, known, our_turn, delete_missing, edit progress) is some(report) {
+    if try_upload(remote, known, our_turn, delete_missing, order, edit progress) is some(report) {
       return report
     }
   }
@@ -215,6 +221,7 @@ fn try_upload(
   known: History,
   our_turn: Turn,
   delete_missing: Bool,
+  order: Order,
   edit progress: Progress,
 ) -> Text? {
   // Each plan has a listing of its own, which shows what an earlier one did.
@@ -222,7 +229,7 @@ fn try_upload(
 
   // Earlier calls are waited out before the listing, and the marker is there before any write.
   claim before Service.list(_) { our_turn.has_settled() }
-  claim before Plan.carry_out(_, _) { our_turn.is_marked() }
+  claim before Plan.carry_out(_, _, _, _) { our_turn.is_marked() }
 
   // The marker only goes when no call is in doubt.
   claim never uses files except [io.exists, io.save, io.remove]
@@ -275,7 +282,7 @@ fn try_upload(
   Log.line(plan.summary())
   if plan.change_count() == 0 { return report }
 
-  our_turn.write(() => plan.carry_out(remote)) catch error.Error(e) {
+  our_turn.write(() => plan.carry_out(remote, order, known.customer.home)) catch error.Error(e) {
     if not needs_a_fresh_look(e) { fail e }
     Log.line("a change wasn't confirmed: {e}")
     return none
