@@ -7,7 +7,7 @@ import server/scenarios {
 }
 import ./fake_service { BusySpell, Entry, FakeService, Fault, Seconds }
 import ./helpers { minute }
-import ./model { Change, Damage, FirstDay, Model, Walk }
+import ./model { Change, Damage, FirstDay, Home, Model, Walk }
 
 with scenarios
 with Peers = FakeService()
@@ -749,6 +749,16 @@ test "two runs at once upload each entry once" {
   })
 }
 
+test "runs in both orders at once make each change once" {
+  with_three_days_uploaded(() => {
+    deliver_watch_for_two_days()
+    arguments = ["--newest-first ann", "ann"]
+    runs = simulate(only: [], () => tasks.map_index(2, i => run_command(arguments[i])))
+    expect runs.all(run => run.exit_code == 0) and runs[0].stdout == runs[1].stdout
+    expect new_edits() is "-400 +450 -100 +150" | "-100 +150 -400 +450"
+  })
+}
+
 test "several runs can start at once against a flaky service" {
   with_repair_due(() => {
     set_peer("steps", :flaky(30))
@@ -982,6 +992,12 @@ fn make_change(edit model: Model, change: Change) {
   write_folder(model)
 }
 
+// Afterward, the fake's `edits` are just this run's.
+fn upload_in_order(is_newest_first: Bool) -> CommandResult {
+  Peers.edits = []
+  run_command(if is_newest_first { "--newest-first ann" } else { "ann" })
+}
+
 fn without_id(entry: Entry) -> Entry { Entry { ..entry, id: "" } }
 fn uploads_held() -> List<Entry> { Peers.entries.filter(entry => entry.is_uploaded()) }
 
@@ -1000,6 +1016,7 @@ test "whatever changes, each entry, total and preview matches the model, and no 
   walks: Walks,
   first_day: FirstDay?,
   changes: Changes,
+  is_newest_first: Bool,
 ) {
   set_time_limit(120s)
   with_ann(() => {
@@ -1011,9 +1028,13 @@ test "whatever changes, each entry, total and preview matches the model, and no 
       still_right = uploads_held().filter(entry => due.has(without_id(entry)))
       writes = Peers.writes + uploads_held().size + due.size - 2 * still_right.size
 
+      stale = uploads_held().filter(entry => not still_right.has(entry))
+      missing = due.filter(entry => not still_right.map(without_id).has(entry))
+
       (before, foreseen) = (copy Peers.entries, preview())
-      run = upload()
+      run = upload_in_order(is_newest_first)
       expect_finished(run, model)
+      expect Peers.edits == model.edits(stale, missing, is_newest_first)
       expect foreseen
         == CommandResult { stdout: model.changes(before, Peers.entries), stderr: run.stderr }
       expect still_right.all(entry => Peers.entries.has(entry)) and Peers.writes == writes
@@ -1062,7 +1083,7 @@ fn expect_next_run_to_match(model: Model) {
 
 type FewWrites = Int where 0 <= it <= 3
 type Outage = failing_writes(Fault, after: FewWrites) | flaky | busy(BusySpell, after: FewWrites)
-type Rounds = List<(Change, Outage)> where it.size <= 8
+type Rounds = List<(Change, Outage, Bool)> where it.size <= 8
 
 test "changes can keep arriving while repairs are left unfinished" (
   walks: Walks,
@@ -1072,7 +1093,7 @@ test "changes can keep arriving while repairs are left unfinished" (
   set_time_limit(120s)
   with_ann(() => {
     var model = start_model(walks, first_day)
-    for (change, outage) in rounds {
+    for (change, outage, is_newest_first) in rounds {
       make_change(edit model, change)
       match outage {
         :failing_writes(fault, after) => Peers.fail_writes(fault, after)
@@ -1080,7 +1101,7 @@ test "changes can keep arriving while repairs are left unfinished" (
         :busy(spell, after) => Peers.be_busy(spell, after)
       }
 
-      run = upload()
+      run = upload_in_order(is_newest_first)
       expect run.exit_code is 0 | 3
       expect_honest(run, model)
       Peers.fail_writes(none)
@@ -1092,11 +1113,48 @@ test "changes can keep arriving while repairs are left unfinished" (
   })
 }
 
+// Once a run has changed anything that's only on the 4th, the 5th has to be up to date.
+fn expect_later_day_to_be_done(model: Model) {
+  has_moved_on = Peers.edits.any(change => match change {
+    :added(entry) | :deleted(entry) => not model.reaches_the_5th(entry)
+  })
+
+  if not has_moved_on { return }
+  later = uploads_held().filter(entry => model.reaches_the_5th(entry))
+  expect later.sorted_by(entry => entry.start).map(without_id)
+    == uploads_due(model).filter(entry => model.reaches_the_5th(entry))
+}
+
+test "wherever a newest-first repair stops after a move, the later day is up to date" (
+  walks: Walks,
+  homes: [Home; 2],
+  change: Change,
+) {
+  set_time_limit(120s)
+  with_ann(() => {
+    var model = start_model(walks, none)
+    make_change(edit model, :move(homes[0]))
+    expect_finished(upload(), model)
+    make_change(edit model, :move(homes[1]))
+    make_change(edit model, change)
+
+    // Each run is refused its second write.
+    loop {
+      Peers.fail_writes(:refusal, after: 1)
+      run = upload_in_order(true)
+      expect_later_day_to_be_done(model)
+      if run.exit_code == 0 { return expect_finished(run, model) }
+      expect run.exit_code == 3 and run.stdout == "" and Peers.edits.size == 1
+    }
+  })
+}
+
 test "whatever fails in a drawn repair, the next run finishes it with newer records" (
   walks: Walks,
   first_day: FirstDay?,
   late_walks: [Walk; 2],
   change: Change,
+  is_newest_first: Bool,
 ) {
   set_time_limit(120s)
   with_ann(() => {
@@ -1104,7 +1162,8 @@ test "whatever fails in a drawn repair, the next run finishes it with newer reco
     expect_finished(upload(), model)
     make_change(edit model, change)
     make_change(edit model, :record(late_walks[0]))
-    expect_honest(simulate(() => upload()), model)
+    expect_honest(simulate(() => upload_in_order(is_newest_first)), model)
+    if is_newest_first { expect_later_day_to_be_done(model) }
 
     make_change(edit model, :record(late_walks[1]))
     expect_next_run_to_match(model)

@@ -1,6 +1,6 @@
 // A slow model of what the service should hold and what should be printed. It's written from
 // NOTES.md and shares no code with the program. It looks at one tick, or half hour, at a time.
-import ./fake_service { CustomerAction, Entry }
+import ./fake_service { CustomerAction, Edit, Entry }
 import ./helpers { minute }
 
 // Tick 0 is midnight in UTC, at the start of 2027-01-05. Everything happens within these ticks.
@@ -20,11 +20,11 @@ type Device = watch | clip | phone
 type Origin = manual | treadmill
 
 // `midnight` is the tick at which 2027-01-05 begins there.
-table Home | zone: Str          | midnight: Int {
-  berlin   | "Europe/Berlin"    | -2
-  utc      | "UTC"              | 0
-  azores   | "Atlantic/Azores"  | 2
-  st_johns | "America/St_Johns" | 7
+pub table Home | zone: Str          | midnight: Int {
+  berlin       | "Europe/Berlin"    | -2
+  utc          | "UTC"              | 0
+  azores       | "Atlantic/Azores"  | 2
+  st_johns     | "America/St_Johns" | 7
 }
 
 fn Home.date_at(self, at: Int) -> Text {
@@ -258,6 +258,34 @@ pub fn Model.uploads(self, others: [Entry]) -> List<Entry> {
 
   @count_once(edit plan, others)
   plan.map(planned => planned.entry).filter(upload => upload.steps > 0)
+}
+
+// Whether the entry has any time on the later of the two days.
+pub fn Model.reaches_the_5th(self, entry: Entry) -> Bool { entry.end > tick(@home.midnight) }
+
+fn forward_in_time(stale: [Entry], missing: [Entry]) -> List<Edit> {
+  var edits = List<Edit>()
+  for at in first_tick..=end_tick {
+    edits += missing.filter(entry => entry.end == tick(at)).map(entry => Edit.added(entry))
+    edits += stale.filter(entry => entry.start == tick(at)).map(entry => Edit.deleted(entry))
+  }
+
+  edits
+}
+
+// The order in which a run should delete and add these entries.
+pub fn Model.edits(self, stale: [Entry], missing: [Entry], is_newest_first: Bool) -> List<Edit> {
+  if not is_newest_first { return forward_in_time(stale, missing) }
+
+  var edits = List<Edit>()
+  for is_the_5th in [true, false] {
+    edits += forward_in_time(
+      stale.filter(entry => @reaches_the_5th(entry) == is_the_5th),
+      missing.filter(entry => @reaches_the_5th(entry) == is_the_5th),
+    )
+  }
+
+  edits
 }
 
 fn label(entry: Entry) -> Text {
