@@ -93,6 +93,24 @@ assert len(changes) == DAYS and changes[-1] == "2026-12-31   14328 ->   14280", 
 upload(DAYS * 24 * 595)
 assert preview() == []
 
+# The customer moves half an hour off the hour, and the setting goes. Now an entry crosses each
+# midnight, and the year is repaired from its last day back.
+moved = {"id": "ann", "time_zone": "Asia/Kolkata", "devices": devices}
+pathlib.Path("ann/customer.json").write_text(json.dumps(moved))
+old_ids = set(service.entries)
+run = upload(DAYS * 24 * 600 + 100, "--newest-first")
+starts = [
+    datetime.datetime.fromisoformat(entry["start"][:19]) + datetime.timedelta(minutes=330)
+    for entry in service.entries.values()
+    if entry["id"] not in old_ids
+]
+assert len({start.date() for start in starts}) == DAYS + 1
+assert starts == sorted(starts, key=lambda start: (-start.toordinal(), start))
+assert run.stdout.splitlines() == sorted(run.stdout.splitlines())
+
+pathlib.Path("ann/customer.json").write_text(json.dumps(profile))
+upload(DAYS * 24 * 595, "--newest-first")
+
 # For a month, a week-long row begins every minute. Each has 10,079 other entries during its time.
 deliver("weeks.csv", "watch", ((at, at + 7 * 1440) for at in range(31 * 1440)), 7 * 14400)
 assert preview()[30] == "2026-01-31   14280 ->   14400"
