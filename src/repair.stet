@@ -124,31 +124,100 @@ fn Change.place_in_time(self) -> (Instant, Bool) {
 
 // The change belongs to the day that has this moment. After a change of time zone, an upload can
 // cross midnight. It goes with its last day, where it's first in the way.
-fn Change.last_moment(self) -> Instant {
+fn Change.moment(self) -> Instant {
   match self {
-    :add(piece) => piece.count.span.end - 1us
-    :delete(upload) => upload.piece.count.span.end - 1us
+    :add(piece) => piece.count.span.start
+    :delete(upload) => upload.piece.count.span.last_moment()
   }
+}
+
+spec fn are_overlapping_adds(a: Change, b: Change) -> Bool {
+  a is :add(first) and b is :add(second) and overlap(first.count.span, second.count.span)
+}
+
+spec fn clears_the_way_for(a: Change, b: Change) -> Bool {
+  a is :delete(upload) and b is :add(piece) and overlap(upload.piece.count.span, piece.count.span)
 }
 
 // The changes in the order that they're made.
 fn Plan.changes(self, order: Order, home: Zone) -> List<Change> {
-  claim if order is :oldest_first {
-    every j in 0..result.size {
-      every i in 0..j { result[i].place_in_time() <= result[j].place_in_time() }
+  // They're the plan's changes and no others.
+  claim every upload in @stale { result.has(:delete(upload)) }
+  claim every piece in @missing { result.has(:add(piece)) }
+  claim every change in result {
+    match change {
+      :delete(upload) => @stale.has(upload)
+      :add(piece) => @missing.has(piece)
     }
   }
 
-  var changes = @stale.map(upload => Change.delete(upload))
-  changes += @missing.map(piece => Change.add(piece))
-  match order {
-    :oldest_first => changes.sort_by(change => change.place_in_time())
-    :newest_first => changes.sort_by(change => {
-      (-calendar.day_at(change.last_moment(), home).date.day_number(), change.place_in_time())
-    })
+  claim every j in 0..result.size {
+    every i in 0..j { not are_overlapping_adds(result[i], result[j]) }
   }
 
-  changes
+  claim every j in 0..result.size {
+    every i in 0..j { not clears_the_way_for(result[j], result[i]) }
+  }
+
+  claim every j in 0..result.size {
+    every i in 0..j {
+      match order {
+        :oldest_first => result[i].place_in_time() <= result[j].place_in_time()
+        :newest_first => if calendar.day_at(result[i].moment(), home) returns day {
+          result[j].moment() < day.end
+        }
+      }
+    }
+  }
+
+  unsorted = @stale.map(upload => Change.delete(upload)) + @missing.map(piece => Change.add(piece))
+
+  // A change's day is told by how many of these have passed. With none, time alone sets the order.
+  midnights: List<Moment> = match order {
+    :oldest_first => []
+    :newest_first => unsorted.map(change => calendar.day_at(change.moment(), home).end).sorted()
+  }
+
+  prove midnights.is_sorted()
+  prove every a in unsorted {
+    every b in unsorted {
+      if clears_the_way_for(a, b) {
+        count_passed(midnights, a.moment()) >= count_passed(midnights, b.moment())
+          and a.place_in_time() < b.place_in_time()
+      }
+    }
+  }
+
+  unsorted.sorted_by(change => (-count_passed(midnights, change.moment()), change.place_in_time()))
+}
+
+fn count_passed(midnights: [Moment], moment: Moment) -> Int {
+  claim 0 <= result <= midnights.size
+  claim result == 0 or midnights[result - 1] <= moment
+  claim if midnights.is_sorted() {
+    every i in 0..midnights.size { (i < result) == (midnights[i] <= moment) }
+  }
+
+  midnights.partition_point(midnight => midnight <= moment)
+}
+
+spec fn Plan.is_followed(self) -> Bool {
+  (every Service.add(_, piece) returned _ { @missing.has(piece) })
+    and every Service.delete(_, upload) returned _ { @stale.has(upload) }
+}
+
+// Whether each change to a later day than the moment's has been confirmed, and none that isn't in
+// the plan.
+spec fn Plan.is_done_after(self, moment: Instant, home: Zone) -> Bool {
+  @is_followed()
+    and if calendar.day_at(moment, home) returns day {
+      (every piece in @missing {
+        piece.count.span.start < day.end or Service.add(_, piece) returned _
+      })
+        and every upload in @stale {
+          upload.piece.count.span.end <= day.end or Service.delete(_, upload) returned _
+        }
+    }
 }
 
 // It stops at the first call that isn't confirmed.
@@ -165,6 +234,15 @@ pub fn Plan.carry_out(self, remote: Service, order: Order, home: Zone) {
       and every Service.add(_, earlier) returned _ {
         not overlap(earlier.count.span, piece.count.span)
       }
+  }
+
+  // With the newest first, no day is begun until all the later ones are finished.
+  claim before Service.add(_, piece) {
+    order is :oldest_first or @is_done_after(piece.count.span.start, home)
+  }
+
+  claim before Service.delete(_, upload) {
+    order is :oldest_first or @is_done_after(upload.piece.count.span.last_moment(), home)
   }
 
   // It makes the plan's changes and no others.
@@ -185,7 +263,17 @@ pub fn Plan.carry_out(self, remote: Service, order: Order, home: Zone) {
   claim if succeeds { Service.add never failed and Service.delete never failed }
   claim never uses files
 
-  for change in @changes(order, home) {
+  changes = @changes(order, home)
+  for done, change in changes {
+    invariant every i in 0..done {
+      match changes[i] {
+        :delete(upload) => Service.delete(_, upload) returned _
+        :add(piece) => Service.add(_, piece) returned _
+      }
+    }
+
+    invariant every Service.add(_, piece) returned _ { changes[..done].has(:add(piece)) }
+
     match change {
       :delete(upload) => remote.delete(upload)
       :add(piece) => remote.add(piece)

@@ -12,6 +12,8 @@ pub data Span { start: Instant, end: Instant } where start < end
 
 pub fn Span.length(self) -> Duration { @end - @start }
 
+pub fn Span.last_moment(self) -> Instant { @end - 1us }
+
 pub fn Span.contains(self, inner: Span) -> Bool { @start <= inner.start and inner.end <= @end }
 
 pub spec fn covers(span: Span, moment: Moment) -> Bool { span.start <= moment < span.end }

@@ -1,10 +1,11 @@
 // Compares a customer's history with what the service holds, and makes the two agree.
 import error
 import io
+import ./calendar
 import ./history { History }
 import ./repair { Order, Plan }
 import ./service { Holdings, Service, Upload }
-import ./spans { Steps, covers, overlap }
+import ./spans { Instant, Steps, covers, overlap }
 import ./timeline { Piece, Record, Source }
 import ./totals
 import ./turn { Turn }
@@ -180,14 +181,43 @@ spec fn lacks_none_of(wanted: [Piece], listed: [Upload]) -> Bool {
   }
 }
 
+// Whether the upload has been deleted, or is right and has no copy left.
+spec fn is_gone_or_right(upload: Upload, wanted: [Piece], listed: [Upload]) -> Bool {
+  Service.delete(_, upload) returned _
+    or (wanted.has(upload.piece) and every twin in listed {
+      twin.id == upload.id or twin.piece != upload.piece or Service.delete(_, twin) returned _
+    })
+}
+
 // Whether every other upload has been deleted, second copies included, and no other was added.
 spec fn has_only(wanted: [Piece], listed: [Upload]) -> Bool {
-  (every Service.add(_, piece) returned _ { wanted.has(piece) }) and every upload in listed {
-    Service.delete(_, upload) returned _
-      or (wanted.has(upload.piece) and every twin in listed {
-        twin.id == upload.id or twin.piece != upload.piece or Service.delete(_, twin) returned _
+  (every Service.add(_, piece) returned _ { wanted.has(piece) })
+    and every upload in listed { is_gone_or_right(upload, wanted, listed) }
+}
+
+// Whether the service has been brought to the timeline on every day after the moment's. `kept` are
+// listed uploads that are still there.
+spec fn is_up_to_date_after(
+  moment: Instant,
+  known: History,
+  holdings: Holdings,
+  kept: [Upload],
+) -> Bool {
+  wanted = timeline_for(known, holdings)
+  (every upload in kept { holdings.uploads.has(upload) and is_left_alone(upload) })
+    and (every Service.add(_, piece) returned _ { wanted.has(piece) })
+    and if calendar.day_at(moment, known.customer.home) returns day {
+      (every piece in wanted {
+        piece.count.span.start < day.end
+          or piece.count.steps == 0
+          or Service.add(_, piece) returned _
+          or any upload in kept { upload.piece == piece }
       })
-  }
+        and every upload in holdings.uploads {
+          upload.piece.count.span.end <= day.end
+            or is_gone_or_right(upload, wanted, holdings.uploads)
+        }
+    }
 }
 
 // Returns the daily totals. After a call that's in doubt, it starts again from what the service
@@ -263,6 +293,26 @@ fn try_upload(
     }
   }
 
+  // With the newest first, wherever it's cut short, the days after the one in hand are up to date.
+  claim before Service.add(_, piece) {
+    order is :oldest_first
+      or (last Service.list(_) returned holdings
+        and last survey returned seen
+        and is_up_to_date_after(piece.count.span.start, known, holdings, seen.plan.kept))
+  }
+
+  claim before Service.delete(_, upload) {
+    order is :oldest_first
+      or (last Service.list(_) returned holdings
+        and last survey returned seen
+        and is_up_to_date_after(
+          upload.piece.count.span.last_moment(),
+          known,
+          holdings,
+          seen.plan.kept,
+        ))
+  }
+
   // When it returns totals, the service has been brought to the timeline that they come from.
   claim if succeeds and result is some(report) {
     Service.add never failed
@@ -281,6 +331,20 @@ fn try_upload(
   progress.note(plan.change_count())
   Log.line(plan.summary())
   if plan.change_count() == 0 { return report }
+
+  spec listed = found.holdings.uploads
+  prove every piece in found.wanted {
+    piece.count.steps == 0 or plan.missing.has(piece) or any upload in listed {
+      upload.piece == piece and every doomed in plan.stale { doomed.id != upload.id }
+    }
+  }
+
+  prove every upload in listed {
+    plan.stale.has(upload)
+      or (found.wanted.has(upload.piece) and every twin in listed {
+        twin.id == upload.id or twin.piece != upload.piece or plan.stale.has(twin)
+      })
+  }
 
   our_turn.write(() => plan.carry_out(remote, order, known.customer.home)) catch error.Error(e) {
     if not needs_a_fresh_look(e) { fail e }
