@@ -68,6 +68,8 @@ rules.
 - A clock that's put back shows some times twice, and a row doesn't say which it means. Rows in the
   repeated time get the same offset, so where they overlap, only one counts. A row whose end is
   before its start stops the run.
+- After a change of time zone, an old entry can cross midnight. `--newest-first` deletes it with its
+  last day, so the day before lacks its part of those steps until its own turn.
 - A run goes by its last listing. If the customer types in or edits an entry during a run, then
   until the next one an upload may overlap it, and the totals may miss it or count it both before
   and after its edit.
@@ -115,6 +117,10 @@ what the customer does after that listing. They don't say that a run ever succee
   been confirmed deleted, second copies included. They're made from that same timeline and the
   listing's other entries. Each device's figure for a day is the sum of its pieces on that day. The
   figures of other entries, each day's total and the printed text are only tested.
+- **With `--newest-first`, later days are finished first.** Before each add or delete, every day
+  after that entry's last is up to date in the same sense, so that's true wherever a run is cut
+  short. Everything else here holds in both orders. That a day's own changes go forward in time, and
+  that both orders make the very same deletes and adds, are only tested.
 - **A preview changes nothing on the service.** It only lists, and what it prints is made from that
   listing and the timeline that a real run would upload. Its figures and its text are only tested.
 - **No step is lost in a cut.** A record's pieces in the timeline, its shares of the stretches that
@@ -142,8 +148,8 @@ what the customer does after that listing. They don't say that a run ever succee
 - **What holds from one run to the next.** A fake service checks at every call that no two uploads
   overlap, that no other entry is deleted, and that no upload overlaps one that it has listed.
   Simulations try lost replies, late calls, kills, power cuts and failing disks, on fixed and on
-  drawn records, and runs that start at once. Other tests have the customer type in or edit an entry
-  between the calls of a repair, or lose or change a row after an upload.
+  drawn records, and runs that start at once, in either order. Other tests have the customer type in
+  or edit an entry between the calls of a repair, or lose or change a row after an upload.
 - **A busy service.** That's how long a run waits after a 429, that it obeys Retry-After, and that
   it goes on after a write's 503.
 - **What the proofs start from and end with.** That's reading the files, which clock offset applies,
@@ -155,7 +161,9 @@ what the customer does after that listing. They don't say that a run ever succee
   stories have three devices, rows of 0 steps, clock offsets, four time zones, changes of
   preference and of `count_once_from`, typed and edited entries and another app's. After each run
   that succeeds, every entry and every total has to match. Where nothing fails, no write may be
-  wasted, and a preview has to show what the next run does.
+  wasted, the writes have to come in the model's order, with `--newest-first` or without, and a
+  preview has to show what the next run does.
 - **The built program,** on a year of records for every minute (534,000 records and 17,520
-  entries), then with a year of zeros on top, with `count_once_from` and previews, and under a rate
-  limit. Entries are sent one at a time, so a first upload takes one round trip for each.
+  entries), then with a year of zeros on top, with `count_once_from` and previews, newest first
+  after a change of time zone, and under a rate limit. Entries are sent one at a time, so a first
+  upload takes one round trip for each.
