@@ -115,6 +115,13 @@ fn survey(remote: Service, known: History, delete_missing: Bool) -> Survey {
     }
   }
 
+  // What it keeps was listed, and no delete can take it.
+  claim if succeeds {
+    last Service.list(_) returned holdings and every upload in result.plan.kept {
+      holdings.uploads.has(upload) and every doomed in result.plan.stale { doomed.id != upload.id }
+    }
+  }
+
   // It only adds pieces of the timeline that the service lacks.
   claim if succeeds {
     last Service.list(_) returned holdings and every piece in result.plan.missing {
@@ -332,11 +339,17 @@ fn try_upload(
   Log.line(plan.summary())
   if plan.change_count() == 0 { return report }
 
+  // Once a day's changes are made, that day has its pieces and no other uploads.
   spec listed = found.holdings.uploads
+  prove every upload in plan.kept {
+    listed.has(upload) and every doomed in plan.stale { doomed.id != upload.id }
+  }
+
+  prove every piece in plan.missing { found.wanted.has(piece) }
   prove every piece in found.wanted {
-    piece.count.steps == 0 or plan.missing.has(piece) or any upload in listed {
-      upload.piece == piece and every doomed in plan.stale { doomed.id != upload.id }
-    }
+    piece.count.steps == 0
+      or plan.missing.has(piece)
+      or any upload in plan.kept { upload.piece == piece }
   }
 
   prove every upload in listed {
