@@ -1,0 +1,73 @@
+# Reviews
+
+## 2027-01-07, at a03eae1
+One bug. Unless a case says otherwise, times are UTC on 2027-01-05, and the watch is preferred to
+the phone.
+
+### Bug: a row that spans two changes of clock offset can get the wrong end, and steps count twice
+The watch was an hour ahead until it was put back at 10:00. From 17:30 it's 5 seconds ahead.
+
+    {"id": "ann", "time_zone": "UTC", "devices": [
+      {"name": "watch", "clock_offsets": [
+        {"seconds_ahead": 3600},
+        {"since": "2027-01-05T10:00:00Z", "seconds_ahead": 0},
+        {"since": "2027-01-05T17:30:00Z", "seconds_ahead": 5}]},
+      {"name": "phone"}]}
+
+    device,start,end,steps
+    watch,2027-01-05T08:00:00Z,2027-01-05T18:00:00Z,6000
+    phone,2027-01-05T17:00:00Z,2027-01-05T18:00:00Z,3000
+
+- **Right answer:** the watch's row is 07:00:00–17:59:55, so the day has `6005  watch 6000, phone 5`.
+  NOTES.md moves each end by the offset that applies to it, unless the row may have ended before
+  the clock was put back. This one can't have: the clock showed 18:00 just once, eight hours later.
+- **What it did:** it uploaded the watch's 6,000 for 07:00–17:00, and all of the phone's 3,000. It
+  printed `2027-01-05    9000  watch 6000, phone 3000` and exited with 0, with no warning.
+- With the last `since` at 16:30 it prints the right 6005, and without that offset the right 6000.
+  A last offset of 0 seconds, which changes nothing, also gives 9000.
+- Two real resets do it too. Take offsets of 7200, 3600 from 10:00 and 0 from 15:00, the watch's
+  6,000 for 08:00–16:30 and the phone's 3,000 for 14:30–16:30. The watch's row is 06:00–16:30 and
+  the total is 6000. The program ended the row at 14:30, and printed 9000.
+
+### For the owner to decide
+I saw each of these. They follow the written rules, or no rule covers them, but they could hurt a
+customer. Unless it says otherwise, the run exits with 0 and gives no warning.
+
+1. **Someone else's entry can erase the whole history.** Another app's entry of 0 steps from 1970 to
+   today made a run delete every upload, with no `--delete-missing`, and print no totals. A typed 200
+   for a whole day replaces the watch's 5,000. Should these be limited, as rows are to 7 days?
+2. **A device's longer row replaces its shorter ones, whatever their counts.** A watch row of 7 steps
+   for a week replaced its 5,000 for one hour, with no `--delete-missing`.
+3. **A few steps make a watch worn for a whole walk.** The watch has 5 for 08:00–08:01 and 0 until
+   09:00, and the phone has 6,000 for that hour. The day gets 5. Without the 5, the phone's count
+   stands, even if it was imagined in a car.
+4. **A count can drop unnoticed.** A row of 1,000 across midnight, lowered to 500, is replaced with no
+   `--delete-missing`. So is a row of 900 cut to 9, if an unfinished repair had deleted its entry. A
+   file that's cut inside its last number before its first upload sends 12 for 1200.
+5. **Rows near a change of offset can hide each other.** In a repeated hour, two walks of 3,000 and
+   2,000 that both show 12:00–12:30 upload 3,000. A row that ends "before" it starts stops every run
+   (exit 1). README.md doesn't name a third case: if an offset rises by 120 s while the device goes on
+   writing a row each minute, as when drift is measured now and then, two rows are dropped.
+6. **`count_once_from` can take two walks for one.** The watch's 2,000 for 08:00–08:20 and the phone's
+   2,100 for 08:00–18:00 make 2,100, even if the phone's walk was in the afternoon.
+7. **A customer's own corrections are undone.** An upload that they delete comes back in the next
+   run. If they move one of 900 to another hour, the old hour is sent again, and the day has 1,800.
+8. **A call gets 10 seconds, which README.md doesn't ask of the service.** If a page takes 11 s, no
+   run can finish (exit 3), and no option changes that.
+9. **Until the next run,** an entry typed in during a run is overlapped by an upload, and a copied
+   folder that's run at the same time uploads an entry twice. After a change of time zone, a
+   `--newest-first` run that's cut short (exit 3) leaves the day before without its part of an entry.
+
+### What else I tried, and found nothing
+- 6,000 runs of drawn stories through the built program, against a model of my own, with a preview
+  before each. They had zeros, repeated rows, typed entries, fixed offsets, `count_once_from`, changes
+  of preference and of zone, clock changes at midnight, both orders, and writes that got a 403 or a
+  503. Every entry and total of a finished run matched. No add overlapped an upload, and with
+  `--newest-first` the later days were right before every write.
+- Files with a BOM, CRs, blank lines, stray quotes, two headers, NULs or odd names; links and pipes;
+  the years 1 and 9998, Samoa's missing day, and the largest counts and offsets.
+- Redirects and error statuses on each kind of call, cut replies, Retry-After in each form, two
+  minutes of 429s, an add that lands after 55 s, odd ids, cursors and fields, and a full disk for output.
+- Twelve runs at once, one that waits 200 s for the lock through a link, and four signals mid-write.
+- Previews of 4.2 million rows, 100,000 files, 8,760 offsets, 131,400 other entries and a typed entry
+  of 8,000 years. None took more than 5 s.
