@@ -100,49 +100,58 @@ The service needn't detect repeats. But it has to:
 - never reuse an id, and give an entry a new id and the origin `manual` if the customer edits it.
 
 ## What's proved
-The proofs are about one run, and about the calls that it makes and the answers that it gets. They
-take the service's last listing for what it holds, so they rely on the promises above, and don't see
-what the customer does after that listing. They don't say that a run ever succeeds.
+The *timeline* is what a run means to upload, and a *piece* is the part of a record that becomes one
+entry. An *upload* is an entry of ours at the service, and a *zero* is a record of 0 steps.
 
-- **No overlaps.** No two pieces of the timeline share a moment. Before an entry is sent, every
-  listed upload that overlaps it has been confirmed deleted. Between two listings, no two entries
-  that overlap are sent, and none is sent after one has failed. An entry is only repeated if it
-  never left or got a 429.
+The proofs have three limits:
+- They're about one run, and don't say that it ever succeeds.
+- They take the service's last listing for what it holds. So they rely on the promises above, and
+  don't see what the customer does after that listing.
+- They go by the records' corrected times and the customer's days. Which clock offset applies, and
+  where a day begins, are only tested. A wrong offset can still hide steps or count them twice, and
+  [REVIEWS.md](REVIEWS.md) has such a case.
+
+These are proved:
+- **No overlaps.** No two pieces share a moment. Before an entry is sent, every listed upload that
+  overlaps it has been confirmed deleted. Between two listings, no two entries that overlap are
+  sent, and none is sent after one has failed. A call to add an entry is only repeated if it never
+  reached the service or got a 429.
 - **Calls in doubt are waited out.** A run takes its lock before it reads the folder or calls the
-  service. Before each listing it looks for the note of an unconfirmed call, and if that's there,
-  waits the whole settle time. The note is synced to disk before the first write, and a write that
-  fails leaves it there. That two runs find the same lock and the same note is only tested.
-- **Success means that the service is up to date,** except in a preview. Totals are only printed
-  once every piece with steps has been listed or confirmed, and every upload that isn't a piece has
-  been confirmed deleted, second copies included. They're made from that same timeline and the
-  listing's other entries. Each device's figure for a day is the sum of its pieces on that day. The
-  figures of other entries, each day's total and the printed text are only tested.
-- **With `--newest-first`, later days are finished first.** Before each add or delete, every day
-  after that entry's last is up to date in the same sense, so that's true wherever a run is cut
-  short. Everything else here holds in both orders. That a day's own changes go forward in time, and
-  that both orders make the very same deletes and adds, are only tested.
+  service. Before its first add or delete, it saves a note to disk that a call is unconfirmed, and
+  if one fails, the note stays. Before each listing it looks for that note, and if it's there, waits
+  the whole settle time. That two runs find the same lock and the same note is only tested.
+- **Totals are only printed once the service is up to date.** That means that every piece with steps
+  was listed or has been confirmed added, and every other upload has been confirmed deleted, second
+  copies included. The totals come from that same timeline and listing, and each device's figure for
+  a day is the sum of its pieces on that day. The figures for typed entries and other apps', each
+  day's total and the printed text are only tested.
+- **With `--newest-first`, later days are finished first.** Before an entry is added or deleted,
+  every day later than the entry is up to date. So that's true wherever a run is cut short. The
+  other rules here hold in both orders. That a day's own changes go forward in time, and that both
+  orders make the very same deletes and adds, are only tested.
 - **A preview changes nothing on the service.** It only lists, and what it prints is made from that
   listing and the timeline that a real run would upload. Its figures and its text are only tested.
-- **No step is lost in a cut.** A record's pieces in the timeline, its shares of the stretches that
-  it lost, and any steps that `count_once_from` took off, add up to its whole count. If a record
-  with steps only overlaps zeros and less preferred devices' records, the timeline has exactly its
-  count over its time, with or without the setting. Each share is less than a step from the exact
-  proportion.
-- **A walk counts once.** Where a row under `count_once_from` has a piece with steps, the timeline
-  and the other entries have no more during its time than it counted. Where a row was lowered, they
-  have no less. The setting raises no piece, changes no piece's time, and leaves alone every piece
-  of a row that starts before its day. How an allowance is divided among the pieces is only tested.
+- **No step is lost in a cut.** A record's count is the sum of its pieces, its shares of the time
+  that it lost, and any steps that `count_once_from` took off. Each share is less than a step from
+  the exact proportion. A record that overlaps nothing but zeros and less preferred devices' records
+  keeps every step, with or without `count_once_from`.
+- **With `count_once_from`, a walk counts once.** Take a record that starts on that day or later. If
+  it uploads any steps, all the entries together have at most its count during its time. If it was
+  lowered, they have at least its count. The setting raises no piece, changes no piece's time, and
+  leaves earlier records alone. Which of a record's pieces lose the steps is only tested.
 - **Typed entries are safe.** Only an entry that the service listed with our origin is deleted. No
   entry that's sent overlaps a listed one that was typed in or that another app sent.
 - **The preferred device wins.** No piece overlaps a more preferred device's record, except a zero
-  while that device wasn't worn. Every recorded moment is in a piece, unless another entry has it.
-  A record takes its rank from its device's place in the list, and keeps its steps when its clock is
-  corrected. It keeps its length too, unless the offset changed while it ran.
-- **A zero hides no walk that its device missed.** It only takes time from a record with steps if
-  that's a less preferred device's, and its own device has a record with steps that overlaps it.
-- **Only changes are sent.** A listed piece isn't sent again. An upload is only deleted if it's
-  wrong, has no steps or has a copy. It takes `--delete-missing` to delete one unless some row has
-  its device, its start and at least its steps.
+  from while that device wasn't worn. Every recorded moment is in a piece, unless a typed entry or
+  another app's has it. Preference goes by the order of the customer's devices.
+- **Correcting a clock changes no count.** A record keeps its length too, unless the offset changed
+  while it ran.
+- **A zero hides no walk that its device missed altogether.** A watch's zero only takes time from a
+  less preferred device's walk if the watch counted some steps during that walk. It never takes time
+  from the watch's own steps. The same goes for any device.
+- **Only changes are sent.** A piece that's listed isn't sent again. An upload is only deleted if
+  it's wrong, has no steps or has a copy. Without `--delete-missing`, it's only deleted if some row
+  has its device, its record's start and at least its steps.
 
 ## What's only tested
 - **What holds from one run to the next.** A fake service checks at every call that no two uploads
