@@ -71,3 +71,92 @@ customer. Unless it says otherwise, the run exits with 0 and gives no warning.
 - Twelve runs at once, one that waits 200 s for the lock through a link, and four signals mid-write.
 - Previews of 4.2 million rows, 100,000 files, 8,760 offsets, 131,400 other entries and a typed entry
   of 8,000 years. None took more than 5 s.
+
+## 2027-01-07, second review, at 10153ba
+Two bugs, both with a clock that's set wrong and then set right. The code hasn't changed since the
+review above, so its bug is still open too. In each case the zone is UTC, the watch is preferred to
+the phone, and the `clock_offsets` are the watch's. They're listed as they happened, and each
+`since` is what the clock showed just after the change, as README.md asks.
+
+Both answers follow from taking the offset with the latest `since` that a row's time has reached,
+which src/customer.tests expects. But README.md and NOTES.md only excuse times that a clock showed
+twice, and it showed these rows' times just once.
+
+### Bug: correcting a watch that lost its time moves its earlier history to 2084
+The watch was right until 06:00 on 2027-01-05, when it started again from 1970. It was set right at
+06:30. The first row is already uploaded when the second row and the offsets are added.
+
+    "clock_offsets": [
+      {"seconds_ahead": 0},
+      {"since": "1970-01-01T00:00:00Z", "seconds_ahead": -1799128800},
+      {"since": "2027-01-05T06:30:00Z", "seconds_ahead": 0}]
+
+    device,start,end,steps
+    watch,2027-01-04T09:00:00Z,2027-01-04T10:00:00Z,5000
+    watch,1970-01-01T00:05:00Z,1970-01-01T00:25:00Z,300
+
+- **Right answer:** it keeps the 5,000 on 2027-01-04, and adds the 300 on the 5th. The clock was
+  right on the 4th. While it was wrong, it only showed half an hour of 1970.
+- **What it did:** it deleted the entry of the 4th, with no `--delete-missing`, and uploaded it 57
+  years later. It printed `2027-01-05     300  watch 300` and `2084-01-08    5000  watch 5000`, and
+  exited with 0, with no warning.
+- It does the same without the first offset. A made-up offset of 0 since 1971 gives the right answer.
+
+### Bug: an offset that lasted ten minutes is applied for good, and later walks count twice
+At 08:00 on 2027-01-05 the watch was set to 20:00 by mistake. It was put right at 08:10. Two days
+later, both devices record one walk.
+
+    "clock_offsets": [
+      {"since": "2027-01-05T20:00:00Z", "seconds_ahead": 43200},
+      {"since": "2027-01-05T08:10:00Z", "seconds_ahead": 0}]
+
+    device,start,end,steps
+    watch,2027-01-07T09:00:00Z,2027-01-07T10:00:00Z,5000
+    phone,2027-01-07T09:00:00Z,2027-01-07T10:00:00Z,4800
+
+- **Right answer:** `2027-01-07    5000  watch 5000`, as with no offsets. The clock has been right
+  since 08:10 on the 5th. The offsets can't have come in the other order: once each `since` is
+  corrected, the first began at 08:00 and the second at 08:10.
+- **What it did:** it moved the watch's row back 12 hours, and uploaded the phone's as well. It
+  printed `2027-01-06    5000  watch 5000` and `2027-01-07    4800  phone 4800`, and exited with 0,
+  with no warning. If the right entry was already uploaded, it deleted that.
+- It does the same with the offsets listed the other way round. A made-up offset of 0 since 20:10
+  gives the right answer for these rows.
+
+### For the owner to decide
+I saw each of these. The numbers go on from the list above.
+
+10. **A row that ends just as the clock is put back gains an hour.** The watch is 3,600 s ahead until
+    it's put back from 11:00 to 10:00. Its 2,000 for 09:00–11:00 is uploaded for 08:00–11:00, and
+    hides the phone's 3,000 for 10:00–11:00. The day gets 2,000, and with an end of 10:59 it gets
+    5,000. A row doesn't include its end, so has this one "ended before then"?
+11. **One entry that the service refuses holds up all those after it.** Say that it answers 422 to a
+    row dated 2037. With `--newest-first` that row comes first, so every run exits with 3 and uploads
+    nothing. The message doesn't say which entry was refused.
+12. **One odd entry of someone else's stops every run** (exit 3), and the command may not remove it.
+    That happens with 12.5 steps, a null origin, or an end of 9999-12-31. README.md's promises of the
+    service don't rule these out. Nor do they say whether a last cursor may be `""`, which does too.
+13. **Naming the wrong folder once stops a customer's later runs.** A run or a preview of
+    `ann/records` exits with 1, but leaves `ann/records/state/`. Every run of `ann` then exits with 1,
+    saying "it's a folder", until someone removes that.
+14. **An editor's backup undoes a correction.** A row of 900 is lowered to 90 in a.csv, and a.csv~
+    still has the 900. The day stays at 900, even with `--delete-missing`, and the run exits with 0.
+
+### What else I tried
+- 6,000 drawn walks on clocks with one to four resets, starting from the true times, and leaving out
+  any whose start or end the clock showed twice. 393 got the wrong times. Of those, 346 had offsets
+  whose `since` went backward, as in the second bug, and 33 more spanned two resets, as in the
+  earlier review's. I looked at one of the other 14, and it was like the first bug.
+
+I found nothing in these:
+- Day boundaries in 598 zones, around their clock changes in 2010–2040, 2100 and 9000, against
+  Python's. They differ only from November 2026, in Morocco, Western Sahara, Cuba and parts of
+  Canada. Python's data here is older (2025b), so I couldn't check those.
+- Counts and times in odd spellings, leap seconds and nanoseconds; odd device names, customer ids,
+  file names, addresses, tokens and settle times; and closed standard streams.
+- HTTPS, HTTP/1.0, chunks, gzip, 1xx replies, connections that close while idle, twelve error
+  statuses in the middle of an upload, Retry-After on a 5xx, and odd JSON in ignored fields.
+- Two minutes of runs, three at a time, with 533 of them killed, while the records were replaced and
+  writes landed late. None of 489 adds overlapped an upload, and one more run put everything right.
+- A real upload of 105,120 entries (15 s), and a repair that replaced them all (34 s, 92 MB).
+  Previews of a year of rolling or cumulative rows, and of 300 devices, took at most 12 s.
