@@ -670,6 +670,47 @@ test "the option is in the help, takes no value, and goes with any other" {
   })
 }
 
+// ## Other apps' entries
+
+fn with_two_walks(story: fn()) {
+  with_rows([hour_row("watch", 4, 9, 4000), hour_row("watch", 5, 8, 5000)], story)
+}
+
+const two_walks = "2027-01-04    4000  watch 4000\n2027-01-05    5000  watch 5000\n"
+
+// Adds an entry that lasts from 1970 to the 7th.
+fn enter_since_1970(origin: Str, steps: Int) {
+  Peers.store(Entry { origin, start: Moment.epoch(), end: minute(on_day(7, 0)), steps })
+}
+
+test "another app's entry of 0 steps erases nothing" {
+  with_two_walks(() => {
+    expect upload().stdout == two_walks
+    enter_since_1970("treadmill", 0)
+    expect upload()
+      == CommandResult { stdout: two_walks, stderr: "keeping 2, deleting 0, adding 0\n" }
+  })
+}
+
+test "another app's entry of 0 steps doesn't hold up a first upload" {
+  with_two_walks(() => {
+    enter_since_1970("treadmill", 0)
+    expect upload()
+      == CommandResult { stdout: two_walks, stderr: "keeping 0, deleting 0, adding 2\n" }
+  })
+}
+
+test "a typed entry wins its stretch, however long, even with 0 steps" {
+  steps = each(0, 300)
+  with_two_walks(() => {
+    expect upload().stdout == two_walks
+    enter_since_1970("manual", steps)
+    run = upload()
+    expect run.exit_code == 0 and run.stderr == "keeping 0, deleting 2, adding 0\n"
+    expect held() == ["00:00-00:00 manual {steps}"]
+  })
+}
+
 // ## Failures. The fake checks for overlaps at every call.
 
 // Another run finishes the repair, and no call that was still on its way spoils it afterward.
