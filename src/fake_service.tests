@@ -14,6 +14,9 @@ pub data Entry is Json {
 
 pub fn Entry.is_uploaded(self) -> Bool { @origin == "step-history-uploader" }
 
+// Another app's entry of 0 steps has no right to its time.
+pub fn Entry.takes_time(self) -> Bool { @origin == "manual" or @steps > 0 }
+
 fn Entry.shares_a_moment_with(self, other: Entry) -> Bool {
   max(@start, other.start) < min(@end, other.end)
 }
@@ -166,7 +169,7 @@ fn FakeService.serve(edit self, request: PeerRequest) -> FakeResponse {
       expect not overlapped.any(other => other.is_uploaded())
 
       // Nor is a typed entry's time uploaded, or another app's, once the program could know of it.
-      expect not overlapped.any(other => @listed_ids.has(other.id))
+      expect not overlapped.any(other => other.takes_time() and @listed_ids.has(other.id))
       @store(entry)
       @edits.push(:added(entry))
       @writes += 1

@@ -48,7 +48,7 @@ pub type Change =
   | prefer(Device)
   | move(Home)
   | count_once_from(FirstDay?)
-  | enter(Origin, Start, LengthOrZero, steps: u8)
+  | enter(Origin, Start, LengthOrZero, steps: u8?)
   | edit_entry(position: u8, steps: u8)
 
 // What's in the customer's folder.
@@ -74,7 +74,7 @@ pub fn Model.apply(edit self, change: Change, entries: [Entry]) -> CustomerActio
       origin: origin.name,
       start: tick(start),
       end: tick(start + length),
-      steps,
+      steps: steps else 0,
     })
     :edit_entry(position, steps) => if not entries.is_empty() {
       return :edit_entry(entries[position % entries.size].id, steps)
@@ -232,7 +232,7 @@ fn Model.count_once(self, edit plan: List<Planned>, others: [Entry]) {
 pub fn Model.uploads(self, others: [Entry]) -> List<Entry> {
   var plan = List<Planned>(), previous: Walk? = none
   for at in first_tick..end_tick {
-    is_taken = others.any(other => other.start <= tick(at) < other.end)
+    is_taken = others.any(other => other.takes_time() and other.start <= tick(at) < other.end)
     best = if is_taken { none } else { @best_walk_at(at) }
     if best is some(walk) {
       if best != previous or at == @home.midnight {

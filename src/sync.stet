@@ -4,7 +4,7 @@ import io
 import ./calendar
 import ./history { History }
 import ./repair { Order, Plan }
-import ./service { Holdings, Service, Upload }
+import ./service { Holdings, OtherEntry, Service, Upload }
 import ./spans { Instant, Steps, covers, overlap }
 import ./timeline { Piece, Record, Source }
 import ./totals
@@ -61,12 +61,17 @@ fn most_steps_by_source(records: [Record]) -> Map<Source, Steps> {
   most_steps
 }
 
+spec fn is_another_apps_zero(entry: OtherEntry) -> Bool {
+  entry.origin != "manual" and entry.steps == 0
+}
+
 // The timeline that the service should have beside the other entries that it holds.
 fn timeline_for(known: History, holdings: Holdings) -> List<Piece> {
-  // No piece has any of the time of a typed entry, or of another app's.
+  // No piece has any of the time of a typed entry, or of another app's that has steps.
   claim every piece in result {
     every entry in holdings.others {
-      max(entry.start, piece.count.span.start) >= min(entry.end, piece.count.span.end)
+      is_another_apps_zero(entry)
+        or max(entry.start, piece.count.span.start) >= min(entry.end, piece.count.span.end)
     }
   }
 
@@ -74,8 +79,9 @@ fn timeline_for(known: History, holdings: Holdings) -> List<Piece> {
   claim every record in known.records {
     every moment: Moment {
       if covers(record.count.span, moment) {
-        timeline.is_in_a_piece(moment, result)
-          or any entry in holdings.others { entry.start <= moment < entry.end }
+        timeline.is_in_a_piece(moment, result) or any entry in holdings.others {
+          not is_another_apps_zero(entry) and entry.start <= moment < entry.end
+        }
       }
     }
   }
@@ -96,6 +102,12 @@ fn timeline_for(known: History, holdings: Holdings) -> List<Piece> {
 
   others = holdings.others.filter_map(entry => entry.count())
   timeline.build(known.records, others, known.customer.home, known.customer.count_once_from)
+}
+
+// Another app's entry of 0 steps never changes the timeline, wherever it's listed.
+pub proof fn zeros_change_nothing(known: History, holdings: Holdings, without_zeros: Holdings) {
+  require without_zeros.others == holdings.others.filter(entry => not is_another_apps_zero(entry))
+  claim timeline_for(known, holdings) == timeline_for(known, without_zeros)
 }
 
 fn survey(remote: Service, known: History, delete_missing: Bool) -> Survey {
