@@ -24,10 +24,12 @@ None.
     adds, and prints the same totals.
 13. If a run with `--newest-first` is cut short, every day later than the one that it was working on
     is up to date.
+14. Another app's entry of 0 steps never changes what's uploaded.
 
 ## Other rules
 - A typed entry wins its whole stretch, and nothing is uploaded for that time. So one that spans a
-  whole day stands for that whole day. An entry that another app sent is treated in the same way.
+  whole day stands for that whole day, even with 0 steps. Another app's entry is treated in the same
+  way if it has steps. With none it takes no time from any row, whatever its length.
 - An interval includes its start but not its end. A record with no length is refused.
 - A record's steps are taken to be spread evenly. At a cut, the running count is rounded down.
 - Take any row with steps. A more preferred device isn't worn for that whole row if none of its own

@@ -27,6 +27,11 @@ pub type Upload { pub readonly id: EntryId, pub readonly piece: Piece }
 // An entry that the customer typed in, or that another app sent. It may have no length.
 pub data OtherEntry { origin: Text, start: Instant, end: Instant, steps: Steps } where start <= end
 
+pub fn OtherEntry.is_typed(self) -> Bool { @origin == "manual" }
+
+// Whether it wins its stretch from the records.
+pub fn OtherEntry.takes_time(self) -> Bool { @is_typed() or @steps > 0 }
+
 pub fn OtherEntry.count(self) -> Count? {
   claim (result is none) == (@start == @end)
   claim if result is some(count) {

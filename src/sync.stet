@@ -94,13 +94,15 @@ fn timeline_for(known: History, holdings: Holdings) -> List<Piece> {
           piece,
           record,
           result,
-          holdings.others.filter_map(entry => entry.count()),
+          holdings.others
+            .filter(entry => not is_another_apps_zero(entry))
+            .filter_map(entry => entry.count()),
           from,
         )
     }
   }
 
-  others = holdings.others.filter_map(entry => entry.count())
+  others = holdings.others.filter(entry => entry.takes_time()).filter_map(entry => entry.count())
   timeline.build(known.records, others, known.customer.home, known.customer.count_once_from)
 }
 
