@@ -711,6 +711,32 @@ test "a typed entry wins its stretch, however long, even with 0 steps" {
   })
 }
 
+test "another app's entry of over a week erases nothing, unless that's asked for" {
+  with_two_walks(() => {
+    expect upload().stdout == two_walks
+    enter_since_1970("treadmill", 300)
+    entries = copy Peers.entries
+
+    stderr = "upload-steps: another app's entry 000003 is longer than 7 days, and would replace "
+      + "uploads. Have it removed, or pass --delete-missing\n"
+    expect preview() == CommandResult { exit_code: 1, stderr }
+    expect upload() == CommandResult { exit_code: 1, stderr } and Peers.entries == entries
+
+    run = run_command("ann --delete-missing")
+    expect run.exit_code == 0 and held() == ["00:00-00:00 treadmill 300"]
+    expect upload()
+      == CommandResult { stdout: run.stdout, stderr: "keeping 0, deleting 0, adding 0\n" }
+  })
+}
+
+test "another app's entry of just a week needs no option" {
+  with_two_walks(() => {
+    expect upload().stdout == two_walks
+    type_in(on_day(1, 0), on_day(8, 0), 300, "treadmill")
+    expect upload().exit_code == 0 and held() == ["00:00-00:00 treadmill 300"]
+  })
+}
+
 // ## Failures. The fake checks for overlaps at every call.
 
 // Another run finishes the repair, and no call that was still on its way spoils it afterward.
