@@ -737,6 +737,54 @@ test "another app's entry of just a week needs no option" {
   })
 }
 
+type Writer = manual | treadmill
+type Nudge = Int where -1 <= it <= 1
+
+// An entry of about a week, which begins about as the 5th's walk ends, or ends about as the 4th's
+// begins.
+data WeekLong { writer: Writer, has_steps: Bool, is_after: Bool, overlap: Nudge, extra: Nudge }
+
+fn WeekLong.entry(self) -> Entry {
+  length = 168h + 1us * @extra
+  start = if @is_after {
+    minute(on_day(5, 9)) - 1us * @overlap
+  } else {
+    minute(on_day(4, 9)) + 1us * @overlap - length
+  }
+
+  Entry {
+    origin: @writer.name,
+    start,
+    end: start + length,
+    steps: if @has_steps { 300 } else { 0 },
+  }
+}
+
+test "a run is refused just when another app's steps of over a week overlap an upload" (
+  drawn: [WeekLong; 4],
+  is_preview: Bool,
+) {
+  with_two_walks(() => {
+    expect upload().stdout == two_walks
+    var culprits = List<Text>()
+    for week in drawn {
+      Peers.store(week.entry())
+      if week.writer is :treadmill and week.has_steps and week.extra > 0 and week.overlap > 0 {
+        culprits.push(Peers.entries[Peers.entries.size - 1].id)
+      }
+    }
+
+    run = if is_preview { preview() } else { upload() }
+    if culprits.is_empty() {
+      expect run.exit_code == 0
+    } else {
+      expect run.exit_code == 1 and run.stdout == "" and Peers.writes == 2
+      expect culprits.any(id => run.stderr.contains(id))
+      expect preview("--delete-missing").exit_code == 0
+    }
+  })
+}
+
 // ## Failures. The fake checks for overlaps at every call.
 
 // Another run finishes the repair, and no call that was still on its way spoils it afterward.

@@ -61,6 +61,17 @@ fn most_steps_by_source(records: [Record]) -> Map<Source, Steps> {
   most_steps
 }
 
+// Whether it overlaps another app's entry that has steps and is longer than 168 hours.
+spec fn is_under_a_long_entry(upload: Upload, holdings: Holdings) -> Bool {
+  any entry in holdings.others {
+    entry.origin != "manual"
+      and entry.steps > 0
+      and entry.end - entry.start > 168h
+      and entry.start < upload.piece.count.span.end
+      and upload.piece.count.span.start < entry.end
+  }
+}
+
 spec fn is_another_apps_zero(entry: OtherEntry) -> Bool {
   entry.origin != "manual" and entry.steps == 0
 }
@@ -312,6 +323,12 @@ fn try_upload(
     delete_missing or any record in known.records {
       record.source == upload.piece.source and record.count.steps >= upload.piece.count.steps
     }
+  }
+
+  // Nor is one that's under another app's entry of over a week.
+  claim before Service.delete(_, upload) {
+    delete_missing
+      or (last Service.list(_) returned holdings and not is_under_a_long_entry(upload, holdings))
   }
 
   // With the newest first, wherever it's cut short, the days after the one in hand are up to date.
