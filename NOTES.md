@@ -25,6 +25,8 @@ None.
 13. If a run with `--newest-first` is cut short, every day later than the one that it was working on
     is up to date.
 14. Another app's entry of 0 steps never changes what's uploaded.
+15. Without `--delete-missing`, no upload is deleted that overlaps another app's listed entry that
+    has steps and is longer than 168 hours.
 
 ## Other rules
 - A typed entry wins its whole stretch, and nothing is uploaded for that time. So one that spans a
@@ -63,6 +65,9 @@ None.
   unknown device stops the run before anything is sent. An empty file has no records.
 - An entry's record counts as missing unless some row has its device, its start as the device wrote
   it, and at least the entry's steps.
+- If another app's entry with steps is longer than 168 hours and overlaps an upload, a run or preview
+  is refused as for a missing record, and before one. It names the first such entry that's listed.
+  One that overlaps no upload wins its stretch with no option, even from rows that arrive later.
 - A second run for the same folder waits for the first.
 - A preview prints a line for each day whose total would change, in order, with 0 for a side that
   has no steps. Its present figure counts every listed entry, second copies included, and divides

@@ -37,14 +37,15 @@ Keep just one folder for each customer. [example/ann](example/ann) is a sample.
 | Option | Meaning |
 |-|-|
 | `--preview` | Work out the run, but send no add or delete. In place of the totals, print each day whose total would change, with what the service holds now and what it would hold, as in `2027-01-05    3400 ->    2100`. |
-| `--delete-missing` | Delete or replace the entries whose records are missing, which means that no row in records/ has the same device and start and at least the entry's steps. Without it, such a run is refused. So lowering a count may need it. |
+| `--delete-missing` | Delete or replace the entries whose records are missing, which means that no row in records/ has the same device and start and at least the entry's steps. Without it, such a run is refused. So lowering a count may need it. It's also needed to replace uploads with another app's entry that has steps and is longer than 7 days (168 hours). |
 | `--newest-first` | Work through the customer's days from the latest to the earliest, and finish each day's deletes and adds before the day before it. So if the run is cut short, it's the old days that are left. Only the order of the calls changes, and a preview is the same with it or without. |
 | `--settle-time 60s` | How long after it's sent a call may still take effect. After a crash or a lost reply, the command waits this long, and then asks the service what it holds. Give every run the same value. |
 
 The exit code is 0 when the service is up to date or a preview has been printed, 1 for a problem
-with the folder, 2 for a wrong option or environment variable, 3 if the upload isn't finished, and 4
-if the totals couldn't be printed. It's always safe to run it again. Until an unfinished repair is
-finished, some steps may be missing, or a walk may still be counted twice.
+with the folder or a run that needs `--delete-missing`, 2 for a wrong option or environment
+variable, 3 if the upload isn't finished, and 4 if the totals couldn't be printed. It's always safe
+to run it again. Until an unfinished repair is finished, some steps may be missing, or a walk may
+still be counted twice.
 A busy service is waited for, up to about two minutes for each call that it turns away with a 429.
 
 ## Counting a walk once

@@ -22,7 +22,7 @@ claim never uses files except [turn.wait_for, history.read, sync.try_upload, syn
 data Options {
   folder: cli.File,               // has customer.json and records/
   preview: Bool,                  // change nothing, and print the days whose totals would change
-  delete_missing: Bool,           // delete the entries whose records are gone or have fewer steps
+  delete_missing: Bool,           // delete uploads that lack a record, or are under a long entry
   newest_first: Bool,             // work through the days from the latest to the earliest
   settle_time: SettleTime = 60s,  // how long after it's sent a call may still take effect
 }
@@ -99,6 +99,8 @@ fn run(options: Options) {
     fail match e {
       sync.MissingRecord(missing) =>
         Trouble.bad_input.because("{missing}. Put it back, or pass --delete-missing")
+      sync.LongEntry(entry) =>
+        Trouble.bad_input.because("{entry}. Have it removed, or pass --delete-missing")
       else => Trouble.unfinished.because("the upload isn't finished: {e}")
     }
   }

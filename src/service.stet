@@ -25,7 +25,8 @@ fn can_name_one_entry(id: Str) -> Bool {
 pub type Upload { pub readonly id: EntryId, pub readonly piece: Piece }
 
 // An entry that the customer typed in, or that another app sent. It may have no length.
-pub data OtherEntry { origin: Text, start: Instant, end: Instant, steps: Steps } where start <= end
+pub data OtherEntry { id: Text, origin: Text, start: Instant, end: Instant, steps: Steps }
+  where start <= end
 
 pub fn OtherEntry.is_typed(self) -> Bool { @origin == "manual" }
 
@@ -218,6 +219,7 @@ fn sort_out(entries: Map<Text, Entry>) -> Holdings {
     } else {
       if entry.end < entry.start { fail BadAnswer.malformed_entry(id) }
       holdings.others.push(OtherEntry {
+        id,
         origin: entry.origin,
         start: entry.start,
         end: entry.end,

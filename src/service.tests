@@ -27,23 +27,23 @@ test "the list is read to its end, and an entry that it repeats counts once" {
   holdings = list([page([ours], `"a"`), page([], `"b"`), page([ours, typed])])
   expect holdings.uploads == [Upload { id: "1", piece: walk() }]
   expect holdings.others
-    == [OtherEntry { origin: "manual", start: minute(0), end: minute(10), steps: 700 }]
+    == [OtherEntry { id: "2", origin: "manual", start: minute(0), end: minute(10), steps: 700 }]
 }
 
 test "another app's entry may have a device of its own" {
   theirs = `{"id":"3","origin":"treadmill",` + times + `,"device":{"model":"T2"}}`
   expect list([page([theirs])]).others
-    == [OtherEntry { origin: "treadmill", start: minute(0), end: minute(10), steps: 700 }]
+    == [OtherEntry { id: "3", origin: "treadmill", start: minute(0), end: minute(10), steps: 700 }]
 }
 
-test "only the origin, times and steps of someone else's entry are read" (value: json.Sample) {
+test "only the id, origin, times and steps of someone else's entry are read" (value: json.Sample) {
   origin = each("manual", "treadmill")
   field = each("device", "record_start", "note")
   theirs =
     "\{\"id\":\"3\",\"origin\":\"{origin}\",{times},\"{field}\":{json.encode_deep(value.tree())}\}"
   expect list([page([ours, theirs])]) == Holdings {
     uploads: [Upload { id: "1", piece: walk() }],
-    others: [OtherEntry { origin, start: minute(0), end: minute(10), steps: 700 }],
+    others: [OtherEntry { id: "3", origin, start: minute(0), end: minute(10), steps: 700 }],
   }
 }
 

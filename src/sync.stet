@@ -5,8 +5,9 @@ import ./calendar
 import ./history { History }
 import ./repair { Order, Plan }
 import ./service { Holdings, OtherEntry, Service, Upload }
-import ./spans { Instant, Steps, covers, overlap }
-import ./timeline { Piece, Record, Source }
+import ./spans { Instant, Span, Steps, covers, overlap }
+import ./sweep
+import ./timeline { Piece, Record, Source, longest_record }
 import ./totals
 import ./turn { Turn }
 
@@ -61,6 +62,14 @@ fn most_steps_by_source(records: [Record]) -> Map<Source, Steps> {
   most_steps
 }
 
+pub data LongEntry { id: Text }
+
+LongEntry is Shown {
+  fn text(self) -> LogLine {
+    "another app's entry {@id} is longer than 7 days, and would replace uploads"
+  }
+}
+
 // Whether it overlaps another app's entry that has steps and is longer than 168 hours.
 spec fn is_under_a_long_entry(upload: Upload, holdings: Holdings) -> Bool {
   any entry in holdings.others {
@@ -69,6 +78,21 @@ spec fn is_under_a_long_entry(upload: Upload, holdings: Holdings) -> Bool {
       and entry.end - entry.start > 168h
       and entry.start < upload.piece.count.span.end
       and upload.piece.count.span.start < entry.end
+  }
+}
+
+// Such an entry is likely to come from an app that lost its time, as a row that long would.
+fn refuse_long_entries(holdings: Holdings) {
+  claim succeeds == every upload in holdings.uploads { not is_under_a_long_entry(upload, holdings) }
+
+  uploaded = sweep.winning_stretches(holdings.uploads.map(upload => upload.piece.count.span))
+  for entry in holdings.others {
+    if not entry.is_typed()
+        and entry.steps > 0
+        and entry.end - entry.start > longest_record
+        and sweep.any_overlaps(uploaded, Span { start: entry.start, end: entry.end }) {
+      fail LongEntry { id: entry.id }
+    }
   }
 }
 
@@ -165,7 +189,10 @@ fn survey(remote: Service, known: History, delete_missing: Bool) -> Survey {
   }
 
   holdings = remote.list()
-  if not delete_missing { require_sources(holdings.uploads, known.records) }
+  if not delete_missing {
+    refuse_long_entries(holdings)
+    require_sources(holdings.uploads, known.records)
+  }
 
   wanted = timeline_for(known, holdings)
   plan = Plan(holdings.uploads, wanted)

@@ -20,8 +20,12 @@ test "the timeline matches the model when walks count once" (
 
   owner = customer.parse(story.profile())
   rows = records.parse("device,start,end,steps\n{story.rows().join("")}", owner.devices)
-  others = typed.map(entry => {
-    OtherEntry { origin: entry.origin, start: entry.start, end: entry.end, steps: entry.steps }
+  others = typed.map(entry => OtherEntry {
+    id: entry.id,
+    origin: entry.origin,
+    start: entry.start,
+    end: entry.end,
+    steps: entry.steps,
   })
 
   pieces = timeline_for(History { customer: owner, records: rows }, Holdings { others })

@@ -6,7 +6,7 @@ fn piece(device: Str, start: Int, steps: Steps) -> Piece {
 }
 
 fn other(origin: Str, start: Int, end: Int, steps: Steps) -> OtherEntry {
-  OtherEntry { origin, start: minute(start), end: minute(end), steps }
+  OtherEntry { id: "1", origin, start: minute(start), end: minute(end), steps }
 }
 
 test "each day lists its sources, the largest first" {
