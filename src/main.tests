@@ -785,6 +785,94 @@ test "a run is refused just when another app's steps of over a week overlap an u
   })
 }
 
+// ## Clocks that were changed
+
+// An entry of `clock_offsets`, whose `since` is minutes into 2027-01-05.
+fn offset(since: Int?, seconds_ahead: Int) -> Text {
+  field = since.map(number => "\"since\": \"{minute(number)}\", ") else ""
+  "\{{field}\"seconds_ahead\": {seconds_ahead}\}"
+}
+
+fn set_watch_offsets(offsets: [Text]) {
+  watch = "\"watch\", \"clock_offsets\": [{offsets.join(", ")}]"
+  write_file("ann/customer.json", profile.replace(`"watch"`, watch))
+}
+
+// The watch started again from 1970 at 06:00, and was set right at 06:30.
+fn lost_time() -> List<Text> {
+  [`{"since": "1970-01-01T00:00:00Z", "seconds_ahead": -1799128800}`, offset(at(6, 30), 0)]
+}
+
+// At 08:00 the watch was set to 20:00, and at 08:10 it was put right.
+fn brief_mistake() -> List<Text> { [offset(at(20), 43_200), offset(at(8, 10), 0)] }
+
+fn put_back_an_hour() -> List<Text> { [offset(none, 3600), offset(at(10), 0)] }
+
+test "a watch that lost its time keeps its earlier history where it was" {
+  with_rows([hour_row("watch", 4, 9, 5000)], () => {
+    expect upload().exit_code == 0
+    set_watch_offsets(lost_time())
+    deliver("lost.csv", ["watch,1970-01-01T00:05:00Z,1970-01-01T00:25:00Z,300\n"])
+    expect upload() == CommandResult {
+      stdout: "2027-01-04    5000  watch 5000\n2027-01-05     300  watch 300\n",
+      stderr: "keeping 1, deleting 0, adding 1\n",
+    }
+
+    expect held() == ["09:00-10:00 watch 5000", "06:05-06:25 watch 300"]
+  })
+}
+
+test "an offset that lasted ten minutes doesn't apply to later days" {
+  offsets = each(brief_mistake(), brief_mistake().reversed())
+  with_rows([hour_row("watch", 7, 9, 5000), hour_row("phone", 7, 9, 4800)], () => {
+    set_watch_offsets(offsets)
+    expect upload().stdout == "2027-01-07    5000  watch 5000\n"
+  })
+}
+
+test "a row that runs through a reset and a later drift gets its true end" {
+  with_rows([row("watch", at(8), at(18), 6000), row("phone", at(17), at(18), 3000)], () => {
+    set_watch_offsets(put_back_an_hour() + [offset(at(17, 30), 5)])
+    expect upload().stdout == "2027-01-05    6005  watch 6000, phone 5\n"
+    expect (Peers.entries[0].start, Peers.entries[0].end) == (minute(at(7)), minute(at(18)) - 5s)
+  })
+}
+
+test "a row that runs through two resets gets its true end" {
+  rows = [row("watch", at(8), at(16, 30), 6000), row("phone", at(14, 30), at(16, 30), 3000)]
+  with_rows(rows, () => {
+    set_watch_offsets([offset(none, 7200), offset(at(10), 3600), offset(at(15), 0)])
+    expect upload().exit_code == 0 and held() == ["06:00-16:30 watch 6000"]
+  })
+}
+
+test "a row that ends just as the clock is put back gains no hour" {
+  with_rows([row("watch", at(9), at(11), 2000), row("phone", at(10), at(11), 3000)], () => {
+    set_watch_offsets(put_back_an_hour())
+    expect upload().stdout == "2027-01-05    5000  phone 3000, watch 2000\n"
+    expect held() == ["08:00-10:00 watch 2000", "10:00-11:00 phone 3000"]
+  })
+}
+
+test "offsets and the lengths that they give are checked before the settings are" {
+  drifted = put_back_an_hour() + [offset(at(17, 30), 5)]
+  together: List<Text> = [offset(at(10), 0), offset(at(11), 3600)]
+  cases: [(List<Text>, Str, u8, Str)] = [
+    (brief_mistake(), "2026-12-31T09:00:00Z,2027-01-07T10:00:00Z", 1, "longer"),
+    (drifted, "2026-12-29T18:30:00Z,2027-01-05T18:00:00Z", 1, "longer"),
+    (put_back_an_hour(), "2026-12-29T11:00:00Z,2027-01-05T11:00:00Z", 2, "STEPS_URL"),
+    (together, "2027-01-05T08:00:00Z,2027-01-05T09:00:00Z", 1, "offsets"),
+  ]
+
+  (offsets, times, exit_code, complaint) = cases[each(0..4)]
+  scenarios.run(main, autostart: false, () => {
+    set_watch_offsets(offsets)
+    deliver("watch.csv", ["watch,{times},6000\n"])
+    run = upload()
+    expect run.exit_code == exit_code and run.stdout == "" and run.stderr.contains(complaint)
+  })
+}
+
 // ## Failures. The fake checks for overlaps at every call.
 
 // Another run finishes the repair, and no call that was still on its way spoils it afterward.
