@@ -66,7 +66,14 @@ pub fn Model.new(walks: [Walk], first_day: FirstDay?) -> Model { Model { walks, 
 pub fn Model.apply(edit self, change: Change, entries: [Entry]) -> CustomerAction? {
   match change {
     :record(walk) => @walks.push(walk)
-    :learn_offset(device, since, ahead) => @offsets[(device, since)] = ahead
+    :learn_offset(device, since, ahead) => {
+      // It replaces one that begins with it, since a profile with both is refused.
+      @offsets.retain((key, old_ahead) => {
+        key.0 != device or beginning(key.1, old_ahead) != beginning(since, ahead)
+      })
+
+      @offsets[(device, since)] = ahead
+    }
     :prefer(device) => @preference.sort_by(other => other != device)
     :move(home) => @home = home
     :count_once_from(first_day) => @first_day = first_day
@@ -128,26 +135,43 @@ pub fn Model.rows(self) -> List<Text> {
   })
 }
 
-fn Model.true_start(self, walk: Walk) -> Int {
-  var ahead = @offsets.get((walk.device, none)) else 0
-  for since in -4..=walk.shown_start {
-    ahead = @offsets.get((walk.device, Start(since))) else ahead
+fn beginning(since: Start?, ahead: Int) -> Int? { since.map(shown => shown - ahead) }
+
+// What the device's clock showed during this tick.
+fn Model.shown_at(self, device: Device, at: Int) -> Int {
+  var latest = Int.min_value(), shown = at
+  for (owner, since), ahead in @offsets {
+    began = beginning(since, ahead) else Int.min_value()
+    if owner == device and latest <= began <= at { (latest, shown) = (began, at + ahead) }
   }
 
-  walk.shown_start - ahead
+  shown
+}
+
+// For a time that the clock didn't show, this goes by the latest `since` that it has reached.
+fn Model.guess(self, device: Device, shown: Int) -> Int {
+  var ahead = @offsets.get((device, none)) else 0
+  for since in -4..=min(shown, 3) { ahead = @offsets.get((device, Start(since))) else ahead }
+  shown - ahead
+}
+
+fn Model.true_start(self, walk: Walk) -> Int {
+  for at in reverse walk.shown_start - 2..=walk.shown_start + 2 {
+    if @shown_at(walk.device, at) == walk.shown_start { return at }
+  }
+
+  @guess(walk.device, walk.shown_start)
 }
 
 fn Model.true_length(self, walk: Walk) -> Int {
   start = @true_start(walk)
   shown_end = walk.shown_start + walk.length
-  for since in reverse walk.shown_start + 1..=min(shown_end, 3) {
-    ahead = @offsets.get((walk.device, Start(since))) else continue
-    reaches_the_reset = start + walk.length >= since - ahead
-    length = shown_end - ahead - start
-    return if reaches_the_reset and length > 0 { length } else { walk.length }
+  for end in max(start + 1, shown_end - 2)..=shown_end + 2 {
+    if @shown_at(walk.device, end - 1) + 1 == shown_end { return end - start }
   }
 
-  walk.length
+  length = @guess(walk.device, shown_end) - start
+  if length > 0 { length } else { walk.length }
 }
 
 fn Model.place(self, device: Device) -> Int {
