@@ -27,6 +27,7 @@ None.
 14. Another app's entry of 0 steps never changes what's uploaded.
 15. Without `--delete-missing`, no upload is deleted that overlaps another app's listed entry that
     has steps and is longer than 168 hours.
+16. A row whose start and end the clock showed just once is uploaded at its true time.
 
 ## Other rules
 - A typed entry wins its whole stretch, and nothing is uploaded for that time. So one that spans a
@@ -40,8 +41,14 @@ None.
 - Where one device's records overlap, one with steps beats a zero. Then the longer wins, then the
   earlier, then the higher count, then the earlier by its own clock. So a record that's sent twice
   counts once, and the order of the files doesn't matter. To lower a count, replace the old row.
-- Each end of a record moves by the clock offset that applies to it. But the record keeps its length
-  if that would leave it none, or if the clock was put back and it may have ended before then.
+- A clock offset begins at its `since` less its seconds, and lasts until the next one begins, however
+  they're listed. Before the first, the clock is right. Two that begin together, or have the same
+  `since`, stop the run before any call.
+- A row starts at the last moment when its clock showed its start. At a change, the clock shows the
+  new time. The row ends at the first moment after its start when the clock ran up to its end, even
+  if the clock was changed at that very moment.
+- Where there's no such moment, the offset with the latest `since` that the time has reached applies.
+  A row that this would leave no length keeps its own.
 - Records are cut at the customer's midnights. A typed entry that crosses one is divided in the
   printed totals only, and one with no length counts on its day and displaces nothing.
 - `count_once_from` applies to each row whose corrected start is on that day or later, in the

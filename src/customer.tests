@@ -1,7 +1,12 @@
-import ./helpers { instant, minute }
+import ./helpers { instant, minute, minutes }
 
 fn with_devices(devices: Str) -> Customer {
   parse(`{"id": "ann", "time_zone": "UTC", "devices": [` + devices + "]}")
+}
+
+// How far back a record that starts at this minute is moved.
+fn Device.clock_error(self, at: Int) -> Duration {
+  minute(at) - (@clock.true_span(minutes(at, at + 1))?.start else panic("it's out of range"))
 }
 
 test "the latest offset that has begun applies, however they're listed" {
@@ -10,16 +15,14 @@ test "the latest offset that has begun applies, however they're listed" {
       + `{"since": "2027-01-05T02:00:00Z", "seconds_ahead": 0}, {"seconds_ahead": 90},`
       + `{"since": "2027-01-05T01:00:00Z", "seconds_ahead": -30}]}`
   ).devices[0]
-  expect [59, 60, 119, 120].map(at => clip.clock_error(minute(at))) == [90s, -30s, -30s, 0s]
+  expect [59, 60, 119, 120].map(at => clip.clock_error(at)) == [90s, -30s, -30s, 0s]
 }
 
 test "a clock is right until its first offset begins" {
-  clip = Device {
-    name: "clip",
-    clock_offsets: [ClockOffset { since: minute(60), seconds_ahead: 5 }],
-  }
-
-  expect clip.clock_error(minute(59)) == 0s
+  clip = with_devices(
+    `{"name": "clip", "clock_offsets": [{"since": "2027-01-05T01:00:00Z", "seconds_ahead": 5}]}`
+  ).devices[0]
+  expect clip.clock_error(59) == 0s
 }
 
 test "a profile that's ambiguous or misspelled is refused" {
@@ -90,5 +93,5 @@ test "a first day that isn't a real date in that form is refused by name" {
 
 test "an offset's `since` may be null" {
   clip = with_devices(`{"name": "clip", "clock_offsets": [{"since": null, "seconds_ahead": 9}]}`)
-  expect clip.devices[0].clock_error(minute(0)) == 9s
+  expect clip.devices[0].clock_error(0) == 9s
 }

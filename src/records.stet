@@ -46,28 +46,19 @@ fn corrected(row: Row, devices: [Device]) -> Record {
       and device.name == row.device
       and result.source == Source { device: row.device, start: row.start }
       and result.count.steps == row.steps
-      and row.start - result.count.span.start == device.clock_error(row.start)
-      and row.end - result.count.span.end == device.clock_error_at_end(row.start, row.end)
-  }
-
-  // It keeps its length unless its clock was reset.
-  claim if succeeds and devices.get(result.rank) is some(device) {
-    device.clock_error(row.start) != device.clock_error(row.end)
-      or result.count.span.length() == row.end - row.start
+      and device.clock.true_span(Span { start: row.start, end: row.end }) == result.count.span
   }
 
   rank = devices.find_where(device => device.name == row.device) else fail Problem.unknown_device
   if row.end <= row.start { fail Problem.no_length }
 
-  device = devices[rank]
-  start = Instant.of(row.start - device.clock_error(row.start)) else fail Problem.out_of_range
-  end = Instant.of(row.end - device.clock_error_at_end(row.start, row.end))
+  span = devices[rank].clock.true_span(Span { start: row.start, end: row.end })
     else fail Problem.out_of_range
-  if end - start > longest_record { fail Problem.too_long }
+  if span.length() > longest_record { fail Problem.too_long }
 
   Record {
     source: Source { device: row.device, start: row.start },
     rank,
-    count: Count { span: Span { start, end }, steps: row.steps },
+    count: Count { span, steps: row.steps },
   }
 }

@@ -1,9 +1,13 @@
-import ./customer { ClockOffset }
+import ./clocks { ClockOffset, DeviceClock }
 import ./helpers { counted, minute, minutes }
 
+fn device(name: Str, offsets: [ClockOffset] = []) -> Device {
+  Device { name, clock: DeviceClock.of(offsets) else panic("the offsets conflict") }
+}
+
 fn parse_row(row: Str, seconds_ahead: Int = 120) -> List<Record> {
-  clip = Device { name: "clip", clock_offsets: [ClockOffset { seconds_ahead }] }
-  parse("device,start,end,steps\n{row}\n", [Device { name: "watch" }, clip])
+  clip = device("clip", [ClockOffset { seconds_ahead }])
+  parse("device,start,end,steps\n{row}\n", [device("watch"), clip])
 }
 
 test "a fast clock's record moves back, and keeps the start that it was sent with" {
@@ -28,7 +32,7 @@ type Lines = List<Line> where it.size <= 4
 
 test "a file is read if it's a header and records, and otherwise refused" (lines: Lines) {
   text = lines.map(line => line.text).join("\n")
-  count = some(parse(text, [Device { name: "watch" }]).size) catch _ { none }
+  count = some(parse(text, [device("watch")]).size) catch _ { none }
   written = lines.filter(line => line is not :blank)
   expect count == match written {
     [] => some(0)
@@ -71,7 +75,7 @@ test "an absurd offset is refused" {
 
 test "a record keeps its length if it may have ended before a reset, or would have none left" {
   seconds_ahead = each(-3600, 600, 3600)
-  clip = Device { name: "clip", clock_offsets: [ClockOffset { since: minute(15), seconds_ahead }] }
+  clip = device("clip", [ClockOffset { since: minute(15), seconds_ahead }])
   records = parse("device,start,end,steps\nclip,{minute(10)},{minute(20)},700\n", [clip])
   expect records.map(record => record.count) == [counted(10, 20, 700)]
 }
@@ -100,8 +104,12 @@ test "a walk gets its true times back, whenever the clock was reset" (
   ]
 
   text = "device,start,end,steps\nclip,{minute(shown[0])},{minute(shown[1])},700\n"
-  records = parse(text, [Device { name: "clip", clock_offsets }])
-  expect records.map(record => record.count) == [counted(start, end, 700)]
+  records = parse(text, [device("clip", clock_offsets)])
+
+  // If the clock ran up to the row's end just as it was put back, the row is taken to end then.
+  ran_up_at_reset = start < reset and shown[1] == reset + ahead_before
+  expect records.map(record => record.count)
+    == [counted(start, if ran_up_at_reset { reset } else { end }, 700)]
 }
 
 // At this true minute the clock was set, and from then on it was this far ahead.
@@ -216,9 +224,7 @@ test "a row is read just when it lasts no more than a week, once its clock is co
   ]
 
   text = "device,start,end,steps\nclip,{minute(0) - 24h * days_behind},{end},{steps else 0}\n"
-  length = some(
-    parse(text, [Device { name: "clip", clock_offsets }])[0].count.span.length()
-  ) catch _ {
+  length = some(parse(text, [device("clip", clock_offsets)])[0].count.span.length()) catch _ {
     none
   }
 

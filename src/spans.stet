@@ -2,7 +2,7 @@
 
 // 0001-01-01 and 9999-01-01. In between, every time zone can name the day and the one after it.
 pub const earliest = Moment.from_seconds(-62_135_596_800)
-const latest = Moment.from_seconds(253_370_764_800)
+pub const latest = Moment.from_seconds(253_370_764_800)
 
 pub type Instant = Moment where earliest <= it < latest, "must be in the years 1 to 9998"
 pub type Steps = Int where 0 <= it

@@ -85,6 +85,15 @@ pub fn any_overlaps(stretches: [Stretch], span: Span) -> Bool {
   stretches.get(ended) is some(next) and next.span.start < span.end
 }
 
+pub fn stretch_at(stretches: [Stretch], moment: Moment) -> Stretch? {
+  proved require are_in_order(stretches)
+  claim (result is not none) == is_given_out(moment, stretches)
+  claim if result is some(stretch) { stretches.has(stretch) and covers(stretch.span, moment) }
+
+  next = try stretches.get(stretches.partition_point(stretch => stretch.span.end <= moment))
+  if next.span.start <= moment { next } else { none }
+}
+
 fn order_by_start(candidates: [Span]) -> List<Size> {
   claim every i in result { i < candidates.size }
   claim every i in 0..candidates.size {
