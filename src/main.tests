@@ -822,6 +822,21 @@ test "a watch that lost its time keeps its earlier history where it was" {
   })
 }
 
+test "a walk during which the watch lost its time is uploaded at its true time" {
+  with_rows(["watch,2027-01-05T05:50:00Z,1970-01-01T00:10:00Z,2000\n"], () => {
+    set_watch_offsets(lost_time())
+    expect upload().exit_code == 0 and held() == ["05:50-06:10 watch 2000"]
+  })
+}
+
+test "a row that ends before it starts in a repeated hour stops the run" {
+  with_rows([row("watch", at(10, 50), at(10, 10), 2000)], () => {
+    set_watch_offsets(put_back_an_hour())
+    stderr = "upload-steps: records/first.csv: line 2: the end has to be after the start\n"
+    expect upload() == CommandResult { exit_code: 1, stderr }
+  })
+}
+
 test "an offset that lasted ten minutes doesn't apply to later days" {
   offsets = each(brief_mistake(), brief_mistake().reversed())
   with_rows([hour_row("watch", 7, 9, 5000), hour_row("phone", 7, 9, 4800)], () => {
