@@ -173,7 +173,7 @@ test "a walk whose times were shown just once gets its true times back, however 
       // If the clock was reset just as the walk ended, its row may have the old time or the new.
       for shown_end in [story.shown_at(end - 1) + 1, story.shown_at(end)] {
         moments = story.moments_showing(shown_end) + story.moments_running_up_to(shown_end)
-        if shown_start < shown_end and moments.all(at => at == end) {
+        if moments.all(at => at == end) {
           expect span_of(shown_start, shown_end, devices) == minutes(start, end)
         }
       }
@@ -188,8 +188,15 @@ fn Story.guess(self, shown: Int) -> Int {
 }
 
 fn Story.span_due(self, shown_start: Int, shown_end: Int) -> Span? {
-  if shown_end <= shown_start { return none }
-  start = @moments_showing(shown_start).last() else @guess(shown_start)
+  last_showing = @moments_showing(shown_start).last()
+  start = last_showing else @guess(shown_start)
+
+  // A row that looks backward is never guessed at.
+  endings = @moments_showing(shown_end) + @moments_running_up_to(shown_end)
+  if shown_end <= shown_start and (last_showing is none or endings.all(at => at <= start)) {
+    return none
+  }
+
   end = @moments_running_up_to(shown_end).first_where(at => at > start) else @guess(shown_end)
   minutes(start, if start < end { end } else { start + shown_end - shown_start })
 }
