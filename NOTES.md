@@ -49,6 +49,8 @@ None.
   if the clock was changed at that very moment.
 - Where there's no such moment, the offset with the latest `since` that the time has reached applies.
   A row that this would leave no length keeps its own.
+- A row whose end, as written, isn't after its start is refused, unless the clock showed or ran up to
+  that end after it last showed that start.
 - Records are cut at the customer's midnights. A typed entry that crosses one is divided in the
   printed totals only, and one with no length counts on its day and displaces nothing.
 - `count_once_from` applies to each row whose corrected start is on that day or later, in the

@@ -97,10 +97,20 @@ fn DeviceClock.guess(self, shown: Instant) -> i128 {
   @by_since[reached - 1].true_time(shown)
 }
 
-// The true time of a record that shows this span, or none if that isn't in the years 1 to 9998.
-pub fn DeviceClock.true_span(self, shown: Span) -> Span? {
-  start = @last_showing(shown.start) else @guess(shown.start)
-  var end = @first_run_up(shown.end, start) else @guess(shown.end)
-  if end <= start { end = start + shown.length().micros() }
+// Whether a record can have these times. Its end can only look no later than its start if the clock
+// was put back while it ran.
+pub fn DeviceClock.has_in_order(self, shown_start: Instant, shown_end: Instant) -> Bool {
+  if shown_start < shown_end { return true }
+  start = @last_showing(shown_start) else return false
+  @first_run_up(shown_end, start) is not none or (@last_showing(shown_end) else start) > start
+}
+
+// The true time of a record with these times, or none if that isn't in the years 1 to 9998.
+pub fn DeviceClock.true_span(self, shown_start: Instant, shown_end: Instant) -> Span? {
+  require @has_in_order(shown_start, shown_end)
+
+  start = @last_showing(shown_start) else @guess(shown_start)
+  var end = @first_run_up(shown_end, start) else @guess(shown_end)
+  if end <= start { end = start + (shown_end - shown_start).micros() }
   Span { start: try instant_at(start), end: try instant_at(end) }
 }

@@ -1,4 +1,4 @@
-import ./helpers { instant, minute, minutes }
+import ./helpers { instant, minute }
 
 fn with_devices(devices: Str) -> Customer {
   parse(`{"id": "ann", "time_zone": "UTC", "devices": [` + devices + "]}")
@@ -6,7 +6,8 @@ fn with_devices(devices: Str) -> Customer {
 
 // How far back a record that starts at this minute is moved.
 fn Device.clock_error(self, at: Int) -> Duration {
-  minute(at) - (@clock.true_span(minutes(at, at + 1))?.start else panic("it's out of range"))
+  span = @clock.true_span(minute(at), minute(at + 1)) else panic("it's out of range")
+  minute(at) - span.start
 }
 
 test "the latest offset that has begun applies, however they're listed" {

@@ -1,7 +1,7 @@
 // Reads a CSV file of the devices' records, and corrects their clocks.
 import csv
 import ./customer { Device }
-import ./spans { Count, Instant, Span, Steps }
+import ./spans { Count, Instant, Steps }
 import ./timeline { Record, Source, longest_record }
 
 data Row is csv.Csv { device: Text, start: Instant, end: Instant, steps: Steps }
@@ -46,14 +46,14 @@ fn corrected(row: Row, devices: [Device]) -> Record {
       and device.name == row.device
       and result.source == Source { device: row.device, start: row.start }
       and result.count.steps == row.steps
-      and device.clock.true_span(Span { start: row.start, end: row.end }) == result.count.span
+      and device.clock.true_span(row.start, row.end) == result.count.span
   }
 
   rank = devices.find_where(device => device.name == row.device) else fail Problem.unknown_device
-  if row.end <= row.start { fail Problem.no_length }
+  clock = devices[rank].clock
+  if not clock.has_in_order(row.start, row.end) { fail Problem.no_length }
 
-  span = devices[rank].clock.true_span(Span { start: row.start, end: row.end })
-    else fail Problem.out_of_range
+  span = clock.true_span(row.start, row.end) else fail Problem.out_of_range
   if span.length() > longest_record { fail Problem.too_long }
 
   Record {

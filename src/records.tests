@@ -1,5 +1,6 @@
 import ./clocks { ClockOffset, DeviceClock }
 import ./helpers { counted, minute, minutes }
+import ./spans { Span }
 
 fn device(name: Str, offsets: [ClockOffset] = []) -> Device {
   Device { name, clock: DeviceClock.of(offsets) else panic("the offsets conflict") }
