@@ -2,8 +2,8 @@
 import tasks
 import zone
 import server/scenarios {
-  CommandResult, FakeResponse, Peers, peer_address, power_loss, remove_file, run_command, set_peer,
-  set_peer_deadline, start_command, wait, write_file,
+  CommandResult, FakeResponse, Peers, main_host, peer_address, power_loss, remove_file, run_command,
+  set_peer, set_peer_deadline, start_command, wait, write_file,
 }
 import ./fake_service { BusySpell, Entry, FakeService, Fault, Seconds }
 import ./helpers { minute }
@@ -885,6 +885,35 @@ test "offsets and the lengths that they give are checked before the settings are
     deliver("watch.csv", ["watch,{times},6000\n"])
     run = upload()
     expect run.exit_code == exit_code and run.stdout == "" and run.stderr.contains(complaint)
+  })
+}
+
+// ## The wrong folder
+
+test "naming the wrong folder doesn't stop later runs" {
+  with_rows([hour_row("watch", 5, 8, 6000)], () => {
+    stderr = "upload-steps: \"ann/records/customer.json\": no such file or folder\n"
+    expect run_command("--preview ann/records") == CommandResult { exit_code: 1, stderr }
+    expect run_command("ann/records") == CommandResult { exit_code: 1, stderr }
+    expect upload().stdout == "2027-01-05    6000  watch 6000\n"
+  })
+}
+
+test "the folder that an older version left in records/ doesn't stop a run" {
+  with_ann(() => {
+    main_host().edit_disk(disk => { disk.folders["ann/records/state"] = true })
+    expect upload().stdout == "2027-01-05    3500  phone 3500\n"
+  })
+}
+
+test "a file called state is read, and any other folder in records/ stops the run" {
+  with_ann(() => {
+    deliver("state", [row("watch", 10, 20, 1200)])
+    expect upload().exit_code == 0 and held() == repaired
+
+    deliver("old/watch.csv", [row("watch", 30, 40, 1)])
+    stderr = "upload-steps: \"ann/records/old\": it's a folder\n"
+    expect upload() == CommandResult { exit_code: 1, stderr }
   })
 }
 
