@@ -899,6 +899,21 @@ test "naming the wrong folder doesn't stop later runs" {
   })
 }
 
+fn disk_contents() -> (Map<Text, List<u8>>, Map<Text, Bool>) {
+  main_host().edit_disk(disk => (copy disk.files, copy disk.folders))
+}
+
+test "a run or preview of anything with no customer.json leaves nothing behind" {
+  folder = each("ann/records", "ann/records/", "ann/state", ".", "bob", "ann/customer.json")
+  options = each("", "--preview", "--delete-missing --newest-first")
+  with_ann(() => {
+    expect upload().exit_code == 0
+    before = disk_contents()
+    run = run_command("{options} {folder}")
+    expect run.exit_code == 1 and run.stdout == "" and disk_contents() == before
+  })
+}
+
 test "the folder that an older version left in records/ doesn't stop a run" {
   with_ann(() => {
     main_host().edit_disk(disk => { disk.folders["ann/records/state"] = true })
