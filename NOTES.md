@@ -71,7 +71,9 @@ None.
 - A piece with no steps isn't uploaded, and a day or a source with none isn't printed.
 - Times have to be in the years 1 to 9998. A record in the future is uploaded like any other.
 - Every file in records/ is read, unless its name begins with a dot. One bad header, bad row or
-  unknown device stops the run before anything is sent. An empty file has no records.
+  unknown device stops the run before anything is sent. An empty file has no records. A folder
+  there stops the run too, except one called `state`, which older versions could leave behind.
+- A run or preview of a folder with no customer.json leaves nothing behind.
 - An entry's record counts as missing unless some row has its device, its start as the device wrote
   it, and at least the entry's steps.
 - If another app's entry with steps is longer than 168 hours and overlaps an upload, a run or preview

@@ -22,7 +22,11 @@ pub fn read(folder: Path) -> History {
   for name in io.list_names("{folder}/records") {
     // A file can be written under a hidden name, and renamed once it's whole.
     if name.starts_with(".") { continue }
-    text = io.read_text("{folder}/records/{name}")
+    path: Path = "{folder}/records/{name}"
+
+    // Older versions left this folder behind if they were run on records/ by mistake.
+    if name == "state" and io.stat(path)?.kind == :folder { continue }
+    text = io.read_text(path)
     all += records.parse(text, owner.devices) catch e {
       fail BadInput { message: "records/{name}: {e}" }
     }

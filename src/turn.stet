@@ -20,6 +20,11 @@ pub fn wait_for(folder: Path, settle_time: Duration) -> Turn {
   claim never uses files except [files.read, io.make_folders, io.lock]
 
   if not io.exists(folder) { fail io.error(folder, :missing) }
+
+  // Nothing is made in a folder that was named by mistake.
+  profile: Path = "{folder}/customer.json"
+  if io.stat(profile) is none { fail io.error(profile, :missing) }
+
   io.make_folders("{folder}/state")
   Turn { lock: io.lock("{folder}/state/"), marker: "{folder}/state/unconfirmed", settle_time }
 }
