@@ -49,6 +49,14 @@ fn corrected(row: Row, devices: [Device]) -> Record {
       and device.clock.true_span(row.start, row.end) == result.count.span
   }
 
+  // A known device's row is read unless its clock gives it no time, or too long a one.
+  claim if devices.first_where(device => device.name == row.device) is some(device) {
+    succeeds
+      == (device.clock.has_in_order(row.start, row.end)
+        and device.clock.true_span(row.start, row.end) is some(span)
+        and span.length() <= 168h)
+  }
+
   rank = devices.find_where(device => device.name == row.device) else fail Problem.unknown_device
   clock = devices[rank].clock
   if not clock.has_in_order(row.start, row.end) { fail Problem.no_length }
