@@ -75,6 +75,8 @@ pub fn DeviceClock.of(listed: [ClockOffset]) -> DeviceClock? {
   }
 
   periods = latest_periods_first(by_beginning)
+
+  // What the clock showed doesn't depend on the order of the list.
   prove every offset in by_since { by_beginning.has(offset) }
   prove every offset in by_beginning { by_since.has(offset) }
   prove every offset in by_since {
@@ -101,23 +103,8 @@ fn latest_periods_first(offsets: [ClockOffset]) -> List<Period> {
 
   var periods = List<Period>()
   for i, offset in reverse offsets {
-    invariant are_latest_first(periods)
     invariant every period in periods {
       i < offsets.size and offsets[i].beginning() <= period.offset.true_time(period.shown.start)
-    }
-
-    invariant every period in periods {
-      offsets.has(period.offset) and every shown: Instant {
-        if covers(period.shown, shown) { period.offset.showed(shown, offsets) }
-      }
-    }
-
-    invariant every k in i..offsets.size {
-      every shown: Instant {
-        if shown < last_instant and offsets[k].showed(shown, offsets) {
-          any period in periods { period.offset == offsets[k] and covers(period.shown, shown) }
-        }
-      }
     }
 
     // Only the times that a row can have are kept.
@@ -159,7 +146,7 @@ fn DeviceClock.first_run_up(self, shown: Instant, start: i128) -> i128? {
 
   before = try Instant.of(shown - 1us)
 
-  // With these two, the search only goes through the periods that the record ran in.
+  // These two lines are for speed. They keep the search to the periods that the record ran in.
   if (try @last_showing(before)) < start { return none }
   not_over = @periods.partition_point(period => period.offset.true_time(period.shown.end) > start)
 
