@@ -25,9 +25,7 @@ class Handler(http.server.BaseHTTPRequestHandler):
     def do_POST(self):
         entry = json.loads(self.rfile.read(int(self.headers["Content-Length"])))
         self.server.before_add()
-        entry["id"] = str(next(self.server.ids))
-        self.server.entries[entry["id"]] = entry
-        self.reply(201, entry)
+        self.reply(201, self.server.store(entry))
 
     def do_DELETE(self):
         found = self.server.entries.pop(self.path.rsplit("/", 1)[1], None)
@@ -55,6 +53,11 @@ class Service(http.server.ThreadingHTTPServer):
         self.entries = {}
         self.ids = itertools.count(1)
         self.before_add = lambda: None
+
+    def store(self, entry):
+        entry["id"] = str(next(self.ids))
+        self.entries[entry["id"]] = entry
+        return entry
 
 
 if __name__ == "__main__":

@@ -10,6 +10,7 @@ import time
 
 from steps_service import Service
 
+START = datetime.datetime(2026, 1, 1)
 DAYS = 365
 service = Service(int(os.environ["PORT"]))
 threading.Thread(target=service.serve_forever, daemon=True).start()
@@ -17,11 +18,12 @@ command = [os.environ["PROGRAM"], "ann"]
 env = {**os.environ, "STEPS_URL": os.environ["URL"], "STEPS_TOKEN": "placeholder-token"}
 
 
+def stamp(minute):
+    return f"{(START + datetime.timedelta(minutes=minute)).isoformat()}Z"
+
+
 def deliver(name, device, spans, steps):
     """The spans are in minutes since the start of 2026."""
-    def stamp(minute):
-        return f"{(datetime.datetime(2026, 1, 1) + datetime.timedelta(minutes=minute)).isoformat()}Z"
-
     rows = (f"{device},{stamp(start)},{stamp(end)},{steps}\n" for start, end in spans)
     pathlib.Path("ann/records", name).write_text("device,start,end,steps\n" + "".join(rows))
 
@@ -114,3 +116,38 @@ upload(DAYS * 24 * 595, "--newest-first")
 # For a month, a week-long row begins every minute. Each has 10,079 other entries during its time.
 deliver("weeks.csv", "watch", ((at, at + 7 * 1440) for at in range(31 * 1440)), 7 * 14400)
 assert preview()[30] == "2026-01-31   14280 ->   14400"
+os.remove("ann/records/weeks.csv")
+
+# Another app adds an entry of 0 steps for each day, from 1970. Then it adds one with steps.
+since_1970 = {"origin": "treadmill", "start": "1970-01-01T00:00:00Z"}
+for day in range(DAYS):
+    service.store({**since_1970, "end": stamp((day + 1) * 1440), "steps": 0})
+assert preview() == []
+
+entry = service.store({**since_1970, "end": stamp(DAYS * 1440), "steps": 1})
+run = subprocess.run(command, env=env, capture_output=True, text=True)
+assert run.returncode == 1 and f"entry {entry['id']} " in run.stderr, run.stderr
+
+# For ten minutes of every hour, the phone shows a time in 1970 that it hasn't shown before. It has
+# a row for each minute, and every one gets its true time.
+service.entries.clear()
+for name in os.listdir("ann/records"):
+    os.remove(f"ann/records/{name}")
+
+YEAR_1970 = int((datetime.datetime(1970, 1, 1) - START).total_seconds()) // 60
+behind = {hour: hour * 60 + 20 - (YEAR_1970 + hour * 15) for hour in range(DAYS * 24)}
+
+
+def shown(minute):
+    return minute - behind[minute // 60] if 20 <= minute % 60 < 30 else minute
+
+
+offsets = []
+for hour, minutes in behind.items():
+    offsets.append({"since": stamp(shown(hour * 60 + 20)), "seconds_ahead": -60 * minutes})
+    offsets.append({"since": stamp(hour * 60 + 30), "seconds_ahead": 0})
+
+profile["devices"] = [{"name": "phone", "clock_offsets": offsets}]
+pathlib.Path("ann/customer.json").write_text(json.dumps(profile))
+deliver("phone.csv", "phone", ((shown(at), shown(at + 1)) for at in range(DAYS * 1440)), 7)
+assert [line.split()[1:] for line in preview()] == [["0", "->", "10080"]] * DAYS
