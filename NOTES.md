@@ -1,7 +1,12 @@
 # Notes
 
 ## Open questions about the spec
-None.
+- Should a row that looks backward always stop the run? The ticket on five faults lets that case
+  stand, but also has any row whose times were shown once uploaded at its true time. A walk from
+  05:50 to 00:10 in 1970, on a watch that restarted, is both. It's uploaded, by rule 16.
+- Should a row that starts at a time which its clock never showed be refused? If a watch restarted
+  from 1970 at 06:00 and was set right at 06:30, a row that starts from 06:00 to just before 06:30
+  goes by the latest `since`, as that ticket asks. So it's uploaded in 2084, with no warning.
 
 ## Rules that must always hold
 1. No moment is ever covered by two uploaded entries, even halfway through a repair, after a lost
@@ -41,16 +46,16 @@ None.
 - Where one device's records overlap, one with steps beats a zero. Then the longer wins, then the
   earlier, then the higher count, then the earlier by its own clock. So a record that's sent twice
   counts once, and the order of the files doesn't matter. To lower a count, replace the old row.
-- A clock offset begins at its `since` less its seconds, and lasts until the next one begins, however
-  they're listed. Before the first, the clock is right. Two that begin together, or have the same
-  `since`, stop the run before any call.
+- A clock offset begins at its `since` less its seconds, and lasts until the next one begins,
+  however they're listed. Before the first, the clock is right. Two that begin together, or have the
+  same `since`, stop the run before any call.
 - A row starts at the last moment when its clock showed its start. At a change, the clock shows the
   new time. The row ends at the first moment after its start when the clock ran up to its end, even
   if the clock was changed at that very moment.
-- Where there's no such moment, the offset with the latest `since` that the time has reached applies.
-  A row that this would leave no length keeps its own.
-- A row whose end, as written, isn't after its start is refused, unless the clock showed or ran up to
-  that end after it last showed that start.
+- Where there's no such moment, the offset with the latest `since` that the time has reached
+  applies. A row that this would leave no length keeps its own.
+- A row whose end, as written, isn't after its start is refused, unless the clock showed or ran up
+  to that end after it last showed that start.
 - Records are cut at the customer's midnights. A typed entry that crosses one is divided in the
   printed totals only, and one with no length counts on its day and displaces nothing.
 - `count_once_from` applies to each row whose corrected start is on that day or later, in the
@@ -76,9 +81,10 @@ None.
 - A run or preview of a folder with no customer.json leaves nothing behind.
 - An entry's record counts as missing unless some row has its device, its start as the device wrote
   it, and at least the entry's steps.
-- If another app's entry with steps is longer than 168 hours and overlaps an upload, a run or preview
-  is refused as for a missing record, and before one. It names the first such entry that's listed.
-  One that overlaps no upload wins its stretch with no option, even from rows that arrive later.
+- If another app's entry with steps is longer than 168 hours and overlaps an upload, a run or
+  preview is refused as for a missing record, and before one. It names the first such entry that's
+  listed. One that overlaps no upload wins its stretch with no option, even from rows that arrive
+  later.
 - A second run for the same folder waits for the first.
 - A preview prints a line for each day whose total would change, in order, with 0 for a side that
   has no steps. Its present figure counts every listed entry, second copies included, and divides

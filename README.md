@@ -26,7 +26,8 @@ The second run prints this, with the first line on standard error:
 Keep just one folder for each customer. [example/ann](example/ann) is a sample.
 - **customer.json** has the customer's id at the service, their time zone, and their devices with
   the most preferred first. A clock offset says how many seconds ahead a device's clock was, from
-  `since` by that clock, or else from the beginning. A slow clock's is negative. It may also have
+  `since` by that clock, or else from the beginning. A slow clock's is negative. `since` is what the
+  clock showed just after the change, and the offsets may be in any order. The file may also have
   `"count_once_from": "2027-01-05"`, which is described below.
 - **records/** has every CSV file that has arrived, old ones included. The columns are `device`,
   `start`, `end` and `steps`, and times are RFC 3339, by the device's clock. Write a file under a
@@ -61,14 +62,32 @@ rules.
   are taken for the same walk.
 - A record can't be longer than 7 days (168 hours) once its clock is corrected, even with no steps.
   Such a row stops the run before anything is sent. Typed entries and other apps' may be any length.
+- A typed entry wins its whole stretch, however long it is and however few its steps, even 0. So 200
+  typed in for a whole day replaces a watch's 5,000. Another app's entry with any steps does the
+  same, and only needs `--delete-missing` if it's longer than 7 days and overlaps an upload.
+- A device's longer row with steps replaces its shorter ones, whatever their counts, with no
+  `--delete-missing`. So 7 steps for a week replace 5,000 for one hour of it.
 - A device's rows of 0 steps give way to a walk that it missed altogether, as a watch on its charger
-  does. So steps that a phone imagines in a car can count, even though the watch was worn.
+  does. So steps that a phone imagines in a car can count, even though the watch was worn. But a few
+  steps make a watch worn for a whole walk: its 5 and then zeros hide the phone's 6,000.
 - A drop in a record's count can go unnoticed if the record was uploaded in pieces, as it is across
-  midnight or around a better device's walk, or if `count_once_from` lowered it. Each entry is
-  compared with the rows by itself.
-- A clock that's put back shows some times twice, and a row doesn't say which it means. Rows in the
-  repeated time get the same offset, so where they overlap, only one counts. A row whose end is
-  before its start stops the run.
+  midnight or around a better device's walk, if `count_once_from` lowered it, or if an unfinished
+  repair had deleted its entry. Each entry is compared with the rows by itself. A file that's cut
+  inside its last number before its first upload sends 12 for 1200.
+- An editor's backup in records/, such as a.csv~, is read like any other file. Its old row can undo
+  a correction, even with `--delete-missing`.
+- A time that a clock showed twice remains a guess, since a row doesn't say which it means. A start
+  is taken for the last showing, and an end for the first after that. So two walks in a repeated
+  hour can be put on top of each other, and then only one counts. A row whose end is before its
+  start stops the run, unless the clock showed that end after it last showed that start.
+- A time that a clock skipped is a guess too, by the latest `since` that it has reached. If an
+  offset rises by 120 s while the device goes on writing a row each minute, as when drift is
+  measured now and then, two rows are dropped. After a restart from 1970, such a row can be decades
+  out.
+- A customer's own corrections can be undone. An upload that they delete comes back in the next run.
+  If they move one to another hour, the old hour is sent again, and the day has both.
+- An entry that the service always refuses holds up all those after it, in every run, and the
+  message doesn't say which it is. With `--newest-first`, a refused row in the future comes first.
 - After a change of time zone, an old entry can cross midnight. `--newest-first` deletes it with its
   last day, so the day before lacks its part of those steps until its own turn.
 - A run goes by its last listing. If the customer types in or edits an entry during a run, then
@@ -94,7 +113,11 @@ as are those two in an entry that isn't ours.
 The service needn't detect repeats. But it has to:
 - list every entry as it was sent, as soon as it has confirmed it, and skip none when another is
   added or removed between two pages;
-- keep a page under 16 MiB, and list no entry that has negative steps or ends before it starts;
+- answer each call within 10 seconds, and keep a page under 16 MiB;
+- give the last page no cursor or a null one, and not `""`;
+- list every entry, whoever sent it, with an origin that's a string, a whole number of steps that
+  isn't negative, and times in the years 1 to 9998 that don't go backward. One odd entry stops every
+  run, with exit code 3, until someone else removes it;
 - act on a call within the settle time or never, and never on one that it answers with 429;
 - take a percent-encoded id as one name, even if it has a slash, and give no id that has a control
   character or that looks like a path with `.` or `..` in it;
@@ -108,19 +131,21 @@ The proofs have three limits:
 - They're about one run, and don't say that it ever succeeds.
 - They take the service's last listing for what it holds. So they rely on the promises above, and
   don't see what the customer does after that listing.
-- They go by the records' corrected times and the customer's days. Which clock offset applies, and
-  where a day begins, are only tested. A wrong offset can still hide steps or count them twice, and
-  [REVIEWS.md](REVIEWS.md) has such a case.
+- They go by the offsets in customer.json and the customer's days. Where a day begins is only
+  tested, as is the subtraction of an offset's seconds, which the claims share with the code. A
+  wrong offset, or a wrong guess at a time that a clock showed twice or skipped, can still hide
+  steps or count them twice.
 
 These are proved:
 - **No overlaps.** No two pieces share a moment. Before an entry is sent, every listed upload that
   overlaps it has been confirmed deleted. Between two listings, no two entries that overlap are
   sent, and none is sent after one has failed. A call to add an entry is only repeated if it never
   reached the service or got a 429.
-- **Calls in doubt are waited out.** A run takes its lock before it reads the folder or calls the
-  service. Before its first add or delete, it saves a note to disk that a call is unconfirmed, and
-  if one fails, the note stays. Before each listing it looks for that note, and if it's there, waits
-  the whole settle time. That two runs find the same lock and the same note is only tested.
+- **Calls in doubt are waited out.** A run takes its lock before it reads the customer's files or
+  calls the service. Before its first add or delete, it saves a note to disk that a call is
+  unconfirmed, and if one fails, the note stays. Before each listing it looks for that note, and if
+  it's there, waits the whole settle time. That two runs find the same lock and the same note is
+  only tested.
 - **Totals are only printed once the service is up to date.** That means that every piece with steps
   was listed or has been confirmed added, and every other upload has been confirmed deleted, second
   copies included. The totals come from that same timeline and listing, and each device's figure for
@@ -141,12 +166,20 @@ These are proved:
   lowered, they have at least its count. The setting raises no piece, changes no piece's time, and
   leaves earlier records alone. Which of a record's pieces lose the steps is only tested.
 - **Typed entries are safe.** Only an entry that the service listed with our origin is deleted. No
-  entry that's sent overlaps a listed one that was typed in or that another app sent.
+  entry that's sent overlaps a listed one that was typed in, or that another app sent with steps.
+- **Another app's entry of 0 steps never changes the timeline.**
+- **Another app's long entry erases nothing unasked.** Without `--delete-missing`, no upload is
+  deleted that overlaps another app's listed entry that has steps and is longer than 168 hours. The
+  refusal's message and exit code are only tested.
 - **The preferred device wins.** No piece overlaps a more preferred device's record, except a zero
-  from while that device wasn't worn. Every recorded moment is in a piece, unless a typed entry or
-  another app's has it. Preference goes by the order of the customer's devices.
-- **Correcting a clock changes no count.** A record keeps its length too, unless the offset changed
-  while it ran.
+  from while that device wasn't worn. Every recorded moment is in a piece, unless it's in a typed
+  entry, or another app's with steps. Preference goes by the order of the customer's devices.
+- **A row gets its true time.** It starts at the last moment when its clock showed its start, and
+  ends at the first moment after that when the clock ran up to its end. So if the clock showed each
+  just once, it gets its true time, and is read unless it's too long. Running up to the end counts
+  as showing it. Its count never changes, and it keeps its length if it began and ended under one
+  offset. What's done where there's no such moment, and at the first and last microsecond of the
+  years 1 to 9998, isn't proved.
 - **A zero hides no walk that its device missed altogether.** A watch's zero only takes time from a
   less preferred device's walk if the watch counted some steps during that walk. It never takes time
   from the watch's own steps. The same goes for any device.
@@ -162,11 +195,12 @@ These are proved:
   or edit an entry between the calls of a repair, or lose or change a row after an upload.
 - **A busy service.** That's how long a run waits after a 429, that it obeys Retry-After, and that
   it goes on after a write's 503.
-- **What the proofs start from and end with.** That's reading the files, which clock offset applies,
-  which rows are too long, ties between one device's records, where days begin (the setting's too),
-  the addresses and cursors of HTTP calls, the JSON of an entry's fields, when a run gives up, when
-  a preview is refused, the exit codes and the totals as noted above. So is the rule that a record
-  is only cut at midnight or where it loses its time.
+- **What the proofs start from and end with.** That's reading the files, which offsets are refused,
+  times that a clock skipped, ties between one device's records, where days begin (the setting's
+  too), the addresses and cursors of HTTP calls, the JSON of an entry's fields, when a run gives up,
+  when a preview is refused, the exit codes and the totals as noted above. So are the rules that a
+  record is only cut at midnight or where it loses its time, and that a run of the wrong folder
+  leaves nothing behind.
 - **Whole runs,** against a model that shares no code with the program (src/model.tests). Its
   stories have three devices, rows of 0 steps, clock offsets, four time zones, changes of
   preference and of `count_once_from`, typed and edited entries and another app's. After each run
@@ -175,5 +209,6 @@ These are proved:
   preview has to show what the next run does.
 - **The built program,** on a year of records for every minute (534,000 records and 17,520
   entries), then with a year of zeros on top, with `count_once_from` and previews, newest first
-  after a change of time zone, and under a rate limit. Entries are sent one at a time, so a first
-  upload takes one round trip for each.
+  after a change of time zone, beside another app's long entries, with two changes of clock an hour,
+  and under a rate limit. Entries are sent one at a time, so a first upload takes one round trip for
+  each.

@@ -1,4 +1,6 @@
 # Reviews
+Each review is of the commit that it names. Since then, the three bugs and cases 10 and 13 have been
+fixed, as has case 1 for other apps' entries. The rest stand, and README.md gives them.
 
 ## 2027-01-07, at a03eae1
 One bug. Unless a case says otherwise, times are UTC on 2027-01-05, and the watch is preferred to
