@@ -20,9 +20,12 @@ claim never uses files except [turn.wait_for, history.read, sync.try_upload, syn
 
 // Uploads a customer's step records as one timeline, and repairs earlier uploads.
 data Options {
-  folder: cli.File,               // has customer.json and records/
-  preview: Bool,                  // change nothing, and print the days whose totals would change
-  delete_missing: Bool,           // delete uploads that lack a record, or are under a long entry
+  folder: cli.File,  // has customer.json and records/
+  preview: Bool,     // change nothing, and print the days whose totals would change
+
+  // delete the entries whose records are gone or have fewer steps, or that overlap another app's
+  // entry of over 7 days
+  delete_missing: Bool,
   newest_first: Bool,             // work through the days from the latest to the earliest
   settle_time: SettleTime = 60s,  // how long after it's sent a call may still take effect
 }

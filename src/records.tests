@@ -163,7 +163,7 @@ test "offsets are refused just when two begin together or have the same `since`"
   expect (story.devices() is none) == (min(beginnings.size, sinces.size) < story.resets.size)
 }
 
-test "a walk whose times were shown just once gets its true times back, however often the clock was reset" (
+test "after any resets, a walk whose times were shown just once gets its true times back" (
   story: Story,
 ) {
   devices = story.devices() else return
