@@ -1,19 +1,46 @@
 // These tests run the real main against a fake service, on a simulated machine.
+import json
 import tasks
 import zone
 import server/scenarios {
-  CommandResult, FakeResponse, Peers, main_host, peer_address, power_loss, remove_file, run_command,
-  set_peer, set_peer_deadline, start_command, wait, write_file,
+  CommandResult, FakeResponse, Peers, main_host, peer_address, power_loss, read_file, remove_file,
+  run_command, set_peer, set_peer_deadline, start_command, wait, write_file,
 }
 import ./fake_service { BusySpell, Entry, FakeService, Fault, Seconds }
 import ./helpers { minute }
 import ./model { Change, Damage, FirstDay, Home, Model, Walk }
+import ./profiles { ListedDevice, Offset, Profile, offset }
 
 with scenarios
 with Peers = FakeService()
 
-const profile =
-  `{"id": "ann", "time_zone": "UTC", "devices": [{"name": "watch"}, {"name": "phone"}]}`
+// Ann lives in UTC, and prefers her watch, then her clip, then her phone. She has no records yet.
+fn with_folder(settings: [Str], story: fn()) {
+  devices = ["watch", "clip", "phone"].map(name => ListedDevice { name })
+  profile = Profile { devices }.encode()
+  files: [(Str, [u8])] = [("ann/customer.json", profile), ("ann/records/.keep", "not records")]
+  scenarios.run(main, autostart: false, settings: settings, files: files, story)
+}
+
+// Whatever `change` doesn't touch stays as it was.
+fn edit_profile(change: fn(edit Profile)) {
+  contents = read_file("ann/customer.json") else panic("Ann has no customer.json")
+  var profile = json.try_decode<Profile>(contents) else panic("it isn't a profile")
+  change(edit profile)
+  write_file("ann/customer.json", profile.encode())
+}
+
+fn set_time_zone(name: Str) { edit_profile(profile => profile.time_zone = name) }
+
+fn set_count_once_from(day: Str?) { edit_profile(profile => profile.count_once_from = day) }
+
+fn set_offsets(name: Str, offsets: [Offset]) {
+  edit_profile(profile => {
+    edit device = profile.devices.first_where(listed => listed.name == name)
+      else panic("Ann has no such device")
+    device.clock_offsets = offsets
+  })
+}
 
 // A line of a records file. Its times are minutes into 2027-01-05.
 fn row(device: Str, start: Int, end: Int, steps: Int) -> Text {
@@ -27,9 +54,8 @@ fn deliver(name: Str, rows: [Text]) {
 // Ann's phone has recorded two walks, and nothing has been uploaded yet.
 fn with_ann(story: fn(), token: Str = "placeholder-token") {
   settings: [Str] = ["STEPS_URL={peer_address("steps")}", "STEPS_TOKEN={token}"]
-  files: [(Str, [u8])] = [("ann/customer.json", profile), ("ann/records/.keep", "not records")]
   set_peer_deadline("steps", 60s)
-  scenarios.run(main, autostart: false, settings: settings, files: files, () => {
+  with_folder(settings, () => {
     deliver("phone.csv", [row("phone", 0, 30, 3000), row("phone", 60, 70, 500)])
     story()
   })
@@ -83,10 +109,7 @@ test "a late watch replaces only the entry that it overlaps" {
 test "a clock offset that becomes known moves the entries, here across midnight" {
   with_ann(() => {
     expect upload().exit_code == 0
-    write_file(
-      "ann/customer.json",
-      profile.replace(`"phone"`, `"phone", "clock_offsets": [{"seconds_ahead": 600}]`),
-    )
+    set_offsets("phone", [offset(none, 600)])
     expect upload().stdout == "2027-01-04    1000  phone 1000\n2027-01-05    2500  phone 2500\n"
     expect held() == ["23:50-00:00 phone 1000", "00:00-00:20 phone 2000", "00:50-01:00 phone 500"]
   })
@@ -95,11 +118,7 @@ test "a clock offset that becomes known moves the entries, here across midnight"
 test "a record that runs through a clock change doesn't hide the ones after it" {
   with_ann(() => {
     // The watch was an hour slow until it was put forward, from 02:00 to 03:00.
-    offsets = `[{"seconds_ahead": -3600}, {"since": "2027-01-05T03:00:00Z", "seconds_ahead": 0}]`
-    write_file(
-      "ann/customer.json",
-      profile.replace(`"watch"`, `"watch", "clock_offsets": ` + offsets),
-    )
+    set_offsets("watch", [offset(none, -3600), offset(at(3), 0)])
     deliver("watch.csv", [row("watch", 115, 185, 100), row("watch", 185, 245, 6000)])
     expect upload().stdout == "2027-01-05    9600  watch 6100, phone 3500\n"
     expect held()[2..] == ["02:55-03:05 watch 100", "03:05-04:05 watch 6000"]
@@ -108,7 +127,7 @@ test "a record that runs through a clock change doesn't hide the ones after it" 
 
 test "days are the customer's own" {
   with_ann(() => {
-    write_file("ann/customer.json", profile.replace("UTC", "Atlantic/Azores"))
+    set_time_zone("Atlantic/Azores")
     expect upload().stdout == "2027-01-04    3000  phone 3000\n2027-01-05     500  phone 500\n"
   })
 }
@@ -197,18 +216,18 @@ test "a row from a watch that lost its time doesn't replace the history" {
 }
 
 test "a row's length is checked by its corrected times, before the settings are" {
-  reset = `{"name": "watch", "clock_offsets": [{"seconds_ahead": -1799128800}, `
-    + `{"since": "2027-01-05T06:30:00Z", "seconds_ahead": 0}]}`
+  reset: List<Offset> = [offset(none, -1_799_128_800), offset(at(6, 30), 0)]
   lost = "watch,1970-01-01T00:00:00Z,2027-01-05T07:00:00Z,300\n"
-  cases: [(Text, Text, u8, Str)] = [
-    (profile, row("watch", -900, -870, 2000) + lost, 1, "longer"),
-    (profile, "phone,2026-12-29T00:00:00Z,2027-01-05T00:00:01Z,0\n", 1, "longer"),
-    (profile, "phone,2026-12-29T00:00:00Z,2027-01-05T00:00:00Z,70000\n", 2, "STEPS_URL"),
-    (profile.replace(`{"name": "watch"}`, reset), lost, 2, "STEPS_URL"),
+  cases: [(List<Offset>, Text, u8, Str)] = [
+    ([], row("watch", -900, -870, 2000) + lost, 1, "longer"),
+    ([], "phone,2026-12-29T00:00:00Z,2027-01-05T00:00:01Z,0\n", 1, "longer"),
+    ([], "phone,2026-12-29T00:00:00Z,2027-01-05T00:00:00Z,70000\n", 2, "STEPS_URL"),
+    (reset, lost, 2, "STEPS_URL"),
   ]
 
-  (customer, rows, exit_code, complaint) = cases[each(0..4)]
-  scenarios.run(main, autostart: false, files: [("ann/customer.json", customer)], () => {
+  (offsets, rows, exit_code, complaint) = cases[each(0..4)]
+  with_folder([], () => {
+    set_offsets("watch", offsets)
     deliver("all.csv", [rows])
     run = upload()
     expect run.exit_code == exit_code and run.stdout == "" and run.stderr.contains(complaint)
@@ -233,7 +252,7 @@ test "a record with no header above it isn't taken for an empty file" {
 
 test "a misspelled profile stops the run before anything is sent" {
   with_ann(() => {
-    write_file("ann/customer.json", profile.replace("UTC", "Mars"))
+    set_time_zone("Mars")
     stderr = "upload-steps: customer.json: there's no time zone called Mars\n"
     expect upload() == CommandResult { exit_code: 1, stderr } and Peers.writes == 0
   })
@@ -265,7 +284,6 @@ fn at(hour: Int, minutes: Int = 0) -> Int { 60 * hour + minutes }
 // Ann has a watch, a clip and a phone, and only these rows.
 fn with_rows(rows: [Text], story: fn()) {
   with_ann(() => {
-    write_file("ann/customer.json", profile.replace(`"watch"}`, `"watch"}, {"name": "clip"}`))
     remove_file("ann/records/phone.csv")
     deliver("first.csv", rows)
     story()
@@ -340,7 +358,7 @@ test "a preview counts second copies, and divides an upload that now crosses mid
     expect upload().exit_code == 0
     Peers.store(copy Peers.entries[0])
     type_in(40, 40, 7)
-    write_file("ann/customer.json", profile.replace("UTC", "Atlantic/Azores"))
+    set_time_zone("Atlantic/Azores")
     expect preview() == CommandResult {
       stdout: "2027-01-04      73 ->      40\n2027-01-05     134 ->      67\n",
       stderr: "keeping 0, deleting 2, adding 2\n",
@@ -406,27 +424,21 @@ test "a preview waits for an entry that was on its way at a kill" {
 
 // ## Counting a walk once
 
-fn count_once_from(day: Str?) {
-  setting = day.map(date => "\"count_once_from\": \"{date}\", ") else ""
-  three_devices = profile.replace(`"watch"}`, `"watch"}, {"name": "clip"}`)
-  write_file("ann/customer.json", three_devices.replace(`"devices"`, setting + `"devices"`))
-}
-
 test "a walk that two devices saw counts once, and the setting is an ordinary repair" {
   with_rows([row("watch", at(8), at(8, 20), 2000), row("phone", at(8), at(9), 2100)], () => {
     twice = "2027-01-05    3400  watch 2000, phone 1400\n"
     expect upload().stdout == twice
 
-    count_once_from("2027-01-05")
+    set_count_once_from("2027-01-05")
     stderr = "keeping 1, deleting 1, adding 1\n"
     once = CommandResult { stdout: "2027-01-05    2100  watch 2000, phone 100\n", stderr }
     expect preview() == CommandResult { stdout: "2027-01-05    3400 ->    2100\n", stderr }
     expect upload() == once
     expect preview() == CommandResult { stderr: "keeping 2, deleting 0, adding 0\n" }
 
-    count_once_from(none)
+    set_count_once_from(none)
     expect upload() == CommandResult { stdout: twice, stderr }
-    count_once_from("2027-01-05")
+    set_count_once_from("2027-01-05")
     expect upload() == once
 
     deliver("late.csv", [row("watch", at(8, 40), at(8, 45), 300)])
@@ -438,7 +450,7 @@ test "a walk that two devices saw counts once, and the setting is an ordinary re
 test "rows are settled best first, and pieces that fit their allowance stay as they are" {
   better = [row("watch", at(8), at(8, 10), 1000), row("clip", at(8), at(8, 30), 1000)]
   with_rows(better[..] + [row("phone", at(8), at(9), 1800)], () => {
-    count_once_from("2027-01-05")
+    set_count_once_from("2027-01-05")
     expect upload().stdout == "2027-01-05    1800  watch 1000, phone 800\n"
     expect held() == ["08:00-08:10 watch 1000", "08:30-09:00 phone 800"]
 
@@ -450,7 +462,7 @@ test "rows are settled best first, and pieces that fit their allowance stay as t
 
 test "a row across midnight goes by the day that it starts on" {
   with_rows([row("phone", at(23), at(25), 1000), row("watch", at(23, 20), at(23, 30), 699)], () => {
-    count_once_from("2027-01-05")
+    set_count_once_from("2027-01-05")
     expect upload().stdout
       == "2027-01-05     835  watch 699, phone 136\n2027-01-06     165  phone 165\n"
     expect held() == [
@@ -460,7 +472,7 @@ test "a row across midnight goes by the day that it starts on" {
       "00:00-01:00 phone 165",
     ]
 
-    count_once_from("2027-01-06")
+    set_count_once_from("2027-01-06")
     expect preview().stdout == "2027-01-05     835 ->    1115\n2027-01-06     165 ->     500\n"
     expect upload().exit_code == 0
     expect held() == [
@@ -474,7 +486,7 @@ test "a row across midnight goes by the day that it starts on" {
 
 test "a typed entry lowers a row by its share of that row's time" {
   with_rows([row("phone", at(8), at(9), 1300)], () => {
-    count_once_from("2027-01-05")
+    set_count_once_from("2027-01-05")
     type_in(at(7, 55), at(8, 10), 1500)
     type_in(at(8, 30), at(8, 30), 400)
     expect preview().stdout == "2027-01-05    1900 ->    2200\n"
@@ -499,8 +511,8 @@ test "the first day is checked before the service's address is" {
   ]
 
   (arguments, day, rows, exit_code, complaint) = cases[each(0..5)]
-  scenarios.run(main, autostart: false, () => {
-    count_once_from(day)
+  with_folder([], () => {
+    set_count_once_from(day)
     deliver("walk.csv", [rows])
     run = run_command(arguments)
     expect run.exit_code == exit_code and run.stdout == "" and run.stderr.contains(complaint)
@@ -574,7 +586,7 @@ test "a day's repair is finished before the day before it, and a preview is the 
 test "the days that take turns are the customer's own" {
   rows = [hour_row("phone", 6, 1, 50), row("phone", on_day(6, 4), on_day(6, 6), 1201)]
   with_rows(rows, () => {
-    write_file("ann/customer.json", profile.replace("UTC", "America/New_York"))
+    set_time_zone("America/New_York")
     expect run_command("--newest-first ann").stdout
       == "2027-01-05     650  phone 650\n2027-01-06     601  phone 601\n"
     expect new_edits() == "+601 +50 +600"
@@ -607,7 +619,7 @@ test "a day with only deletes takes its turn, as does one with only adds" {
 test "days far in the future or the past take their turns" {
   with_three_days(() => {
     zone_name = each("Etc/GMT+12", "Etc/GMT-14")
-    write_file("ann/customer.json", profile.replace("UTC", zone_name))
+    set_time_zone(zone_name)
     remove_file("ann/records/first.csv")
     deliver("far.csv", [
       "phone,0001-01-01T00:00:00Z,0001-01-01T00:00:00.000001Z,1\n",
@@ -644,7 +656,7 @@ test "an upload that now crosses midnight goes with its last day, unless it only
   (end, edits) = each((80, "-400 +200 +9 +200"), (60, "+9 -400 +400"))
   with_rows([row("phone", 40, end, 400)], () => {
     expect upload().exit_code == 0 and new_edits() == "+400"
-    write_file("ann/customer.json", profile.replace("UTC", "Atlantic/Azores"))
+    set_time_zone("Atlantic/Azores")
     deliver("late.csv", [row("watch", 40, end, 400), row("phone", 120, 130, 9)])
     expect run_command("--newest-first ann").exit_code == 0 and new_edits() == edits
   })
@@ -661,8 +673,8 @@ test "the option is in the help, takes no value, and goes with any other" {
   ]
 
   (arguments, day, more_rows, exit_code, complaint) = cases[each(0..4)]
-  scenarios.run(main, autostart: false, () => {
-    count_once_from(day)
+  with_folder([], () => {
+    set_count_once_from(day)
     deliver("days.csv", [hour_row("phone", 4, 8, 100), hour_row("phone", 6, 8, 400), more_rows])
     run = run_command(arguments)
     expect run.exit_code == exit_code and run.stdout == "" and run.stderr.contains(complaint)
@@ -787,31 +799,20 @@ test "a run is refused just when another app's steps of over a week overlap an u
 
 // ## Clocks that were changed
 
-// An entry of `clock_offsets`, whose `since` is minutes into 2027-01-05.
-fn offset(since: Int?, seconds_ahead: Int) -> Text {
-  field = since.map(number => "\"since\": \"{minute(number)}\", ") else ""
-  "\{{field}\"seconds_ahead\": {seconds_ahead}\}"
-}
-
-fn set_watch_offsets(offsets: [Text]) {
-  watch = "\"watch\", \"clock_offsets\": [{offsets.join(", ")}]"
-  write_file("ann/customer.json", profile.replace(`"watch"`, watch))
-}
-
 // The watch started again from 1970 at 06:00, and was set right at 06:30.
-fn lost_time() -> List<Text> {
-  [`{"since": "1970-01-01T00:00:00Z", "seconds_ahead": -1799128800}`, offset(at(6, 30), 0)]
+fn lost_time() -> List<Offset> {
+  [Offset { since: Moment.epoch(), seconds_ahead: -1_799_128_800 }, offset(at(6, 30), 0)]
 }
 
 // At 08:00 the watch was set to 20:00, and at 08:10 it was put right.
-fn brief_mistake() -> List<Text> { [offset(at(20), 43_200), offset(at(8, 10), 0)] }
+fn brief_mistake() -> List<Offset> { [offset(at(20), 43_200), offset(at(8, 10), 0)] }
 
-fn put_back_an_hour() -> List<Text> { [offset(none, 3600), offset(at(10), 0)] }
+fn put_back_an_hour() -> List<Offset> { [offset(none, 3600), offset(at(10), 0)] }
 
 test "a watch that lost its time keeps its earlier history where it was" {
   with_rows([hour_row("watch", 4, 9, 5000)], () => {
     expect upload().exit_code == 0
-    set_watch_offsets(lost_time())
+    set_offsets("watch", lost_time())
     deliver("lost.csv", ["watch,1970-01-01T00:05:00Z,1970-01-01T00:25:00Z,300\n"])
     expect upload() == CommandResult {
       stdout: "2027-01-04    5000  watch 5000\n2027-01-05     300  watch 300\n",
@@ -824,14 +825,14 @@ test "a watch that lost its time keeps its earlier history where it was" {
 
 test "a walk during which the watch lost its time is uploaded at its true time" {
   with_rows(["watch,2027-01-05T05:50:00Z,1970-01-01T00:10:00Z,2000\n"], () => {
-    set_watch_offsets(lost_time())
+    set_offsets("watch", lost_time())
     expect upload().exit_code == 0 and held() == ["05:50-06:10 watch 2000"]
   })
 }
 
 test "a row that ends before it starts in a repeated hour stops the run" {
   with_rows([row("watch", at(10, 50), at(10, 10), 2000)], () => {
-    set_watch_offsets(put_back_an_hour())
+    set_offsets("watch", put_back_an_hour())
     stderr = "upload-steps: records/first.csv: line 2: the end has to be after the start\n"
     expect upload() == CommandResult { exit_code: 1, stderr }
   })
@@ -840,14 +841,14 @@ test "a row that ends before it starts in a repeated hour stops the run" {
 test "an offset that lasted ten minutes doesn't apply to later days" {
   offsets = each(brief_mistake(), brief_mistake().reversed())
   with_rows([hour_row("watch", 7, 9, 5000), hour_row("phone", 7, 9, 4800)], () => {
-    set_watch_offsets(offsets)
+    set_offsets("watch", offsets)
     expect upload().stdout == "2027-01-07    5000  watch 5000\n"
   })
 }
 
 test "a row that runs through a reset and a later drift gets its true end" {
   with_rows([row("watch", at(8), at(18), 6000), row("phone", at(17), at(18), 3000)], () => {
-    set_watch_offsets(put_back_an_hour() + [offset(at(17, 30), 5)])
+    set_offsets("watch", put_back_an_hour() + [offset(at(17, 30), 5)])
     expect upload().stdout == "2027-01-05    6005  watch 6000, phone 5\n"
     expect (Peers.entries[0].start, Peers.entries[0].end) == (minute(at(7)), minute(at(18)) - 5s)
   })
@@ -856,14 +857,14 @@ test "a row that runs through a reset and a later drift gets its true end" {
 test "a row that runs through two resets gets its true end" {
   rows = [row("watch", at(8), at(16, 30), 6000), row("phone", at(14, 30), at(16, 30), 3000)]
   with_rows(rows, () => {
-    set_watch_offsets([offset(none, 7200), offset(at(10), 3600), offset(at(15), 0)])
+    set_offsets("watch", [offset(none, 7200), offset(at(10), 3600), offset(at(15), 0)])
     expect upload().exit_code == 0 and held() == ["06:00-16:30 watch 6000"]
   })
 }
 
 test "a row that ends just as the clock is put back gains no hour" {
   with_rows([row("watch", at(9), at(11), 2000), row("phone", at(10), at(11), 3000)], () => {
-    set_watch_offsets(put_back_an_hour())
+    set_offsets("watch", put_back_an_hour())
     expect upload().stdout == "2027-01-05    5000  phone 3000, watch 2000\n"
     expect held() == ["08:00-10:00 watch 2000", "10:00-11:00 phone 3000"]
   })
@@ -871,8 +872,8 @@ test "a row that ends just as the clock is put back gains no hour" {
 
 test "offsets and the lengths that they give are checked before the settings are" {
   drifted = put_back_an_hour() + [offset(at(17, 30), 5)]
-  together: List<Text> = [offset(at(10), 0), offset(at(11), 3600)]
-  cases: [(List<Text>, Str, u8, Str)] = [
+  together: List<Offset> = [offset(at(10), 0), offset(at(11), 3600)]
+  cases: [(List<Offset>, Str, u8, Str)] = [
     (brief_mistake(), "2026-12-31T09:00:00Z,2027-01-07T10:00:00Z", 1, "longer"),
     (drifted, "2026-12-29T18:30:00Z,2027-01-05T18:00:00Z", 1, "longer"),
     (put_back_an_hour(), "2026-12-29T11:00:00Z,2027-01-05T11:00:00Z", 2, "STEPS_URL"),
@@ -880,8 +881,8 @@ test "offsets and the lengths that they give are checked before the settings are
   ]
 
   (offsets, times, exit_code, complaint) = cases[each(0..4)]
-  scenarios.run(main, autostart: false, () => {
-    set_watch_offsets(offsets)
+  with_folder([], () => {
+    set_offsets("watch", offsets)
     deliver("watch.csv", ["watch,{times},6000\n"])
     run = upload()
     expect run.exit_code == exit_code and run.stdout == "" and run.stderr.contains(complaint)

@@ -2,6 +2,7 @@
 // NOTES.md and shares no code with the program. It looks at one tick, or half hour, at a time.
 import ./fake_service { CustomerAction, Edit, Entry }
 import ./helpers { minute }
+import ./profiles { ListedDevice, Offset, Profile }
 
 // Tick 0 is midnight in UTC, at the start of 2027-01-05. Everything happens within these ticks.
 const first_tick = -8
@@ -114,17 +115,15 @@ pub fn Model.accounts_for(self, upload: Entry) -> Bool {
 // The contents of customer.json.
 pub fn Model.profile(self) -> Text {
   devices = @preference.map(device => {
-    offsets = @offsets.filter_map((key, ahead) => {
-      if key.0 != device { return none }
-      since = key.1.map(at => "\"since\": \"{tick(at)}\", ") else ""
-      some("\{{since}\"seconds_ahead\": {ahead * 1800}\}")
+    clock_offsets = @offsets.filter_map(((owner, since), ahead) => {
+      if owner != device { return none }
+      some(Offset { since: since.map(at => tick(at)), seconds_ahead: ahead * 1800 })
     })
 
-    "\{\"name\": \"{device.name}\", \"clock_offsets\": [{offsets.join(", ")}]\}"
+    ListedDevice { name: device.name, clock_offsets }
   })
 
-  setting = @first_day.map(day => ", \"count_once_from\": \"{day.date}\"") else ""
-  "\{\"id\": \"ann\", \"time_zone\": \"{@home.zone}\", \"devices\": [{devices.join(", ")}]{setting}\}"
+  Profile { time_zone: @home.zone, devices, count_once_from: @first_day?.date }.encode()
 }
 
 // A line of a records file for each walk.
