@@ -63,6 +63,28 @@ fn with_ann(story: fn(), token: Str = "placeholder-token") {
 
 fn upload() -> CommandResult { run_command("ann") }
 
+// A run of a folder with these rows, offsets and setting, when there's no STEPS_URL. So a run that
+// accepts its options and its folder goes on to complain of that, with exit code 2.
+data OfflineRun {
+  arguments: Text = "ann",
+  rows: List<Text>,
+  other_files: List<(Text, Text)> = [],
+  watch_offsets: List<Offset> = [],
+  count_once_from: Text? = none,
+}
+
+fn OfflineRun.expect_complaint(self, exit_code: Int, complaint: Str) {
+  with_folder([], () => {
+    set_offsets("watch", @watch_offsets)
+    set_count_once_from(@count_once_from)
+    deliver("first.csv", @rows)
+    for (name, contents) in @other_files { write_file("ann/records/{name}", contents) }
+
+    run = run_command(@arguments)
+    expect run.exit_code == exit_code and run.stdout == "" and run.stderr.contains(complaint)
+  })
+}
+
 // What the service holds, in order of time.
 fn held() -> List<Text> {
   Peers.entries.sorted_by(entry => entry.start).map(entry => {
@@ -218,20 +240,16 @@ test "a row from a watch that lost its time doesn't replace the history" {
 test "a row's length is checked by its corrected times, before the settings are" {
   reset: List<Offset> = [offset(none, -1_799_128_800), offset(at(6, 30), 0)]
   lost = "watch,1970-01-01T00:00:00Z,2027-01-05T07:00:00Z,300\n"
-  cases: [(List<Offset>, Text, u8, Str)] = [
-    ([], row("watch", -900, -870, 2000) + lost, 1, "longer"),
-    ([], "phone,2026-12-29T00:00:00Z,2027-01-05T00:00:01Z,0\n", 1, "longer"),
-    ([], "phone,2026-12-29T00:00:00Z,2027-01-05T00:00:00Z,70000\n", 2, "STEPS_URL"),
-    (reset, lost, 2, "STEPS_URL"),
-  ]
+  over_a_week = "phone,2026-12-29T00:00:00Z,2027-01-05T00:00:01Z,0\n"
+  just_a_week = "phone,2026-12-29T00:00:00Z,2027-01-05T00:00:00Z,70000\n"
+  (run, exit_code, complaint) = each(
+    (OfflineRun { rows: [row("watch", -900, -870, 2000), lost] }, 1, "longer"),
+    (OfflineRun { rows: [over_a_week] }, 1, "longer"),
+    (OfflineRun { rows: [just_a_week] }, 2, "STEPS_URL"),
+    (OfflineRun { rows: [lost], watch_offsets: reset }, 2, "STEPS_URL"),
+  )
 
-  (offsets, rows, exit_code, complaint) = cases[each(0..4)]
-  with_folder([], () => {
-    set_offsets("watch", offsets)
-    deliver("all.csv", [rows])
-    run = upload()
-    expect run.exit_code == exit_code and run.stdout == "" and run.stderr.contains(complaint)
-  })
+  run.expect_complaint(exit_code, complaint)
 }
 
 test "a typed entry or another app's may last more than a week" {
@@ -255,6 +273,37 @@ test "a misspelled profile stops the run before anything is sent" {
     set_time_zone("Mars")
     stderr = "upload-steps: customer.json: there's no time zone called Mars\n"
     expect upload() == CommandResult { exit_code: 1, stderr } and Peers.writes == 0
+  })
+}
+
+test "the options and every file of records are checked before the settings are" {
+  walk = row("watch", at(8), at(9), 6000)
+  rows: List<Text> = [walk]
+  header = "device,start,end,steps\n"
+  no_records: List<(Text, Text)> = [
+    ("empty.csv", ""),
+    (".half.csv", header + "watch,2027-01-0"),
+    ("state/old.csv", "not records\n"),
+  ]
+
+  (run, exit_code, complaint) = each(
+    (OfflineRun { rows, other_files: no_records }, 2, "STEPS_URL"),
+    (OfflineRun { rows, other_files: [("old/watch.csv", header + walk)] }, 1, "folder"),
+    (OfflineRun { rows: [], other_files: [("watch.csv", walk)] }, 1, "header"),
+    (OfflineRun { rows: [walk, row("ring", at(8), at(9), 6000)] }, 1, "device"),
+    (OfflineRun { arguments: "--settle-time 0s ann", rows }, 2, "settle-time"),
+  )
+
+  run.expect_complaint(exit_code, complaint)
+}
+
+test "a misspelled field is refused by name, before the settings are checked" {
+  with_folder([], () => {
+    watch = `{"name": "watch", "clock_ofsets": [{"seconds_ahead": 60}]}`
+    write_file("ann/customer.json", `{"id": "ann", "time_zone": "UTC", "devices": [` + watch + "]}")
+    deliver("watch.csv", [row("watch", at(8), at(9), 6000)])
+    run = upload()
+    expect run.exit_code == 1 and run.stdout == "" and run.stderr.contains("clock_ofsets")
   })
 }
 
@@ -500,23 +549,18 @@ test "a typed entry lowers a row by its share of that row's time" {
 }
 
 test "the first day is checked before the service's address is" {
-  walk = row("watch", at(8), at(8, 20), 2000) + row("phone", at(8), at(9), 2100)
-  too_long = "clip,2026-12-20T00:00:00Z,2027-01-05T00:00:00Z,300\n"
-  cases: [(Str, Str?, Text, u8, Str)] = [
-    ("ann", "2028-02-29", walk, 2, "STEPS_URL"),
-    ("ann", "2027-02-29", walk, 1, "count_once_from"),
-    ("ann", "2027-01-05T00:00:00Z", walk, 1, "count_once_from"),
-    ("--preview --delete-missing ann", "2027-01-05", walk, 2, "STEPS_URL"),
-    ("--preview ann", none, walk + too_long, 1, "longer"),
-  ]
+  rows: List<Text> = [row("watch", at(8), at(8, 20), 2000), row("phone", at(8), at(9), 2100)]
+  too_long: Text = "clip,2026-12-20T00:00:00Z,2027-01-05T00:00:00Z,300\n"
+  arguments = "--preview --delete-missing ann"
+  (run, exit_code, complaint) = each(
+    (OfflineRun { rows, count_once_from: "2028-02-29" }, 2, "STEPS_URL"),
+    (OfflineRun { rows, count_once_from: "2027-02-29" }, 1, "count_once_from"),
+    (OfflineRun { rows, count_once_from: "2027-01-05T00:00:00Z" }, 1, "count_once_from"),
+    (OfflineRun { arguments, rows, count_once_from: "2027-01-05" }, 2, "STEPS_URL"),
+    (OfflineRun { arguments: "--preview ann", rows: rows + [too_long] }, 1, "longer"),
+  )
 
-  (arguments, day, rows, exit_code, complaint) = cases[each(0..5)]
-  with_folder([], () => {
-    set_count_once_from(day)
-    deliver("walk.csv", [rows])
-    run = run_command(arguments)
-    expect run.exit_code == exit_code and run.stdout == "" and run.stderr.contains(complaint)
-  })
+  run.expect_complaint(exit_code, complaint)
 }
 
 // ## The newest days first
@@ -662,24 +706,24 @@ test "an upload that now crosses midnight goes with its last day, unless it only
   })
 }
 
-test "the option is in the help, takes no value, and goes with any other" {
-  too_long = "watch,2025-03-01T00:00:00Z,2025-03-09T00:00:00Z,300\n"
-  every_option = "--preview --newest-first --delete-missing --settle-time 5s ann"
-  cases: [(Str, Str?, Text, u8, Str)] = [
-    ("--newest-first ann", none, "", 2, "STEPS_URL"),
-    (every_option, "2027-01-05", "", 2, "STEPS_URL"),
-    ("--newest-first=yes ann", none, "", 2, "value"),
-    ("--newest-first ann", none, too_long, 1, "longer"),
-  ]
-
-  (arguments, day, more_rows, exit_code, complaint) = cases[each(0..4)]
+test "the option is in the help" {
   with_folder([], () => {
-    set_count_once_from(day)
-    deliver("days.csv", [hour_row("phone", 4, 8, 100), hour_row("phone", 6, 8, 400), more_rows])
-    run = run_command(arguments)
-    expect run.exit_code == exit_code and run.stdout == "" and run.stderr.contains(complaint)
     expect run_command("--help").stdout.contains("--newest-first")
   })
+}
+
+test "the option takes no value, and goes with any other" {
+  rows: List<Text> = [hour_row("phone", 4, 8, 100), hour_row("phone", 6, 8, 400)]
+  too_long: Text = "watch,2025-03-01T00:00:00Z,2025-03-09T00:00:00Z,300\n"
+  every_option = "--preview --newest-first --delete-missing --settle-time 5s ann"
+  (run, exit_code, complaint) = each(
+    (OfflineRun { arguments: "--newest-first ann", rows }, 2, "STEPS_URL"),
+    (OfflineRun { arguments: every_option, rows, count_once_from: "2027-01-05" }, 2, "STEPS_URL"),
+    (OfflineRun { arguments: "--newest-first=yes ann", rows }, 2, "value"),
+    (OfflineRun { arguments: "--newest-first ann", rows: rows + [too_long] }, 1, "longer"),
+  )
+
+  run.expect_complaint(exit_code, complaint)
 }
 
 // ## Other apps' entries
@@ -873,20 +917,17 @@ test "a row that ends just as the clock is put back gains no hour" {
 test "offsets and the lengths that they give are checked before the settings are" {
   drifted = put_back_an_hour() + [offset(at(17, 30), 5)]
   together: List<Offset> = [offset(at(10), 0), offset(at(11), 3600)]
-  cases: [(List<Offset>, Str, u8, Str)] = [
+  (watch_offsets, times, exit_code, complaint) = each(
     (brief_mistake(), "2026-12-31T09:00:00Z,2027-01-07T10:00:00Z", 1, "longer"),
     (drifted, "2026-12-29T18:30:00Z,2027-01-05T18:00:00Z", 1, "longer"),
     (put_back_an_hour(), "2026-12-29T11:00:00Z,2027-01-05T11:00:00Z", 2, "STEPS_URL"),
     (together, "2027-01-05T08:00:00Z,2027-01-05T09:00:00Z", 1, "offsets"),
-  ]
+    (lost_time(), "2027-01-05T05:50:00Z,1970-01-01T00:10:00Z", 2, "STEPS_URL"),
+    (put_back_an_hour(), "2027-01-05T10:50:00Z,2027-01-05T10:10:00Z", 1, "after"),
+  )
 
-  (offsets, times, exit_code, complaint) = cases[each(0..4)]
-  with_folder([], () => {
-    set_offsets("watch", offsets)
-    deliver("watch.csv", ["watch,{times},6000\n"])
-    run = upload()
-    expect run.exit_code == exit_code and run.stdout == "" and run.stderr.contains(complaint)
-  })
+  run = OfflineRun { rows: ["watch,{times},6000\n"], watch_offsets }
+  run.expect_complaint(exit_code, complaint)
 }
 
 // ## The wrong folder
