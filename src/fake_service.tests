@@ -30,8 +30,9 @@ pub type Seconds = Int where 0 <= it <= 150
 // For this long, every call gets a 429.
 pub data BusySpell { length: Seconds, retry_after: Seconds? }
 
-// What a customer can do in the service's own app. An edit sets an entry's steps.
-pub type CustomerAction = type_in(Entry) | edit_entry(id: Text, steps: Int)
+// What others can do at the service. The customer or another app can add an entry, and the customer
+// can edit an entry's steps.
+pub type OutsideAction = add_entry(Entry) | edit_entry(id: Text, steps: Int)
 
 pub type Edit = added(Entry) | deleted(Entry)
 
@@ -56,7 +57,7 @@ pub shared type FakeService {
   first_faulty_write: Int = 0,
   script: List<Fault?> = [],
   calls: Int = 0,
-  actions_by_call: Map<Int, CustomerAction> = Map(),
+  actions_by_call: Map<Int, OutsideAction> = Map(),
 }
 
 pub fn FakeService.new() -> FakeService { FakeService {} }
@@ -83,9 +84,9 @@ pub fn FakeService.store(edit self, entry: Entry) {
   @entries.push(Entry { ..entry, id: @last_id.zero_pad(6) })
 }
 
-pub fn FakeService.act(edit self, action: CustomerAction) {
+pub fn FakeService.act(edit self, action: OutsideAction) {
   match action {
-    :type_in(entry) => @store(entry)
+    :add_entry(entry) => @store(entry)
     :edit_entry(id, steps) => {
       // If a run has just deleted the entry, the customer is too late.
       at = @entries.find_where(entry => entry.id == id) else return
@@ -94,8 +95,8 @@ pub fn FakeService.act(edit self, action: CustomerAction) {
   }
 }
 
-// The customer acts in the middle of a run, once this many more calls have been answered.
-pub fn FakeService.act_after(edit self, calls: Int, action: CustomerAction) {
+// Someone acts in the middle of a run, once this many more calls have been answered.
+pub fn FakeService.act_after(edit self, calls: Int, action: OutsideAction) {
   @actions_by_call[@calls + calls] = action
 }
 

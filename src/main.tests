@@ -8,7 +8,7 @@ import server/scenarios {
 }
 import ./fake_service { BusySpell, Entry, FakeService, Fault, Seconds }
 import ./helpers { minute }
-import ./model { Change, Damage, FirstDay, Home, Model, Walk }
+import ./model { Change, Changes, Damage, FirstDay, Home, Model, Walk, Walks }
 import ./profiles { ListedDevice, Offset, Profile, offset }
 
 with scenarios
@@ -94,9 +94,12 @@ fn held() -> List<Text> {
   })
 }
 
-fn type_in(start: Int, end: Int, steps: Int, origin: Str = "manual") {
+// The service gets an entry that isn't ours. A typed entry's origin is "manual".
+fn add_entry(origin: Str, start: Int, end: Int, steps: Int) {
   Peers.store(Entry { origin, start: minute(start), end: minute(end), steps })
 }
+
+fn type_in(start: Int, end: Int, steps: Int) { add_entry("manual", start, end, steps) }
 
 const repaired: List<Text> = [
   "00:00-00:10 phone 1000",
@@ -158,7 +161,7 @@ test "uploads make room for what's typed in or sent by another app" {
   with_ann(() => {
     expect upload().exit_code == 0
     type_in(20, 40, 777)
-    type_in(60, 70, 50, "treadmill")
+    add_entry("treadmill", 60, 70, 50)
     expect upload().stdout == "2027-01-05    2827  phone 2000, typed in 777, via treadmill 50\n"
     expect held()
       == ["00:00-00:20 phone 2000", "00:20-00:40 manual 777", "01:00-01:10 treadmill 50"]
@@ -254,7 +257,7 @@ test "a row's length is checked by its corrected times, before the settings are"
 
 test "a typed entry or another app's may last more than a week" {
   with_ann(() => {
-    type_in(30 - 10 * 1440, 30, 1, each("manual", "treadmill"))
+    add_entry(each("manual", "treadmill"), 30 - 10 * 1440, 30, 1)
     expect upload().exit_code == 0 and held()[1..] == ["01:00-01:10 phone 500"]
   })
 }
@@ -688,7 +691,7 @@ test "an entry that's typed in while a run waits takes it back to a later day" {
     // The calls are a list, the 400, the 200 and the 300, which fails.
     Peers.script_writes([none, none, :before_the_work])
     typed = Entry { origin: "manual", start: minute(at(32)), end: minute(at(32, 15)), steps: 7 }
-    Peers.act_after(4, :type_in(typed))
+    Peers.act_after(4, :add_entry(typed))
     expect run_command("--newest-first ann").exit_code == 0
     expect new_edits() == "+400 +200 -400 +300 +300 +100"
     expect held()[3..] == ["08:00-08:15 manual 7", "08:15-09:00 phone 300"]
@@ -788,7 +791,7 @@ test "another app's entry of over a week erases nothing, unless that's asked for
 test "another app's entry of just a week needs no option" {
   with_two_walks(() => {
     expect upload().stdout == two_walks
-    type_in(on_day(1, 0), on_day(8, 0), 300, "treadmill")
+    add_entry("treadmill", on_day(1, 0), on_day(8, 0), 300)
     expect upload().exit_code == 0 and held() == ["00:00-00:00 treadmill 300"]
   })
 }
@@ -1214,7 +1217,7 @@ test "an entry that's typed in during a run is left alone, and the next run make
   calls = each(0..calls_in_repair)
   with_repair_due(() => {
     typed = Entry { origin: "manual", start: minute(5), end: minute(15), steps: 42 }
-    Peers.act_after(calls, :type_in(typed))
+    Peers.act_after(calls, :add_entry(typed))
     with_it = "2027-01-05    3419  phone 2000, typed in 819, watch 600\n"
     without_it = "2027-01-05    4477  phone 2500, watch 1200, typed in 777\n"
     run = upload()
@@ -1273,10 +1276,6 @@ test "an upload that's edited between two pages of the list is counted once" {
 }
 
 // ## Drawn stories, which are compared with the model
-
-// With so few times to choose from, longer lists would only hide one record under another.
-type Walks = List<Walk> where it.size <= 6
-type Changes = List<Change> where it.size <= 12
 
 fn write_folder(model: Model) {
   write_file("ann/customer.json", model.profile())

@@ -1,6 +1,6 @@
 // A slow model of what the service should hold and what should be printed. It's written from
 // NOTES.md and shares no code with the program. It looks at one tick, or half hour, at a time.
-import ./fake_service { CustomerAction, Edit, Entry }
+import ./fake_service { Edit, Entry, OutsideAction }
 import ./helpers { minute }
 import ./profiles { ListedDevice, Offset, Profile }
 
@@ -52,6 +52,10 @@ pub type Change =
   | enter(Origin, Start, LengthOrZero, steps: u8?)
   | edit_entry(position: u8, steps: u8)
 
+// With so few times to choose from, longer lists would only hide one record under another.
+pub type Walks = List<Walk> where it.size <= 6
+pub type Changes = List<Change> where it.size <= 12
+
 // What's in the customer's folder.
 pub type Model {
   home: Home = :berlin,
@@ -64,7 +68,7 @@ pub type Model {
 pub fn Model.new(walks: [Walk], first_day: FirstDay?) -> Model { Model { walks, first_day } }
 
 // Returns the action if the change is one that's made at the service, which holds `entries`.
-pub fn Model.apply(edit self, change: Change, entries: [Entry]) -> CustomerAction? {
+pub fn Model.apply(edit self, change: Change, entries: [Entry]) -> OutsideAction? {
   match change {
     :record(walk) => @walks.push(walk)
     :learn_offset(device, since, ahead) => {
@@ -78,7 +82,7 @@ pub fn Model.apply(edit self, change: Change, entries: [Entry]) -> CustomerActio
     :prefer(device) => @preference.sort_by(other => other != device)
     :move(home) => @home = home
     :count_once_from(first_day) => @first_day = first_day
-    :enter(origin, start, length, steps) => return :type_in(Entry {
+    :enter(origin, start, length, steps) => return :add_entry(Entry {
       origin: origin.name,
       start: tick(start),
       end: tick(start + length),

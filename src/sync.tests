@@ -1,26 +1,26 @@
 import ./customer
 import ./fake_service { Entry }
-import ./model { Change, FirstDay, Model, Walk }
+import ./model { Changes, FirstDay, Model, Walks }
 import ./records
 import ./service { OtherEntry }
 
-type Walks = List<Walk> where it.size <= 6
-type Changes = List<Change> where it.size <= 4
+// With more changes, the setting would often be removed or the walks hidden.
+type FewChanges = Changes where it.size <= 4
 
 // Few stories have a row that's lowered in several pieces. With no service, many more can be tried.
 test "the timeline matches the model when walks count once" (
   walks: Walks,
   first_day: FirstDay,
-  changes: Changes,
+  changes: FewChanges,
 ) {
-  var story = Model(walks, first_day), typed = List<Entry>()
+  var story = Model(walks, first_day), entered = List<Entry>()
   for change in changes {
-    if story.apply(change, []) is some(:type_in(entry)) { typed.push(entry) }
+    if story.apply(change, []) is some(:add_entry(entry)) { entered.push(entry) }
   }
 
   owner = customer.parse(story.profile())
   rows = records.parse("device,start,end,steps\n{story.rows().join("")}", owner.devices)
-  others = typed.map(entry => OtherEntry {
+  others = entered.map(entry => OtherEntry {
     id: entry.id,
     origin: entry.origin,
     start: entry.start,
@@ -38,5 +38,5 @@ test "the timeline matches the model when walks count once" (
     record_start: piece.source.start,
   })
 
-  expect uploads == story.uploads(typed)
+  expect uploads == story.uploads(entered)
 }
