@@ -1,114 +1,29 @@
 // These tests run the real main against a fake service, on a simulated machine.
-import json
 import tasks
-import zone
 import server/scenarios {
-  CommandResult, FakeResponse, Peers, main_host, peer_address, power_loss, read_file, remove_file,
-  run_command, set_peer, set_peer_deadline, start_command, wait, write_file,
+  CommandResult, FakeResponse, Peers, main_host, power_loss, remove_file, run_command, set_peer,
+  start_command, wait, write_file,
 }
 import ./fake_service { BusySpell, Entry, FakeService, Fault, Seconds }
-import ./helpers { minute }
+import ./helpers { at, minute, on_day }
 import ./model { Change, Changes, Damage, FirstDay, Home, Model, Walk, Walks }
-import ./profiles { ListedDevice, Offset, Profile, offset }
+import ./profiles { Offset, offset }
+import ./runs/setup/ann {
+  add_entry, deliver, held, hour_row, new_edits, preview, row, set_count_once_from, set_offsets,
+  set_time_zone, type_in, upload, with_ann, with_folder, with_rows,
+}
+import ./runs/setup/late_watch {
+  calls_in_repair, deliver_late_watch, expect_next_run_to_finish, repaired, with_repair_due,
+}
+import ./runs/setup/offline { OfflineRun }
 
 with scenarios
 with Peers = FakeService()
 
-// Ann lives in UTC, and prefers her watch, then her clip, then her phone. She has no records yet.
-fn with_folder(settings: [Str], story: fn()) {
-  devices = ["watch", "clip", "phone"].map(name => ListedDevice { name })
-  profile = Profile { devices }.encode()
-  files: [(Str, [u8])] = [("ann/customer.json", profile), ("ann/records/.keep", "not records")]
+// Installs the command on a simulated machine. Only this file can name `main`.
+pub fn with_command(settings: [Str], files: [(Str, [u8])], story: fn()) {
   scenarios.run(main, autostart: false, settings: settings, files: files, story)
 }
-
-// Whatever `change` doesn't touch stays as it was.
-fn edit_profile(change: fn(edit Profile)) {
-  contents = read_file("ann/customer.json") else panic("Ann has no customer.json")
-  var profile = json.try_decode<Profile>(contents) else panic("it isn't a profile")
-  change(edit profile)
-  write_file("ann/customer.json", profile.encode())
-}
-
-fn set_time_zone(name: Str) { edit_profile(profile => profile.time_zone = name) }
-
-fn set_count_once_from(day: Str?) { edit_profile(profile => profile.count_once_from = day) }
-
-fn set_offsets(name: Str, offsets: [Offset]) {
-  edit_profile(profile => {
-    edit device = profile.devices.first_where(listed => listed.name == name)
-      else panic("Ann has no such device")
-    device.clock_offsets = offsets
-  })
-}
-
-// A line of a records file. Its times are minutes into 2027-01-05.
-fn row(device: Str, start: Int, end: Int, steps: Int) -> Text {
-  "{device},{minute(start)},{minute(end)},{steps}\n"
-}
-
-fn deliver(name: Str, rows: [Text]) {
-  write_file("ann/records/{name}", "device,start,end,steps\n{rows.join("")}")
-}
-
-// Ann's phone has recorded two walks, and nothing has been uploaded yet.
-fn with_ann(story: fn(), token: Str = "placeholder-token") {
-  settings: [Str] = ["STEPS_URL={peer_address("steps")}", "STEPS_TOKEN={token}"]
-  set_peer_deadline("steps", 60s)
-  with_folder(settings, () => {
-    deliver("phone.csv", [row("phone", 0, 30, 3000), row("phone", 60, 70, 500)])
-    story()
-  })
-}
-
-fn upload() -> CommandResult { run_command("ann") }
-
-// A run of a folder with these rows, offsets and setting, when there's no STEPS_URL. So a run that
-// accepts its options and its folder goes on to complain of that, with exit code 2.
-data OfflineRun {
-  arguments: Text = "ann",
-  rows: List<Text>,
-  other_files: List<(Text, Text)> = [],
-  watch_offsets: List<Offset> = [],
-  count_once_from: Text? = none,
-}
-
-fn OfflineRun.expect_complaint(self, exit_code: Int, complaint: Str) {
-  with_folder([], () => {
-    set_offsets("watch", @watch_offsets)
-    set_count_once_from(@count_once_from)
-    deliver("first.csv", @rows)
-    for (name, contents) in @other_files { write_file("ann/records/{name}", contents) }
-
-    run = run_command(@arguments)
-    expect run.exit_code == exit_code and run.stdout == "" and run.stderr.contains(complaint)
-  })
-}
-
-// What the service holds, in order of time.
-fn held() -> List<Text> {
-  Peers.entries.sorted_by(entry => entry.start).map(entry => {
-    times = "{zone.format("%R", entry.start)}-{zone.format("%R", entry.end)}"
-    name = if entry.is_uploaded() { entry.device else "no device" } else { entry.origin }
-    "{times} {name} {entry.steps}"
-  })
-}
-
-// The service gets an entry that isn't ours. A typed entry's origin is "manual".
-fn add_entry(origin: Str, start: Int, end: Int, steps: Int) {
-  Peers.store(Entry { origin, start: minute(start), end: minute(end), steps })
-}
-
-fn type_in(start: Int, end: Int, steps: Int) { add_entry("manual", start, end, steps) }
-
-const repaired: List<Text> = [
-  "00:00-00:10 phone 1000",
-  "00:10-00:20 watch 1200",
-  "00:20-00:30 phone 1000",
-  "01:00-01:10 phone 500",
-]
-
-fn deliver_late_watch() { deliver("watch.csv", [row("watch", 10, 20, 1200)]) }
 
 test "a late watch replaces only the entry that it overlaps" {
   with_ann(() => {
@@ -331,17 +246,6 @@ test "a wrong token is reported, and no totals are printed" {
 
 // ## Rows of 0 steps
 
-fn at(hour: Int, minutes: Int = 0) -> Int { 60 * hour + minutes }
-
-// Ann has a watch, a clip and a phone, and only these rows.
-fn with_rows(rows: [Text], story: fn()) {
-  with_ann(() => {
-    remove_file("ann/records/phone.csv")
-    deliver("first.csv", rows)
-    story()
-  })
-}
-
 test "a charging watch doesn't hide a walk" {
   with_rows([row("phone", at(8), at(8, 30), 3000), row("watch", at(8), at(9), 0)], () => {
     expect upload().stdout == "2027-01-05    3000  phone 3000\n"
@@ -376,14 +280,6 @@ test "while a watch isn't worn, the other devices compete as usual" {
 }
 
 // ## Previews
-
-// The service has the same entries afterward, and no write was tried.
-fn preview(options: Str = "") -> CommandResult {
-  (entries, writes) = (copy Peers.entries, Peers.writes + Peers.failed_writes)
-  run = run_command("--preview {options} ann")
-  expect Peers.entries == entries and Peers.writes + Peers.failed_writes == writes
-  run
-}
 
 test "a preview prints the days whose totals would change, in order" {
   with_ann(() => {
@@ -568,12 +464,6 @@ test "the first day is checked before the service's address is" {
 
 // ## The newest days first
 
-fn on_day(day: Int, hour: Int) -> Int { at(24 * (day - 5) + hour) }
-
-fn hour_row(device: Str, day: Int, hour: Int, steps: Int) -> Text {
-  row(device, on_day(day, hour), on_day(day, hour + 1), steps)
-}
-
 // The phone's row of the 6th is in a file of its own.
 fn with_three_days(story: fn()) {
   rows = [hour_row("phone", 4, 8, 100), hour_row("phone", 5, 8, 200), hour_row("phone", 5, 10, 300)]
@@ -585,17 +475,6 @@ fn with_three_days(story: fn()) {
 
 const three_days =
   "2027-01-04     100  phone 100\n2027-01-05     500  phone 500\n2027-01-06     400  phone 400\n"
-
-// The steps of each entry that was added or deleted since the last look, in order.
-fn new_edits() -> Text {
-  edits = Peers.edits.map(change => match change {
-    :added(entry) => "+{entry.steps}"
-    :deleted(entry) => "-{entry.steps}"
-  })
-
-  Peers.edits = []
-  edits.join(" ")
-}
 
 test "the latest day is sent first if that's asked for, and the totals stay in order" {
   (arguments, edits) =
@@ -979,24 +858,6 @@ test "a file called state is read, and any other folder in records/ stops the ru
 
 // ## Failures. The fake checks for overlaps at every call.
 
-// Another run finishes the repair, and no call that was still on its way spoils it afterward.
-fn expect_next_run_to_finish() {
-  run = upload()
-  expect run.exit_code == 0
-  expect run.stdout == "2027-01-05    4477  phone 2500, watch 1200, typed in 777\n"
-  wait(2m)
-  expect held() == repaired + ["02:00-02:10 manual 777"]
-}
-
-fn with_repair_due(story: fn()) {
-  with_ann(() => {
-    type_in(120, 130, 777)
-    expect upload().exit_code == 0
-    deliver_late_watch()
-    story()
-  })
-}
-
 test "whatever fails in a repair, the next run finishes it" {
   with_repair_due(() => {
     _ = simulate(() => upload())
@@ -1209,9 +1070,6 @@ test "whichever call is turned away, a run only gives up once it can't be done i
 }
 
 // ## The customer acts during a run. The fake checks that no entry of theirs is deleted.
-
-// The repair that's due makes five calls: a list, a delete, and three adds.
-const calls_in_repair = 5
 
 test "an entry that's typed in during a run is left alone, and the next run makes room for it" {
   calls = each(0..calls_in_repair)
