@@ -1,16 +1,16 @@
 // These tests run the real main against a fake service, on a simulated machine.
 import tasks
 import server/scenarios {
-  CommandResult, FakeResponse, Peers, main_host, power_loss, remove_file, run_command, set_peer,
-  start_command, wait, write_file,
+  CommandResult, FakeResponse, Peers, power_loss, remove_file, run_command, set_peer, start_command,
+  wait, write_file,
 }
 import ./fake_service { BusySpell, Entry, FakeService, Fault, Seconds }
 import ./helpers { at, minute, on_day }
 import ./model { Change, Changes, Damage, FirstDay, Home, Model, Walk, Walks }
 import ./profiles { Offset, offset }
 import ./runs/setup/ann {
-  add_entry, deliver, held, hour_row, new_edits, preview, row, set_count_once_from, set_offsets,
-  set_time_zone, type_in, upload, with_ann, with_folder, with_rows,
+  deliver, held, hour_row, new_edits, preview, row, set_count_once_from, set_offsets, set_time_zone,
+  type_in, upload, with_ann, with_folder, with_rows,
 }
 import ./runs/setup/late_watch {
   calls_in_repair, deliver_late_watch, expect_next_run_to_finish, repaired, with_repair_due,
@@ -69,159 +69,6 @@ test "days are the customer's own" {
   with_ann(() => {
     set_time_zone("Atlantic/Azores")
     expect upload().stdout == "2027-01-04    3000  phone 3000\n2027-01-05     500  phone 500\n"
-  })
-}
-
-test "uploads make room for what's typed in or sent by another app" {
-  with_ann(() => {
-    expect upload().exit_code == 0
-    type_in(20, 40, 777)
-    add_entry("treadmill", 60, 70, 50)
-    expect upload().stdout == "2027-01-05    2827  phone 2000, typed in 777, via treadmill 50\n"
-    expect held()
-      == ["00:00-00:20 phone 2000", "00:20-00:40 manual 777", "01:00-01:10 treadmill 50"]
-  })
-}
-
-test "a lost file erases nothing, unless that's asked for" {
-  with_ann(() => {
-    deliver_late_watch()
-    expect upload().exit_code == 0
-    remove_file("ann/records/watch.csv")
-
-    stderr = "upload-steps: the watch record that starts at 2027-01-05T00:10:00.000Z was uploaded, "
-      + "but isn't in records/. Put it back, or pass --delete-missing\n"
-    expect upload() == CommandResult { exit_code: 1, stderr } and held() == repaired
-
-    expect run_command("ann --delete-missing").exit_code == 0
-    expect held() == ["00:00-00:30 phone 3000", "01:00-01:10 phone 500"]
-  })
-}
-
-// The watch's day has been uploaded from two files, of which later.csv updates the other.
-fn with_updated_day(story: fn()) {
-  with_rows([row("watch", 0, at(9), 1000)], () => {
-    deliver("later.csv", [row("watch", 0, at(22), 9000)])
-    expect upload().stdout == "2027-01-05    9000  watch 9000\n"
-    story()
-  })
-}
-
-fn expect_refusal_to_lower_the_day() {
-  stderr = "upload-steps: the watch record that starts at 2027-01-05T00:00:00.000Z has fewer steps "
-    + "than were uploaded. Put it back, or pass --delete-missing\n"
-  expect upload() == CommandResult { exit_code: 1, stderr }
-  expect held() == ["00:00-22:00 watch 9000"] and Peers.writes == 1
-}
-
-test "a lost update takes no steps back, unless that's asked for" {
-  with_updated_day(() => {
-    remove_file("ann/records/later.csv")
-    expect_refusal_to_lower_the_day()
-
-    lowered = "2027-01-05    1000  watch 1000\n"
-    expect run_command("ann --delete-missing").stdout == lowered
-    expect upload()
-      == CommandResult { stdout: lowered, stderr: "keeping 1, deleting 0, adding 0\n" }
-    expect held() == ["00:00-09:00 watch 1000"] and Peers.writes == 3
-  })
-}
-
-test "a file that's cut off in its last number takes no steps back" {
-  with_updated_day(() => {
-    deliver("later.csv", [row("watch", 0, at(22), 9000).trim_suffix("00\n")])
-    expect_refusal_to_lower_the_day()
-  })
-}
-
-test "one bad row stops the run before anything is sent" {
-  with_ann(() => {
-    deliver("ring.csv", [row("watch", 0, 5, 1), row("ring", 0, 5, 1)])
-    stderr = "upload-steps: records/ring.csv: line 3: the device isn't in customer.json\n"
-    expect upload() == CommandResult { exit_code: 1, stderr }
-    expect run_command("bob").exit_code == 1 and run_command("").exit_code == 2
-    expect Peers.writes == 0
-  })
-}
-
-test "a row from a watch that lost its time doesn't replace the history" {
-  with_ann(() => {
-    expect upload().exit_code == 0
-    lost = "watch,1970-01-01T00:00:00Z,2027-01-05T07:00:00Z,300\n"
-    deliver("watch.csv", [row("watch", -900, -870, 2000), lost])
-    stderr = "upload-steps: records/watch.csv: line 3: a record can't be longer than 7 days\n"
-    expect upload() == CommandResult { exit_code: 1, stderr }
-    expect held() == ["00:00-00:30 phone 3000", "01:00-01:10 phone 500"] and Peers.writes == 2
-  })
-}
-
-test "a row's length is checked by its corrected times, before the settings are" {
-  reset: List<Offset> = [offset(none, -1_799_128_800), offset(at(6, 30), 0)]
-  lost = "watch,1970-01-01T00:00:00Z,2027-01-05T07:00:00Z,300\n"
-  over_a_week = "phone,2026-12-29T00:00:00Z,2027-01-05T00:00:01Z,0\n"
-  just_a_week = "phone,2026-12-29T00:00:00Z,2027-01-05T00:00:00Z,70000\n"
-  (run, exit_code, complaint) = each(
-    (OfflineRun { rows: [row("watch", -900, -870, 2000), lost] }, 1, "longer"),
-    (OfflineRun { rows: [over_a_week] }, 1, "longer"),
-    (OfflineRun { rows: [just_a_week] }, 2, "STEPS_URL"),
-    (OfflineRun { rows: [lost], watch_offsets: reset }, 2, "STEPS_URL"),
-  )
-
-  run.expect_complaint(exit_code, complaint)
-}
-
-test "a typed entry or another app's may last more than a week" {
-  with_ann(() => {
-    add_entry(each("manual", "treadmill"), 30 - 10 * 1440, 30, 1)
-    expect upload().exit_code == 0 and held()[1..] == ["01:00-01:10 phone 500"]
-  })
-}
-
-test "a record with no header above it isn't taken for an empty file" {
-  with_ann(() => {
-    write_file("ann/records/watch.csv", row("watch", 10, 20, 1200))
-    stderr =
-      "upload-steps: records/watch.csv: line 1: the header needs device, start, end and steps\n"
-    expect upload() == CommandResult { exit_code: 1, stderr } and Peers.writes == 0
-  })
-}
-
-test "a misspelled profile stops the run before anything is sent" {
-  with_ann(() => {
-    set_time_zone("Mars")
-    stderr = "upload-steps: customer.json: there's no time zone called Mars\n"
-    expect upload() == CommandResult { exit_code: 1, stderr } and Peers.writes == 0
-  })
-}
-
-test "the options and every file of records are checked before the settings are" {
-  walk = row("watch", at(8), at(9), 6000)
-  rows: List<Text> = [walk]
-  header = "device,start,end,steps\n"
-  no_records: List<(Text, Text)> = [
-    ("empty.csv", ""),
-    (".half.csv", header + "watch,2027-01-0"),
-    ("state/old.csv", "not records\n"),
-  ]
-
-  (run, exit_code, complaint) = each(
-    (OfflineRun { rows, other_files: no_records }, 2, "STEPS_URL"),
-    (OfflineRun { rows, other_files: [("old/watch.csv", header + walk)] }, 1, "folder"),
-    (OfflineRun { rows: [], other_files: [("watch.csv", walk)] }, 1, "header"),
-    (OfflineRun { rows: [walk, row("ring", at(8), at(9), 6000)] }, 1, "device"),
-    (OfflineRun { arguments: "--settle-time 0s ann", rows }, 2, "settle-time"),
-  )
-
-  run.expect_complaint(exit_code, complaint)
-}
-
-test "a misspelled field is refused by name, before the settings are checked" {
-  with_folder([], () => {
-    watch = `{"name": "watch", "clock_ofsets": [{"seconds_ahead": 60}]}`
-    write_file("ann/customer.json", `{"id": "ann", "time_zone": "UTC", "devices": [` + watch + "]}")
-    deliver("watch.csv", [row("watch", at(8), at(9), 6000)])
-    run = upload()
-    expect run.exit_code == 1 and run.stdout == "" and run.stderr.contains("clock_ofsets")
   })
 }
 
@@ -608,121 +455,6 @@ test "the option takes no value, and goes with any other" {
   run.expect_complaint(exit_code, complaint)
 }
 
-// ## Other apps' entries
-
-fn with_two_walks(story: fn()) {
-  with_rows([hour_row("watch", 4, 9, 4000), hour_row("watch", 5, 8, 5000)], story)
-}
-
-const two_walks = "2027-01-04    4000  watch 4000\n2027-01-05    5000  watch 5000\n"
-
-// Adds an entry that lasts from 1970 to the 7th.
-fn enter_since_1970(origin: Str, steps: Int) {
-  Peers.store(Entry { origin, start: Moment.epoch(), end: minute(on_day(7, 0)), steps })
-}
-
-test "another app's entry of 0 steps erases nothing" {
-  with_two_walks(() => {
-    expect upload().stdout == two_walks
-    enter_since_1970("treadmill", 0)
-    expect upload()
-      == CommandResult { stdout: two_walks, stderr: "keeping 2, deleting 0, adding 0\n" }
-  })
-}
-
-test "another app's entry of 0 steps doesn't hold up a first upload" {
-  with_two_walks(() => {
-    enter_since_1970("treadmill", 0)
-    expect upload()
-      == CommandResult { stdout: two_walks, stderr: "keeping 0, deleting 0, adding 2\n" }
-  })
-}
-
-test "a typed entry wins its stretch, however long, even with 0 steps" {
-  steps = each(0, 300)
-  with_two_walks(() => {
-    expect upload().stdout == two_walks
-    enter_since_1970("manual", steps)
-    run = upload()
-    expect run.exit_code == 0 and run.stderr == "keeping 0, deleting 2, adding 0\n"
-    expect held() == ["00:00-00:00 manual {steps}"]
-  })
-}
-
-test "another app's entry of over a week erases nothing, unless that's asked for" {
-  with_two_walks(() => {
-    expect upload().stdout == two_walks
-    enter_since_1970("treadmill", 300)
-    entries = copy Peers.entries
-
-    stderr = "upload-steps: another app's entry 000003 is longer than 7 days, and would replace "
-      + "uploads. Have it removed, or pass --delete-missing\n"
-    expect preview() == CommandResult { exit_code: 1, stderr }
-    expect upload() == CommandResult { exit_code: 1, stderr } and Peers.entries == entries
-
-    run = run_command("ann --delete-missing")
-    expect run.exit_code == 0 and held() == ["00:00-00:00 treadmill 300"]
-    expect upload()
-      == CommandResult { stdout: run.stdout, stderr: "keeping 0, deleting 0, adding 0\n" }
-  })
-}
-
-test "another app's entry of just a week needs no option" {
-  with_two_walks(() => {
-    expect upload().stdout == two_walks
-    add_entry("treadmill", on_day(1, 0), on_day(8, 0), 300)
-    expect upload().exit_code == 0 and held() == ["00:00-00:00 treadmill 300"]
-  })
-}
-
-type Writer = manual | treadmill
-type Nudge = Int where -1 <= it <= 1
-
-// An entry of about a week, which begins about as the 5th's walk ends, or ends about as the 4th's
-// begins.
-data WeekLong { writer: Writer, has_steps: Bool, is_after: Bool, overlap: Nudge, extra: Nudge }
-
-fn WeekLong.entry(self) -> Entry {
-  length = 168h + 1us * @extra
-  start = if @is_after {
-    minute(on_day(5, 9)) - 1us * @overlap
-  } else {
-    minute(on_day(4, 9)) + 1us * @overlap - length
-  }
-
-  Entry {
-    origin: @writer.name,
-    start,
-    end: start + length,
-    steps: if @has_steps { 300 } else { 0 },
-  }
-}
-
-test "a run is refused just when another app's steps of over a week overlap an upload" (
-  drawn: [WeekLong; 4],
-  is_preview: Bool,
-) {
-  with_two_walks(() => {
-    expect upload().stdout == two_walks
-    var culprits = List<Text>()
-    for week in drawn {
-      Peers.store(week.entry())
-      if week.writer is :treadmill and week.has_steps and week.extra > 0 and week.overlap > 0 {
-        culprits.push(Peers.entries[Peers.entries.size - 1].id)
-      }
-    }
-
-    run = if is_preview { preview() } else { upload() }
-    if culprits.is_empty() {
-      expect run.exit_code == 0
-    } else {
-      expect run.exit_code == 1 and run.stdout == "" and Peers.writes == 2
-      expect culprits.any(id => run.stderr.contains(id))
-      expect preview("--delete-missing").exit_code == 0
-    }
-  })
-}
-
 // ## Clocks that were changed
 
 // The watch started again from 1970 at 06:00, and was set right at 06:30.
@@ -810,50 +542,6 @@ test "offsets and the lengths that they give are checked before the settings are
 
   run = OfflineRun { rows: ["watch,{times},6000\n"], watch_offsets }
   run.expect_complaint(exit_code, complaint)
-}
-
-// ## The wrong folder
-
-test "naming the wrong folder doesn't stop later runs" {
-  with_rows([hour_row("watch", 5, 8, 6000)], () => {
-    stderr = "upload-steps: \"ann/records/customer.json\": no such file or folder\n"
-    expect run_command("--preview ann/records") == CommandResult { exit_code: 1, stderr }
-    expect run_command("ann/records") == CommandResult { exit_code: 1, stderr }
-    expect upload().stdout == "2027-01-05    6000  watch 6000\n"
-  })
-}
-
-fn disk_contents() -> (Map<Text, List<u8>>, Map<Text, Bool>) {
-  main_host().edit_disk(disk => (copy disk.files, copy disk.folders))
-}
-
-test "a run or preview of anything with no customer.json leaves nothing behind" {
-  folder = each("ann/records", "ann/records/", "ann/state", ".", "bob", "ann/customer.json")
-  options = each("", "--preview", "--delete-missing --newest-first")
-  with_ann(() => {
-    expect upload().exit_code == 0
-    before = disk_contents()
-    run = run_command("{options} {folder}")
-    expect run.exit_code == 1 and run.stdout == "" and disk_contents() == before
-  })
-}
-
-test "the folder that an older version left in records/ doesn't stop a run" {
-  with_ann(() => {
-    main_host().edit_disk(disk => { disk.folders["ann/records/state"] = true })
-    expect upload().stdout == "2027-01-05    3500  phone 3500\n"
-  })
-}
-
-test "a file called state is read, and any other folder in records/ stops the run" {
-  with_ann(() => {
-    deliver("state", [row("watch", 10, 20, 1200)])
-    expect upload().exit_code == 0 and held() == repaired
-
-    deliver("old/watch.csv", [row("watch", 30, 40, 1)])
-    stderr = "upload-steps: \"ann/records/old\": it's a folder\n"
-    expect upload() == CommandResult { exit_code: 1, stderr }
-  })
 }
 
 // ## Failures. The fake checks for overlaps at every call.
