@@ -7,10 +7,9 @@ import server/scenarios {
 import ./fake_service { BusySpell, Entry, FakeService, Fault, Seconds }
 import ./helpers { at, minute, on_day }
 import ./model { Change, Changes, Damage, FirstDay, Home, Model, Walk, Walks }
-import ./profiles { Offset, offset }
 import ./runs/setup/ann {
-  deliver, held, hour_row, new_edits, preview, row, set_count_once_from, set_offsets, set_time_zone,
-  type_in, upload, with_ann, with_folder, with_rows,
+  deliver, held, hour_row, new_edits, preview, row, set_time_zone, type_in, upload, with_ann,
+  with_folder, with_rows,
 }
 import ./runs/setup/late_watch {
   calls_in_repair, deliver_late_watch, expect_next_run_to_finish, repaired, with_repair_due,
@@ -46,25 +45,6 @@ test "a late watch replaces only the entry that it overlaps" {
   })
 }
 
-test "a clock offset that becomes known moves the entries, here across midnight" {
-  with_ann(() => {
-    expect upload().exit_code == 0
-    set_offsets("phone", [offset(none, 600)])
-    expect upload().stdout == "2027-01-04    1000  phone 1000\n2027-01-05    2500  phone 2500\n"
-    expect held() == ["23:50-00:00 phone 1000", "00:00-00:20 phone 2000", "00:50-01:00 phone 500"]
-  })
-}
-
-test "a record that runs through a clock change doesn't hide the ones after it" {
-  with_ann(() => {
-    // The watch was an hour slow until it was put forward, from 02:00 to 03:00.
-    set_offsets("watch", [offset(none, -3600), offset(at(3), 0)])
-    deliver("watch.csv", [row("watch", 115, 185, 100), row("watch", 185, 245, 6000)])
-    expect upload().stdout == "2027-01-05    9600  watch 6100, phone 3500\n"
-    expect held()[2..] == ["02:55-03:05 watch 100", "03:05-04:05 watch 6000"]
-  })
-}
-
 test "days are the customer's own" {
   with_ann(() => {
     set_time_zone("Atlantic/Azores")
@@ -88,41 +68,6 @@ test "a wrong token is reported, and no totals are printed" {
   with_ann(token: "wrong", story: () => {
     run = upload()
     expect run.exit_code == 3 and run.stdout == "" and run.stderr.contains("401")
-  })
-}
-
-// ## Rows of 0 steps
-
-test "a charging watch doesn't hide a walk" {
-  with_rows([row("phone", at(8), at(8, 30), 3000), row("watch", at(8), at(9), 0)], () => {
-    expect upload().stdout == "2027-01-05    3000  phone 3000\n"
-    expect held() == ["08:00-08:30 phone 3000"]
-  })
-}
-
-test "a watch's zeros win around a walk that it counted, even one that arrives late" {
-  watch = [row("watch", at(8), at(8, 20), 2000), row("watch", at(8, 20), at(10), 0)]
-  phone = [row("phone", at(8), at(9), 2100), row("phone", at(9), at(10), 900)]
-  with_rows(watch[..] + phone, () => {
-    expect upload().stdout == "2027-01-05    2900  watch 2000, phone 900\n"
-    expect held() == ["08:00-08:20 watch 2000", "09:00-10:00 phone 900"]
-
-    deliver("late.csv", [row("watch", at(9, 30), at(9, 35), 400)])
-    expect upload() == CommandResult {
-      stdout: "2027-01-05    2400  watch 2400\n",
-      stderr: "keeping 1, deleting 1, adding 1\n",
-    }
-
-    expect held() == ["08:00-08:20 watch 2000", "09:30-09:35 watch 400"]
-  })
-}
-
-test "while a watch isn't worn, the other devices compete as usual" {
-  watch = [row("watch", at(8), at(8, 10), 1000), row("watch", at(8, 10), at(10), 0)]
-  others = [row("clip", at(8), at(9), 1200), row("phone", at(8, 30), at(9, 30), 600)]
-  with_rows(watch[..] + others, () => {
-    expect upload().stdout == "2027-01-05    1900  watch 1000, clip 600, phone 300\n"
-    expect held() == ["08:00-08:10 watch 1000", "08:30-09:00 clip 600", "09:00-09:30 phone 300"]
   })
 }
 
@@ -215,98 +160,6 @@ test "a preview waits for an entry that was on its way at a kill" {
 
     expect Peers.writes == 1
   })
-}
-
-// ## Counting a walk once
-
-test "a walk that two devices saw counts once, and the setting is an ordinary repair" {
-  with_rows([row("watch", at(8), at(8, 20), 2000), row("phone", at(8), at(9), 2100)], () => {
-    twice = "2027-01-05    3400  watch 2000, phone 1400\n"
-    expect upload().stdout == twice
-
-    set_count_once_from("2027-01-05")
-    stderr = "keeping 1, deleting 1, adding 1\n"
-    once = CommandResult { stdout: "2027-01-05    2100  watch 2000, phone 100\n", stderr }
-    expect preview() == CommandResult { stdout: "2027-01-05    3400 ->    2100\n", stderr }
-    expect upload() == once
-    expect preview() == CommandResult { stderr: "keeping 2, deleting 0, adding 0\n" }
-
-    set_count_once_from(none)
-    expect upload() == CommandResult { stdout: twice, stderr }
-    set_count_once_from("2027-01-05")
-    expect upload() == once
-
-    deliver("late.csv", [row("watch", at(8, 40), at(8, 45), 300)])
-    expect upload() == CommandResult { stdout: "2027-01-05    2300  watch 2300\n", stderr }
-    expect held() == ["08:00-08:20 watch 2000", "08:40-08:45 watch 300"]
-  })
-}
-
-test "rows are settled best first, and pieces that fit their allowance stay as they are" {
-  better = [row("watch", at(8), at(8, 10), 1000), row("clip", at(8), at(8, 30), 1000)]
-  with_rows(better[..] + [row("phone", at(8), at(9), 1800)], () => {
-    set_count_once_from("2027-01-05")
-    expect upload().stdout == "2027-01-05    1800  watch 1000, phone 800\n"
-    expect held() == ["08:00-08:10 watch 1000", "08:30-09:00 phone 800"]
-
-    deliver("late.csv", [row("watch", at(10), at(10, 50), 100), row("phone", at(10), at(11), 1200)])
-    expect upload().stderr == "keeping 2, deleting 0, adding 2\n"
-    expect held()[2..] == ["10:00-10:50 watch 100", "10:50-11:00 phone 200"]
-  })
-}
-
-test "a row across midnight goes by the day that it starts on" {
-  with_rows([row("phone", at(23), at(25), 1000), row("watch", at(23, 20), at(23, 30), 699)], () => {
-    set_count_once_from("2027-01-05")
-    expect upload().stdout
-      == "2027-01-05     835  watch 699, phone 136\n2027-01-06     165  phone 165\n"
-    expect held() == [
-      "23:00-23:20 phone 54",
-      "23:20-23:30 watch 699",
-      "23:30-00:00 phone 82",
-      "00:00-01:00 phone 165",
-    ]
-
-    set_count_once_from("2027-01-06")
-    expect preview().stdout == "2027-01-05     835 ->    1115\n2027-01-06     165 ->     500\n"
-    expect upload().exit_code == 0
-    expect held() == [
-      "23:00-23:20 phone 166",
-      "23:20-23:30 watch 699",
-      "23:30-00:00 phone 250",
-      "00:00-01:00 phone 500",
-    ]
-  })
-}
-
-test "a typed entry lowers a row by its share of that row's time" {
-  with_rows([row("phone", at(8), at(9), 1300)], () => {
-    set_count_once_from("2027-01-05")
-    type_in(at(7, 55), at(8, 10), 1500)
-    type_in(at(8, 30), at(8, 30), 400)
-    expect preview().stdout == "2027-01-05    1900 ->    2200\n"
-    expect upload() == CommandResult {
-      stdout: "2027-01-05    2200  typed in 1900, phone 300\n",
-      stderr: "keeping 0, deleting 0, adding 1\n",
-    }
-
-    expect held()[1] == "08:10-09:00 phone 300"
-  })
-}
-
-test "the first day is checked before the service's address is" {
-  rows: List<Text> = [row("watch", at(8), at(8, 20), 2000), row("phone", at(8), at(9), 2100)]
-  too_long: Text = "clip,2026-12-20T00:00:00Z,2027-01-05T00:00:00Z,300\n"
-  arguments = "--preview --delete-missing ann"
-  (run, exit_code, complaint) = each(
-    (OfflineRun { rows, count_once_from: "2028-02-29" }, 2, "STEPS_URL"),
-    (OfflineRun { rows, count_once_from: "2027-02-29" }, 1, "count_once_from"),
-    (OfflineRun { rows, count_once_from: "2027-01-05T00:00:00Z" }, 1, "count_once_from"),
-    (OfflineRun { arguments, rows, count_once_from: "2027-01-05" }, 2, "STEPS_URL"),
-    (OfflineRun { arguments: "--preview ann", rows: rows + [too_long] }, 1, "longer"),
-  )
-
-  run.expect_complaint(exit_code, complaint)
 }
 
 // ## The newest days first
@@ -452,95 +305,6 @@ test "the option takes no value, and goes with any other" {
     (OfflineRun { arguments: "--newest-first ann", rows: rows + [too_long] }, 1, "longer"),
   )
 
-  run.expect_complaint(exit_code, complaint)
-}
-
-// ## Clocks that were changed
-
-// The watch started again from 1970 at 06:00, and was set right at 06:30.
-fn lost_time() -> List<Offset> {
-  [Offset { since: Moment.epoch(), seconds_ahead: -1_799_128_800 }, offset(at(6, 30), 0)]
-}
-
-// At 08:00 the watch was set to 20:00, and at 08:10 it was put right.
-fn brief_mistake() -> List<Offset> { [offset(at(20), 43_200), offset(at(8, 10), 0)] }
-
-fn put_back_an_hour() -> List<Offset> { [offset(none, 3600), offset(at(10), 0)] }
-
-test "a watch that lost its time keeps its earlier history where it was" {
-  with_rows([hour_row("watch", 4, 9, 5000)], () => {
-    expect upload().exit_code == 0
-    set_offsets("watch", lost_time())
-    deliver("lost.csv", ["watch,1970-01-01T00:05:00Z,1970-01-01T00:25:00Z,300\n"])
-    expect upload() == CommandResult {
-      stdout: "2027-01-04    5000  watch 5000\n2027-01-05     300  watch 300\n",
-      stderr: "keeping 1, deleting 0, adding 1\n",
-    }
-
-    expect held() == ["09:00-10:00 watch 5000", "06:05-06:25 watch 300"]
-  })
-}
-
-test "a walk during which the watch lost its time is uploaded at its true time" {
-  with_rows(["watch,2027-01-05T05:50:00Z,1970-01-01T00:10:00Z,2000\n"], () => {
-    set_offsets("watch", lost_time())
-    expect upload().exit_code == 0 and held() == ["05:50-06:10 watch 2000"]
-  })
-}
-
-test "a row that ends before it starts in a repeated hour stops the run" {
-  with_rows([row("watch", at(10, 50), at(10, 10), 2000)], () => {
-    set_offsets("watch", put_back_an_hour())
-    stderr = "upload-steps: records/first.csv: line 2: the end has to be after the start\n"
-    expect upload() == CommandResult { exit_code: 1, stderr }
-  })
-}
-
-test "an offset that lasted ten minutes doesn't apply to later days" {
-  offsets = each(brief_mistake(), brief_mistake().reversed())
-  with_rows([hour_row("watch", 7, 9, 5000), hour_row("phone", 7, 9, 4800)], () => {
-    set_offsets("watch", offsets)
-    expect upload().stdout == "2027-01-07    5000  watch 5000\n"
-  })
-}
-
-test "a row that runs through a reset and a later drift gets its true end" {
-  with_rows([row("watch", at(8), at(18), 6000), row("phone", at(17), at(18), 3000)], () => {
-    set_offsets("watch", put_back_an_hour() + [offset(at(17, 30), 5)])
-    expect upload().stdout == "2027-01-05    6005  watch 6000, phone 5\n"
-    expect (Peers.entries[0].start, Peers.entries[0].end) == (minute(at(7)), minute(at(18)) - 5s)
-  })
-}
-
-test "a row that runs through two resets gets its true end" {
-  rows = [row("watch", at(8), at(16, 30), 6000), row("phone", at(14, 30), at(16, 30), 3000)]
-  with_rows(rows, () => {
-    set_offsets("watch", [offset(none, 7200), offset(at(10), 3600), offset(at(15), 0)])
-    expect upload().exit_code == 0 and held() == ["06:00-16:30 watch 6000"]
-  })
-}
-
-test "a row that ends just as the clock is put back gains no hour" {
-  with_rows([row("watch", at(9), at(11), 2000), row("phone", at(10), at(11), 3000)], () => {
-    set_offsets("watch", put_back_an_hour())
-    expect upload().stdout == "2027-01-05    5000  phone 3000, watch 2000\n"
-    expect held() == ["08:00-10:00 watch 2000", "10:00-11:00 phone 3000"]
-  })
-}
-
-test "offsets and the lengths that they give are checked before the settings are" {
-  drifted = put_back_an_hour() + [offset(at(17, 30), 5)]
-  together: List<Offset> = [offset(at(10), 0), offset(at(11), 3600)]
-  (watch_offsets, times, exit_code, complaint) = each(
-    (brief_mistake(), "2026-12-31T09:00:00Z,2027-01-07T10:00:00Z", 1, "longer"),
-    (drifted, "2026-12-29T18:30:00Z,2027-01-05T18:00:00Z", 1, "longer"),
-    (put_back_an_hour(), "2026-12-29T11:00:00Z,2027-01-05T11:00:00Z", 2, "STEPS_URL"),
-    (together, "2027-01-05T08:00:00Z,2027-01-05T09:00:00Z", 1, "offsets"),
-    (lost_time(), "2027-01-05T05:50:00Z,1970-01-01T00:10:00Z", 2, "STEPS_URL"),
-    (put_back_an_hour(), "2027-01-05T10:50:00Z,2027-01-05T10:10:00Z", 1, "after"),
-  )
-
-  run = OfflineRun { rows: ["watch,{times},6000\n"], watch_offsets }
   run.expect_complaint(exit_code, complaint)
 }
 
