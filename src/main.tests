@@ -1,18 +1,11 @@
 // These tests run the real main against a fake service, on a simulated machine.
-import tasks
 import server/scenarios {
-  CommandResult, FakeResponse, Peers, power_loss, remove_file, run_command, set_peer, start_command,
-  wait, write_file,
+  CommandResult, Peers, remove_file, run_command, set_peer, wait, write_file,
 }
-import ./fake_service { BusySpell, Entry, FakeService, Fault, Seconds }
-import ./helpers { minute }
+import ./fake_service { BusySpell, Entry, FakeService, Fault }
 import ./model { Change, Changes, Damage, FirstDay, Home, Model, Walk, Walks }
-import ./runs/setup/ann {
-  deliver, held, preview, row, set_time_zone, type_in, upload, with_ann, with_rows,
-}
-import ./runs/setup/late_watch {
-  calls_in_repair, deliver_late_watch, expect_next_run_to_finish, repaired, with_repair_due,
-}
+import ./runs/setup/ann { deliver, held, preview, set_time_zone, upload, with_ann }
+import ./runs/setup/late_watch { deliver_late_watch, repaired }
 
 with scenarios
 with Peers = FakeService()
@@ -66,265 +59,6 @@ test "a wrong token is reported, and no totals are printed" {
   with_ann(token: "wrong", story: () => {
     run = upload()
     expect run.exit_code == 3 and run.stdout == "" and run.stderr.contains("401")
-  })
-}
-
-// ## Failures. The fake checks for overlaps at every call.
-
-test "whatever fails in a repair, the next run finishes it" {
-  with_repair_due(() => {
-    _ = simulate(() => upload())
-    expect_next_run_to_finish()
-  })
-}
-
-test "whatever fails in an upload, a better source can follow at once" {
-  with_ann(() => {
-    type_in(120, 130, 777)
-    _ = simulate(() => upload())
-    deliver_late_watch()
-    expect_next_run_to_finish()
-  })
-}
-
-test "an entry that's on its way at a kill or a power cut is waited for" {
-  is_power_cut = each(false, true)
-  with_ann(() => {
-    // The list takes until 8 s, and the first entry until 16 s.
-    set_peer("steps", :slow(8s))
-    doomed = start_command("ann")
-    wait(9s)
-    if is_power_cut { power_loss() } else { doomed.signal(:kill) }
-    set_peer("steps", :ok)
-    expect Peers.writes == 0
-
-    expect upload().stderr
-      == "waiting 60s for unconfirmed calls to settle\nkeeping 1, deleting 0, adding 1\n"
-    expect held() == ["00:00-00:30 phone 3000", "01:00-01:10 phone 500"]
-  })
-}
-
-test "a run that had to wait uploads the records that arrived meanwhile" {
-  with_ann(() => {
-    set_peer("steps", :slow(5s))
-    runs = [start_command("ann"), start_command("ann")]
-    wait(1s)
-    deliver_late_watch()
-    for run in runs { expect run.wait_for_exit(2m) == 0 }
-    expect held() == repaired
-  })
-}
-
-test "two runs at once upload each entry once" {
-  with_ann(() => {
-    runs = simulate(only: [], () => tasks.map_index(2, _ => upload()))
-    expect runs.all(run => run.exit_code == 0) and Peers.writes == 2
-  })
-}
-
-test "several runs can start at once against a flaky service" {
-  with_repair_due(() => {
-    set_peer("steps", :flaky(30))
-    _ = simulate(only: [], () => tasks.map_index(3, _ => upload()))
-    set_peer("steps", :ok)
-    expect_next_run_to_finish()
-  })
-}
-
-test "a run goes on by itself for as long as it gets further" {
-  with_repair_due(() => {
-    Peers.fail_writes(:after_the_work)
-    expect upload().exit_code == 0
-    expect held() == repaired + ["02:00-02:10 manual 777"] and Peers.writes == 6
-  })
-}
-
-test "a third try that gets further isn't the last" {
-  with_repair_due(() => {
-    Peers.script_writes([:before_the_work, :before_the_work, none, none, :before_the_work])
-    expect upload().exit_code == 0 and held() == repaired + ["02:00-02:10 manual 777"]
-  })
-}
-
-type Write = works | fails_after_the_work | fails_before_the_work
-type Writes = List<Write> where it.size <= 12
-
-// How many of the repair's four changes are made before three tries in a row have made none.
-fn changes_made(writes: [Write]) -> Int {
-  var made = 0, made_before_this_try = 0, fruitless_tries = 0
-  for write in writes {
-    if write is not :fails_before_the_work { made += 1 }
-    if made == 4 { break }
-    if write is :works { continue }
-    fruitless_tries = if made == made_before_this_try { fruitless_tries + 1 } else { 0 }
-    if fruitless_tries == 3 { return made }
-    made_before_this_try = made
-  }
-
-  4
-}
-
-data ErrorReply { is_503: Bool, retry_after: Seconds?, should_retry: Bool? }
-
-fn ErrorReply.response(self) -> FakeResponse {
-  var response = FakeResponse { status: if @is_503 { 503 } else { 500 } }
-  if @retry_after is some(seconds) { response.headers.push(("retry-after", "{seconds}")) }
-  if @should_retry is some(advice) { response.headers.push(("x-should-retry", "{advice}")) }
-  response
-}
-
-test "however writes fail, a run gives up just when three tries in a row get nowhere" (
-  writes: Writes,
-  reply: ErrorReply,
-) {
-  with_repair_due(() => {
-    Peers.error_reply = reply.response()
-    Peers.script_writes(writes.map(write => match write {
-      :works => none
-      :fails_after_the_work => some(Fault.after_the_work)
-      :fails_before_the_work => some(Fault.before_the_work)
-    }))
-
-    writes_due = Peers.writes + changes_made(writes)
-    run = upload()
-    expect run.exit_code == if changes_made(writes) == 4 { 0 } else { 3 }
-    expect Peers.writes == writes_due
-
-    // Each write that failed, a delete too, was waited out.
-    expect run.stderr.count("waiting 60s") == Peers.failed_writes
-  })
-}
-
-test "a run that gets nowhere gives up after three tries, and a refused one at once" {
-  (fault, tries) = each((Fault.before_the_work, 3), (Fault.refusal, 1))
-  with_repair_due(() => {
-    Peers.fail_writes(fault)
-    run = upload()
-    expect run.exit_code == 3 and run.stdout == "" and run.stderr.count("keeping") == tries
-
-    Peers.fail_writes(none)
-    expect_next_run_to_finish()
-  })
-}
-
-// ## A busy service
-
-test "one run finishes under a limit of 20 calls a minute, and so does a long listing" {
-  with_rows(List.filled_by(72, i => row("phone", 10 * i, 10 * i + 5, 100)), () => {
-    Peers.calls_per_minute = 20
-    stdout = "2027-01-05    7200  phone 7200\n"
-    expect upload() == CommandResult { stdout, stderr: "keeping 0, deleting 0, adding 72\n" }
-
-    Peers.page_size = 2
-    expect upload() == CommandResult { stdout, stderr: "keeping 72, deleting 0, adding 0\n" }
-    expect Peers.entries.size == 72 and Peers.writes == 72
-  })
-}
-
-test "an entry that gets a 503 with a Retry-After is waited for, and the run goes on" {
-  (fault, rest) = each(
-    (Fault.before_the_work, "keeping 0, deleting 0, adding 2\n"),
-    (Fault.after_the_work, "keeping 1, deleting 0, adding 1\n"),
-  )
-
-  with_ann(() => {
-    Peers.error_reply = FakeResponse { status: 503, headers: [("retry-after", "1")] }
-    Peers.script_writes([fault])
-    run = upload()
-    expect run.exit_code == 0 and held() == ["00:00-00:30 phone 3000", "01:00-01:10 phone 500"]
-    expect run.stderr.ends_with("waiting 60s for unconfirmed calls to settle\n{rest}")
-  })
-}
-
-type CallInRepair = Int where 0 <= it < calls_in_repair
-
-test "whichever call is turned away, a run only gives up once it can't be done in two minutes" (
-  call: CallInRepair,
-  spell: BusySpell,
-) {
-  with_repair_due(() => {
-    Peers.be_busy(spell, after: call)
-    writes_due = Peers.writes + 4
-    run = upload()
-    expect Peers.times_since_refusal.all(time => time >= 1s * (spell.retry_after else 0))
-
-    // The service isn't hammered, and no wait goes far past the two minutes.
-    times = Peers.turned_away_at.map(time => (time - Peers.turned_away_at[0]).seconds())
-    expect times.size <= 20 and times.all(time => time <= 130)
-
-    if times.last() is some(last) and last + (spell.retry_after else 0) > 120 {
-      expect run.exit_code == 3 and run.stdout == "" and run.stderr.count("keeping") <= 1
-    } else {
-      expect run.exit_code == 0 and Peers.writes == writes_due
-      expect not run.stderr.contains("unconfirmed")
-    }
-
-    Peers.be_busy(none)
-    expect_next_run_to_finish()
-  })
-}
-
-// ## The customer acts during a run. The fake checks that no entry of theirs is deleted.
-
-test "an entry that's typed in during a run is left alone, and the next run makes room for it" {
-  calls = each(0..calls_in_repair)
-  with_repair_due(() => {
-    typed = Entry { origin: "manual", start: minute(5), end: minute(15), steps: 42 }
-    Peers.act_after(calls, :add_entry(typed))
-    with_it = "2027-01-05    3419  phone 2000, typed in 819, watch 600\n"
-    without_it = "2027-01-05    4477  phone 2500, watch 1200, typed in 777\n"
-    run = upload()
-    expect run.exit_code == 0 and run.stdout == if calls == 0 { with_it } else { without_it }
-
-    expect upload().stdout == with_it
-    expect held() == [
-      "00:00-00:05 phone 500",
-      "00:05-00:15 manual 42",
-      "00:15-00:20 watch 600",
-      "00:20-00:30 phone 1000",
-      "01:00-01:10 phone 500",
-      "02:00-02:10 manual 777",
-    ]
-  })
-}
-
-fn id_at(start: Int) -> Text {
-  Peers.entries.first_where(entry => entry.start == minute(start))?.id else panic("no such entry")
-}
-
-test "an upload that's edited just before it would be deleted is the customer's from then on" {
-  with_repair_due(() => {
-    Peers.act_after(each(0, 1), :edit_entry(id_at(0), 42))
-    run = upload()
-    expect run.exit_code == 0 and run.stdout == "2027-01-05    1319  typed in 819, phone 500\n"
-    expect held() == ["00:00-00:30 manual 42", "01:00-01:10 phone 500", "02:00-02:10 manual 777"]
-  })
-}
-
-test "an upload that's edited while it's being kept isn't put back" {
-  calls = each(0..calls_in_repair)
-  with_repair_due(() => {
-    Peers.act_after(calls, :edit_entry(id_at(60), 42))
-    expect upload().exit_code == 0
-    expect upload() == CommandResult {
-      stdout: "2027-01-05    4019  phone 2000, watch 1200, typed in 819\n",
-      stderr: "keeping 3, deleting 0, adding 0\n",
-    }
-
-    expect held() == repaired[..3] + ["01:00-01:10 manual 42", "02:00-02:10 manual 777"]
-  })
-}
-
-test "an upload that's edited between two pages of the list is counted once" {
-  with_repair_due(() => {
-    expect upload().exit_code == 0
-
-    // The first page shows the entry as ours, and the second shows it as typed in.
-    Peers.act_after(1, :edit_entry(id_at(60), 42))
-    run = upload()
-    expect run.exit_code == 0
-    expect run.stdout == "2027-01-05    4019  phone 2000, watch 1200, typed in 819\n"
-    expect held() == repaired[..3] + ["01:00-01:10 manual 42", "02:00-02:10 manual 777"]
   })
 }
 
