@@ -5,6 +5,7 @@
 import cli
 import io
 import ./history
+import ./refusals
 import ./repair { Order }
 import ./service
 import ./sync
@@ -100,9 +101,9 @@ fn run(options: Options) {
     sync.upload(remote, known, our_turn, options.delete_missing, order)
   }) catch e {
     fail match e {
-      sync.MissingRecord(missing) =>
+      refusals.MissingRecord(missing) =>
         Trouble.bad_input.because("{missing}. Put it back, or pass --delete-missing")
-      sync.LongEntry(entry) =>
+      refusals.LongEntry(entry) =>
         Trouble.bad_input.because("{entry}. Have it removed, or pass --delete-missing")
       else => Trouble.unfinished.because("the upload isn't finished: {e}")
     }

@@ -3,98 +3,17 @@ import error
 import io
 import ./calendar
 import ./history { History }
+import ./progress { Progress, needs_a_fresh_look }
+import ./refusals { is_under_a_long_entry }
 import ./repair { Order, Plan }
 import ./service { Holdings, OtherEntry, Service, Upload }
-import ./spans { Instant, Span, Steps, covers, overlap }
-import ./sweep
-import ./timeline { Piece, Record, Source, longest_record }
+import ./spans { Instant, covers, overlap }
+import ./timeline { Piece }
 import ./totals
 import ./turn { Turn }
 
 // What the service holds, the uploads that it should have, and how to get there.
 data Survey { holdings: Holdings, wanted: List<Piece>, plan: Plan }
-
-pub table Lack  | message: LogLine {
-  no_row        | "was uploaded, but isn't in records/"
-  too_few_steps | "has fewer steps than were uploaded"
-}
-
-pub data MissingRecord { source: Source, lack: Lack }
-
-MissingRecord is Shown {
-  fn text(self) -> LogLine {
-    "the {@source.device} record that starts at {@source.start} {@lack.message}"
-  }
-}
-
-// A file that was moved, lost or cut off would otherwise erase that part of the customer's history,
-// or take it back to an older row.
-fn require_sources(uploads: [Upload], records: [Record]) {
-  claim succeeds == every upload in uploads {
-    any record in records {
-      record.source == upload.piece.source and record.count.steps >= upload.piece.count.steps
-    }
-  }
-
-  most_steps = most_steps_by_source(records)
-  for upload in uploads {
-    source = upload.piece.source
-    steps = most_steps.get(source) else fail MissingRecord { source, lack: :no_row }
-    if steps < upload.piece.count.steps { fail MissingRecord { source, lack: :too_few_steps } }
-  }
-}
-
-fn most_steps_by_source(records: [Record]) -> Map<Source, Steps> {
-  claim every record in records {
-    result.get(record.source) is some(steps) and steps >= record.count.steps
-  }
-
-  claim every source, steps in result {
-    any record in records { record.source == source and record.count.steps == steps }
-  }
-
-  var most_steps = Map<Source, Steps>()
-  for record in records {
-    edit steps = most_steps.get_or_insert(record.source, 0)
-    steps = max(steps, record.count.steps)
-  }
-
-  most_steps
-}
-
-pub data LongEntry { id: Text }
-
-LongEntry is Shown {
-  fn text(self) -> LogLine {
-    "another app's entry {@id} is longer than 7 days, and would replace uploads"
-  }
-}
-
-// Whether it overlaps another app's entry that has steps and is longer than 168 hours.
-spec fn is_under_a_long_entry(upload: Upload, holdings: Holdings) -> Bool {
-  any entry in holdings.others {
-    entry.origin != "manual"
-      and entry.steps > 0
-      and entry.end - entry.start > 168h
-      and entry.start < upload.piece.count.span.end
-      and upload.piece.count.span.start < entry.end
-  }
-}
-
-// Such an entry is likely to come from an app that lost its time, as a row that long would.
-fn refuse_long_entries(holdings: Holdings) {
-  claim succeeds == every upload in holdings.uploads { not is_under_a_long_entry(upload, holdings) }
-
-  uploaded = sweep.winning_stretches(holdings.uploads.map(upload => upload.piece.count.span))
-  for entry in holdings.others {
-    if not entry.is_typed()
-        and entry.steps > 0
-        and entry.end - entry.start > longest_record
-        and sweep.any_overlaps(uploaded, Span { start: entry.start, end: entry.end }) {
-      fail LongEntry { id: entry.id }
-    }
-  }
-}
 
 spec fn is_another_apps_zero(entry: OtherEntry) -> Bool {
   entry.origin != "manual" and entry.steps == 0
@@ -190,8 +109,8 @@ fn survey(remote: Service, known: History, delete_missing: Bool) -> Survey {
 
   holdings = remote.list()
   if not delete_missing {
-    refuse_long_entries(holdings)
-    require_sources(holdings.uploads, known.records)
+    refusals.refuse_long_entries(holdings)
+    refusals.refuse_missing_records(holdings.uploads, known.records)
   }
 
   wanted = timeline_for(known, holdings)
@@ -295,7 +214,7 @@ pub fn upload(
     identical(from, known) and may_delete == delete_missing and each_order == order
   }
 
-  var progress = Progress {}
+  var progress = Progress()
   loop {
     if try_upload(remote, known, our_turn, delete_missing, order, edit progress) is some(report) {
       return report
@@ -430,31 +349,4 @@ fn try_upload(
   }
 
   report
-}
-
-// A call may have worked after all, or an entry that was to be deleted may be gone already.
-// `had_no_effect` is true of a 503 with a Retry-After, but the service makes no such promise.
-fn needs_a_fresh_look(failure: error.Error) -> Bool {
-  not failure.had_no_effect() or failure.code == "503" or failure.cause is :missing
-}
-
-// A long upload can survive any number of failures, as long as it keeps getting further.
-type Progress { fewest_changes: Int = Int.max_value(), fruitless_tries: Int = 0 }
-
-const max_fruitless_tries = 3
-
-pub data Stalled {}
-
-Stalled is Shown {
-  fn text(self) -> LogLine { "{max_fruitless_tries} tries in a row got no further" }
-}
-
-// Only the next listing shows how far a try got, since a call that failed may have worked.
-fn Progress.note(edit self, changes_left: Int) {
-  if changes_left < @fewest_changes {
-    self = Progress { fewest_changes: changes_left }
-  } else {
-    @fruitless_tries += 1
-    if @fruitless_tries >= max_fruitless_tries { fail Stalled {} }
-  }
 }
