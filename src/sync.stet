@@ -1,202 +1,19 @@
 // Compares a customer's history with what the service holds, and makes the two agree.
+part sync_rules
+
 import error
 import io
 import ./calendar
 import ./history { History }
+import ./other_entries { timeline_for }
 import ./progress { Progress, needs_a_fresh_look }
 import ./refusals { is_under_a_long_entry }
 import ./repair { Order, Plan }
 import ./service { Holdings, OtherEntry, Service, Upload }
-import ./spans { Instant, covers, overlap }
+import ./spans { Instant, overlap }
 import ./timeline { Piece }
 import ./totals
 import ./turn { Turn }
-
-// What the service holds, the uploads that it should have, and how to get there.
-data Survey { holdings: Holdings, wanted: List<Piece>, plan: Plan }
-
-spec fn is_another_apps_zero(entry: OtherEntry) -> Bool {
-  entry.origin != "manual" and entry.steps == 0
-}
-
-// The timeline that the service should have beside the other entries that it holds.
-fn timeline_for(known: History, holdings: Holdings) -> List<Piece> {
-  // No piece has any of the time of a typed entry, or of another app's that has steps.
-  claim every piece in result {
-    every entry in holdings.others {
-      is_another_apps_zero(entry)
-        or max(entry.start, piece.count.span.start) >= min(entry.end, piece.count.span.end)
-    }
-  }
-
-  // Every other recorded moment is in a piece.
-  claim every record in known.records {
-    every moment: Moment {
-      if covers(record.count.span, moment) {
-        timeline.is_in_a_piece(moment, result) or any entry in holdings.others {
-          not is_another_apps_zero(entry) and entry.start <= moment < entry.end
-        }
-      }
-    }
-  }
-
-  spec from = known.customer.count_once_from
-  claim every piece in result {
-    any record in known.records {
-      timeline.comes_from(piece, record, known.records, from)
-        and timeline.is_settled(
-          piece,
-          record,
-          result,
-          holdings.others
-            .filter(entry => not is_another_apps_zero(entry))
-            .filter_map(entry => entry.count()),
-          from,
-        )
-    }
-  }
-
-  others = holdings.others.filter(entry => entry.takes_time()).filter_map(entry => entry.count())
-  timeline.build(known.records, others, known.customer.home, known.customer.count_once_from)
-}
-
-// Another app's entry of 0 steps never changes the timeline, wherever it's listed.
-pub proof fn zeros_change_nothing(known: History, holdings: Holdings, without_zeros: Holdings) {
-  require without_zeros.others == holdings.others.filter(entry => not is_another_apps_zero(entry))
-  claim timeline_for(known, holdings) == timeline_for(known, without_zeros)
-}
-
-fn survey(remote: Service, known: History, delete_missing: Bool) -> Survey {
-  // The plan deletes nothing that's needed, and leaves no piece out.
-  claim if succeeds {
-    last Service.list(_) returned holdings and every upload in result.plan.stale {
-      holdings.uploads.has(upload)
-        and not is_needed(upload, timeline_for(known, holdings), holdings.uploads)
-    }
-  }
-
-  claim if succeeds {
-    last Service.list(_) returned holdings and every piece in timeline_for(known, holdings) {
-      piece.count.steps == 0 or result.plan.missing.has(piece) or any upload in holdings.uploads {
-        upload.piece == piece and every doomed in result.plan.stale { doomed.id != upload.id }
-      }
-    }
-  }
-
-  // What it keeps was listed, and no delete can take it.
-  claim if succeeds {
-    last Service.list(_) returned holdings and every upload in result.plan.kept {
-      holdings.uploads.has(upload) and every doomed in result.plan.stale { doomed.id != upload.id }
-    }
-  }
-
-  // It only adds pieces of the timeline that the service lacks.
-  claim if succeeds {
-    last Service.list(_) returned holdings and every piece in result.plan.missing {
-      timeline_for(known, holdings).has(piece)
-        and every upload in holdings.uploads { upload.piece != piece }
-    }
-  }
-
-  // It deletes whatever is in the way of a new entry.
-  claim if succeeds {
-    last Service.list(_) returned holdings and every upload in holdings.uploads {
-      result.plan.stale.has(upload) or every piece in result.plan.missing {
-        not overlap(upload.piece.count.span, piece.count.span)
-      }
-    }
-  }
-
-  holdings = remote.list()
-  if not delete_missing {
-    refusals.refuse_long_entries(holdings)
-    refusals.refuse_missing_records(holdings.uploads, known.records)
-  }
-
-  wanted = timeline_for(known, holdings)
-  plan = Plan(holdings.uploads, wanted)
-  Survey { holdings, wanted, plan }
-}
-
-// Returns the days whose totals `upload` would change.
-pub fn preview(remote: Service, known: History, our_turn: Turn, delete_missing: Bool) -> Text {
-  claim never uses network except [Service.list]
-
-  // Earlier calls are waited out before the listing, and only then does their marker go.
-  claim before Service.list(_) { our_turn.has_settled() }
-  claim never uses files except [io.exists, io.remove]
-  claim before io.remove(_, _) { our_turn.has_settled() }
-
-  // It shows the same timeline that `try_upload` would bring the service to.
-  claim if succeeds {
-    last Service.list(_) returned holdings
-      and result == totals.changes(timeline_for(known, holdings), holdings, known.customer.home)
-  }
-
-  our_turn.settle()
-  found = survey(remote, known, delete_missing)
-  Log.line(found.plan.summary())
-  totals.changes(found.wanted, found.holdings, known.customer.home)
-}
-
-spec fn is_left_alone(upload: Upload) -> Bool {
-  every Service.delete(_, deleted) returned _ { deleted.id != upload.id }
-}
-
-// Whether the upload is right, and is the only copy.
-spec fn is_needed(upload: Upload, wanted: [Piece], listed: [Upload]) -> Bool {
-  wanted.has(upload.piece)
-    and upload.piece.count.steps > 0
-    and every twin in listed { twin.id == upload.id or twin.piece != upload.piece }
-}
-
-// Whether each piece with steps has been added, or was listed and is still there.
-spec fn lacks_none_of(wanted: [Piece], listed: [Upload]) -> Bool {
-  every piece in wanted {
-    piece.count.steps == 0
-      or Service.add(_, piece) returned _
-      or any upload in listed { upload.piece == piece and is_left_alone(upload) }
-  }
-}
-
-// Whether the upload has been deleted, or is right and has no copy left.
-spec fn is_gone_or_right(upload: Upload, wanted: [Piece], listed: [Upload]) -> Bool {
-  Service.delete(_, upload) returned _
-    or (wanted.has(upload.piece) and every twin in listed {
-      twin.id == upload.id or twin.piece != upload.piece or Service.delete(_, twin) returned _
-    })
-}
-
-// Whether every other upload has been deleted, second copies included, and no other was added.
-spec fn has_only(wanted: [Piece], listed: [Upload]) -> Bool {
-  (every Service.add(_, piece) returned _ { wanted.has(piece) })
-    and every upload in listed { is_gone_or_right(upload, wanted, listed) }
-}
-
-// Whether the service has been brought to the timeline on every day after the moment's. `kept` are
-// listed uploads that are still there.
-spec fn is_up_to_date_after(
-  moment: Instant,
-  known: History,
-  holdings: Holdings,
-  kept: [Upload],
-) -> Bool {
-  wanted = timeline_for(known, holdings)
-  (every upload in kept { holdings.uploads.has(upload) and is_left_alone(upload) })
-    and (every Service.add(_, piece) returned _ { wanted.has(piece) })
-    and if calendar.day_at(moment, known.customer.home) returns day {
-      (every piece in wanted {
-        piece.count.span.start < day.end
-          or piece.count.steps == 0
-          or Service.add(_, piece) returned _
-          or any upload in kept { upload.piece == piece }
-      })
-        and every upload in holdings.uploads {
-          upload.piece.count.span.end <= day.end
-            or is_gone_or_right(upload, wanted, holdings.uploads)
-        }
-    }
-}
 
 // Returns the daily totals. After a call that's in doubt, it starts again from what the service
 // lists.
@@ -349,4 +166,80 @@ fn try_upload(
   }
 
   report
+}
+
+// Returns the days whose totals `upload` would change.
+pub fn preview(remote: Service, known: History, our_turn: Turn, delete_missing: Bool) -> Text {
+  claim never uses network except [Service.list]
+
+  // Earlier calls are waited out before the listing, and only then does their marker go.
+  claim before Service.list(_) { our_turn.has_settled() }
+  claim never uses files except [io.exists, io.remove]
+  claim before io.remove(_, _) { our_turn.has_settled() }
+
+  // It shows the same timeline that `try_upload` would bring the service to.
+  claim if succeeds {
+    last Service.list(_) returned holdings
+      and result == totals.changes(timeline_for(known, holdings), holdings, known.customer.home)
+  }
+
+  our_turn.settle()
+  found = survey(remote, known, delete_missing)
+  Log.line(found.plan.summary())
+  totals.changes(found.wanted, found.holdings, known.customer.home)
+}
+
+// What the service holds, the uploads that it should have, and how to get there.
+data Survey { holdings: Holdings, wanted: List<Piece>, plan: Plan }
+
+fn survey(remote: Service, known: History, delete_missing: Bool) -> Survey {
+  // The plan deletes nothing that's needed, and leaves no piece out.
+  claim if succeeds {
+    last Service.list(_) returned holdings and every upload in result.plan.stale {
+      holdings.uploads.has(upload)
+        and not is_needed(upload, timeline_for(known, holdings), holdings.uploads)
+    }
+  }
+
+  claim if succeeds {
+    last Service.list(_) returned holdings and every piece in timeline_for(known, holdings) {
+      piece.count.steps == 0 or result.plan.missing.has(piece) or any upload in holdings.uploads {
+        upload.piece == piece and every doomed in result.plan.stale { doomed.id != upload.id }
+      }
+    }
+  }
+
+  // What it keeps was listed, and no delete can take it.
+  claim if succeeds {
+    last Service.list(_) returned holdings and every upload in result.plan.kept {
+      holdings.uploads.has(upload) and every doomed in result.plan.stale { doomed.id != upload.id }
+    }
+  }
+
+  // It only adds pieces of the timeline that the service lacks.
+  claim if succeeds {
+    last Service.list(_) returned holdings and every piece in result.plan.missing {
+      timeline_for(known, holdings).has(piece)
+        and every upload in holdings.uploads { upload.piece != piece }
+    }
+  }
+
+  // It deletes whatever is in the way of a new entry.
+  claim if succeeds {
+    last Service.list(_) returned holdings and every upload in holdings.uploads {
+      result.plan.stale.has(upload) or every piece in result.plan.missing {
+        not overlap(upload.piece.count.span, piece.count.span)
+      }
+    }
+  }
+
+  holdings = remote.list()
+  if not delete_missing {
+    refusals.refuse_long_entries(holdings)
+    refusals.refuse_missing_records(holdings.uploads, known.records)
+  }
+
+  wanted = timeline_for(known, holdings)
+  plan = Plan(holdings.uploads, wanted)
+  Survey { holdings, wanted, plan }
 }
