@@ -28,7 +28,7 @@ pub spec fn are_lowered(parts: [Part], before: [Part]) -> Bool {
 // Whether a row's part may go from `before` steps to `after`, if the service then holds `held`
 // during the row's time. A row that uploads any steps has at most its count there, and one that's
 // lowered has at least its count.
-pub spec fn is_rightly_settled(before: Int, after: Int, row: Count, held: Int) -> Bool {
+pub spec fn is_rightly_lowered(before: Int, after: Int, row: Count, held: Int) -> Bool {
   (after == 0 or held <= row.steps) and (after == before or held >= row.steps)
 }
 
@@ -46,7 +46,7 @@ spec fn rival_steps(parts: [Part], number: Int, span: Span) -> Int {
 
 // Lowers the parts of each row that starts at `from` or later. `others` are the entries that aren't
 // ours.
-pub fn settle(edit parts: List<Part>, rows: [Count], others: [Count], from: Moment) {
+pub fn lower(edit parts: List<Part>, rows: [Count], others: [Count], from: Moment) {
   proved require are_rightly_won(parts, rows)
   claim are_lowered(parts, old parts)
   claim every i in 0..parts.size {
@@ -55,14 +55,14 @@ pub fn settle(edit parts: List<Part>, rows: [Count], others: [Count], from: Mome
     if row.span.start < from {
       parts[i] == (old parts)[i]
     } else {
-      is_rightly_settled((old parts)[i].count.steps, parts[i].count.steps, row, held)
+      is_rightly_lowered((old parts)[i].count.steps, parts[i].count.steps, row, held)
     }
   }
 
   lookup = Lookup(others)
   uploading = Set.of(parts.filter(part => part.count.steps > 0).map(part => part.row))
 
-  // Only better rows have parts in a row's time, and those are settled before it.
+  // Only better rows have parts in a row's time, and those are lowered before it.
   for number, row in rows {
     invariant are_lowered(parts, old parts)
     invariant every i in 0..parts.size {
@@ -71,15 +71,15 @@ pub fn settle(edit parts: List<Part>, rows: [Count], others: [Count], from: Mome
       if parts[i].row >= number or own.span.start < from {
         parts[i] == (old parts)[i]
       } else {
-        is_rightly_settled((old parts)[i].count.steps, parts[i].count.steps, own, held)
+        is_rightly_lowered((old parts)[i].count.steps, parts[i].count.steps, own, held)
       }
     }
 
     if row.span.start < from or not uploading.has(number) { continue }
     spec before = parts
-    settle_row(edit parts, rows, number, lookup.steps_during(row.span))
+    lower_record(edit parts, rows, number, lookup.steps_during(row.span))
 
-    // This row has no part in a better one's time, so that one stays settled.
+    // This row has no part in a better one's time, so that one still fits its allowance.
     prove every better in 0..number {
       steps_of_parts(parts, rows[better].span) == steps_of_parts(before, rows[better].span)
     } by {
@@ -90,13 +90,13 @@ pub fn settle(edit parts: List<Part>, rows: [Count], others: [Count], from: Mome
 }
 
 // `elsewhere` is the steps during the row's time of the entries that aren't ours.
-fn settle_row(edit parts: [Part], rows: [Count], number: Size, elsewhere: i128) {
+fn lower_record(edit parts: [Part], rows: [Count], number: Size, elsewhere: i128) {
   proved require number < rows.size and are_rightly_won(parts, rows)
   claim are_lowered(parts, old parts)
   claim every i in 0..parts.size {
     if parts[i].row == number {
       held = steps_of_parts(parts, rows[number].span) + elsewhere
-      is_rightly_settled((old parts)[i].count.steps, parts[i].count.steps, rows[number], held)
+      is_rightly_lowered((old parts)[i].count.steps, parts[i].count.steps, rows[number], held)
     } else {
       parts[i] == (old parts)[i]
     }
@@ -122,7 +122,7 @@ fn fit(edit parts: [Part], number: Size, row: Count, elsewhere: i128) {
   claim every i in 0..parts.size {
     if parts[i].row == number {
       held = steps_of_parts(parts, row.span) + elsewhere
-      is_rightly_settled((old parts)[i].count.steps, parts[i].count.steps, row, held)
+      is_rightly_lowered((old parts)[i].count.steps, parts[i].count.steps, row, held)
     } else {
       parts[i] == (old parts)[i]
     }

@@ -34,7 +34,7 @@ pub fn timeline_for(known: History, holdings: Holdings) -> List<Piece> {
   claim every piece in result {
     any record in known.records {
       timeline.comes_from(piece, record, known.records, from)
-        and timeline.is_settled(
+        and timeline.fits_allowance(
           piece,
           record,
           result,

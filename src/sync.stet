@@ -53,12 +53,14 @@ fn try_upload(
   claim Service.list.calls.size <= 1 and Plan.carry_out.calls.size <= 1
 
   // Earlier calls are waited out before the listing, and the marker is there before any write.
-  claim before Service.list(_) { our_turn.has_settled() }
+  claim before Service.list(_) { our_turn.calls_have_settled() }
   claim before Plan.carry_out(_, _, _, _) { our_turn.is_marked() }
 
   // The marker only goes when no call is in doubt.
   claim never uses files except [io.exists, io.save, io.remove]
-  claim before io.remove(_, _) { our_turn.has_settled() and Plan.carry_out never failed }
+  claim before io.remove(_, _) {
+    our_turn.calls_have_settled() and Plan.carry_out never failed
+  }
 
   // A new entry overlaps no upload that the service listed, unless that one's been deleted.
   claim before Service.add(_, piece) {
@@ -125,7 +127,7 @@ fn try_upload(
         == totals.report(timeline_for(known, holdings), holdings.others, known.customer.home)
   }
 
-  our_turn.settle()
+  our_turn.let_calls_settle()
   found = survey(remote, known, delete_missing)
   plan = found.plan
   report = totals.report(found.wanted, found.holdings.others, known.customer.home)
@@ -173,9 +175,9 @@ pub fn preview(remote: Service, known: History, our_turn: Turn, delete_missing: 
   claim never uses network except [Service.list]
 
   // Earlier calls are waited out before the listing, and only then does their marker go.
-  claim before Service.list(_) { our_turn.has_settled() }
+  claim before Service.list(_) { our_turn.calls_have_settled() }
   claim never uses files except [io.exists, io.remove]
-  claim before io.remove(_, _) { our_turn.has_settled() }
+  claim before io.remove(_, _) { our_turn.calls_have_settled() }
 
   // It shows the same timeline that `try_upload` would bring the service to.
   claim if succeeds {
@@ -183,7 +185,7 @@ pub fn preview(remote: Service, known: History, our_turn: Turn, delete_missing: 
       and result == totals.changes(timeline_for(known, holdings), holdings, known.customer.home)
   }
 
-  our_turn.settle()
+  our_turn.let_calls_settle()
   found = survey(remote, known, delete_missing)
   Log.line(found.plan.summary())
   totals.changes(found.wanted, found.holdings, known.customer.home)

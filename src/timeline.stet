@@ -66,7 +66,7 @@ pub spec fn comes_from(piece: Piece, record: Record, records: [Record], from: Mo
 
 // Whether the entries in the record's time have at most its count if the piece has any steps, and
 // at least its count if the piece was lowered.
-pub spec fn is_settled(
+pub spec fn fits_allowance(
   piece: Piece,
   record: Record,
   pieces: [Piece],
@@ -77,7 +77,7 @@ pub spec fn is_settled(
   held = pieces.sum(entry => entry.count.share_during(span)) + steps_during(others, span)
   share = record.count.share_during(piece.count.span)
   not counts_once(record, from)
-    or allowance.is_rightly_settled(share, piece.count.steps, record.count, held)
+    or allowance.is_rightly_lowered(share, piece.count.steps, record.count, held)
 }
 
 pub spec fn are_in_order(pieces: [Piece]) -> Bool {
@@ -97,7 +97,8 @@ pub fn build(records: [Record], others: [Count], home: Zone, from: Moment?) -> L
   claim every piece in result { calendar.is_within_a_day(piece.count.span, home) }
   claim every piece in result {
     any record in records {
-      comes_from(piece, record, records, from) and is_settled(piece, record, result, others, from)
+      comes_from(piece, record, records, from)
+        and fits_allowance(piece, record, result, others, from)
     }
   }
 
@@ -127,14 +128,15 @@ spec fn is_won_by(piece: Piece, record: Record, records: [Record], from: Moment?
   }
 }
 
-// Gives each moment that no other entry has to the best record that has it, and settles its steps.
+// Gives each moment that no other entry has to the best record that has it, and lowers
+// the records that count once.
 fn assemble(take records: List<Record>, others: [Count], home: Zone, from: Moment?) -> List<Piece> {
   claim are_in_order(result)
   claim every piece in result { calendar.is_within_a_day(piece.count.span, home) }
   claim every piece in result {
     any record in old records {
       is_won_by(piece, record, old records, from)
-        and is_settled(piece, record, result, others, from)
+        and fits_allowance(piece, record, result, others, from)
     }
   }
 
@@ -153,7 +155,7 @@ fn assemble(take records: List<Record>, others: [Count], home: Zone, from: Momen
   ranked = best_first(records)
   rows = ranked.map(record => record.count)
   var parts = compete(rows, others.map(other => other.span), home)
-  if from is some(start) { allowance.settle(edit parts, rows, others, start) }
+  if from is some(start) { allowance.lower(edit parts, rows, others, start) }
   pieces = parts.map(part => Piece { source: ranked[part.row].source, count: part.count })
   prove every i in 0..parts.size { is_won_by(pieces[i], ranked[parts[i].row], ranked, from) }
   prove every row in rows {
@@ -162,7 +164,7 @@ fn assemble(take records: List<Record>, others: [Count], home: Zone, from: Momen
   }
 
   prove every i in 0..parts.size {
-    is_settled(pieces[i], ranked[parts[i].row], pieces, others, from)
+    fits_allowance(pieces[i], ranked[parts[i].row], pieces, others, from)
   }
 
   pieces

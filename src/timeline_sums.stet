@@ -98,7 +98,7 @@ pub proof fn a_winner_keeps_every_step(
       == steps_kept(record, from, pieces)
     prove every piece in pieces {
       if is_part_of(piece, record, from) and record.count.steps > 0 {
-        is_settled(piece, record, pieces, others, from)
+        fits_allowance(piece, record, pieces, others, from)
       }
     }
 

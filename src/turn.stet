@@ -30,7 +30,7 @@ pub fn wait_for(folder: Path, settle_time: Duration) -> Turn {
 }
 
 // Whether the marker has been looked for and, if it was there, the whole wait has passed since.
-pub spec fn Turn.has_settled(self) -> Bool {
+pub spec fn Turn.calls_have_settled(self) -> Bool {
   (any io.exists(path) returned _ { path == @marker }) and after io.exists(_) returned true {
     any Timer.sleep(time) returned :woke { time >= @settle_time }
   }
@@ -47,7 +47,7 @@ pub spec fn Turn.is_marked(self) -> Bool {
 
 // The whole wait begins now, whenever the call was sent, so a clock that's been reset can't cut it
 // short.
-pub fn Turn.settle(self) {
+pub fn Turn.let_calls_settle(self) {
   if not io.exists(@marker) { return }
   Log.line("waiting {@settle_time} for unconfirmed calls to settle")
   if Timer.sleep(@settle_time) is not :woke { fail NoAnswer {} }
