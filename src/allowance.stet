@@ -1,128 +1,134 @@
-// Counts a walk once, by lowering a row's steps to what other entries don't have during its time.
+// Counts a walk once, by lowering a record's steps to what other entries don't have during its
+// time.
 import ./spans { Count, Instant, Span, Steps, overlap, steps_during }
 
-// Some time that a row won, with its steps. `row` is a position in a list that has the best first.
-pub data Part { row: Size, count: Count }
+// Some time that a record won, with its steps. `owner` is that record's position in `counts`, which
+// has the whole count of each record, with the best first.
+pub data Part { owner: Size, count: Count }
 
-// Whether the parts are in order of time, and each is in its own row's time and in no better row's.
-pub spec fn are_rightly_won(parts: [Part], rows: [Count]) -> Bool {
+// Whether the parts are in order of time, and each is in its own record's time and in no better
+// record's.
+pub spec fn are_rightly_won(parts: [Part], counts: [Count]) -> Bool {
   (every j in 0..parts.size {
     every i in 0..j { parts[i].count.span.end <= parts[j].count.span.start }
   })
     and every part in parts {
-      part.row < rows.size
-        and rows[part.row].span.contains(part.count.span)
-        and every better in 0..part.row { not overlap(rows[better].span, part.count.span) }
+      part.owner < counts.size
+        and counts[part.owner].span.contains(part.count.span)
+        and every better in 0..part.owner { not overlap(counts[better].span, part.count.span) }
     }
 }
 
-// Whether the parts have the same rows and times as before, and none has more steps.
+// Whether the parts have the same owners and times as before, and none has more steps.
 pub spec fn are_lowered(parts: [Part], before: [Part]) -> Bool {
   parts.size == before.size and every i in 0..parts.size {
-    parts[i].row == before[i].row
+    parts[i].owner == before[i].owner
       and parts[i].count.span == before[i].count.span
       and parts[i].count.steps <= before[i].count.steps
   }
 }
 
-// Whether a row's part may go from `before` steps to `after`, if the service then holds `held`
-// during the row's time. A row that uploads any steps has at most its count there, and one that's
-// lowered has at least its count.
-pub spec fn is_rightly_lowered(before: Int, after: Int, row: Count, held: Int) -> Bool {
-  (after == 0 or held <= row.steps) and (after == before or held >= row.steps)
+// Whether a record's part may go from `before` steps to `after`, if the service then holds `held`
+// during the record's time. A record that uploads any steps has at most its count there, and one
+// that's lowered has at least its count.
+pub spec fn is_rightly_lowered(before: Int, after: Int, recorded: Count, held: Int) -> Bool {
+  (after == 0 or held <= recorded.steps) and (after == before or held >= recorded.steps)
 }
 
 pub spec fn steps_of_parts(parts: [Part], span: Span) -> Int {
   parts.sum(part => part.count.share_during(span))
 }
 
-spec fn own_steps(parts: [Part], number: Int) -> Int {
-  parts.sum(part => if part.row == number { part.count.steps } else { 0 })
+spec fn own_steps(parts: [Part], owner: Int) -> Int {
+  parts.sum(part => if part.owner == owner { part.count.steps } else { 0 })
 }
 
-spec fn rival_steps(parts: [Part], number: Int, span: Span) -> Int {
-  parts.sum(part => if part.row == number { 0 } else { part.count.share_during(span) })
+spec fn rival_steps(parts: [Part], owner: Int, span: Span) -> Int {
+  parts.sum(part => if part.owner == owner { 0 } else { part.count.share_during(span) })
 }
 
-// Lowers the parts of each row that starts at `from` or later. `others` are the entries that aren't
-// ours.
-pub fn lower(edit parts: List<Part>, rows: [Count], others: [Count], from: Moment) {
-  proved require are_rightly_won(parts, rows)
+// Lowers the parts of each record that starts at `from` or later. `others` are the entries that
+// aren't ours.
+pub fn lower(edit parts: List<Part>, counts: [Count], others: [Count], from: Moment) {
+  proved require are_rightly_won(parts, counts)
   claim are_lowered(parts, old parts)
   claim every i in 0..parts.size {
-    row = rows[parts[i].row]
-    held = steps_of_parts(parts, row.span) + steps_during(others, row.span)
-    if row.span.start < from {
+    recorded = counts[parts[i].owner]
+    held = steps_of_parts(parts, recorded.span) + steps_during(others, recorded.span)
+    if recorded.span.start < from {
       parts[i] == (old parts)[i]
     } else {
-      is_rightly_lowered((old parts)[i].count.steps, parts[i].count.steps, row, held)
+      is_rightly_lowered((old parts)[i].count.steps, parts[i].count.steps, recorded, held)
     }
   }
 
   lookup = Lookup(others)
-  uploading = Set.of(parts.filter(part => part.count.steps > 0).map(part => part.row))
+  uploading = Set.of(parts.filter(part => part.count.steps > 0).map(part => part.owner))
 
-  // Only better rows have parts in a row's time, and those are lowered before it.
-  for number, row in rows {
+  // Only better records have parts in a record's time, and those are lowered before it.
+  for owner, recorded in counts {
     invariant are_lowered(parts, old parts)
     invariant every i in 0..parts.size {
-      own = rows[parts[i].row]
+      own = counts[parts[i].owner]
       held = steps_of_parts(parts, own.span) + steps_during(others, own.span)
-      if parts[i].row >= number or own.span.start < from {
+      if parts[i].owner >= owner or own.span.start < from {
         parts[i] == (old parts)[i]
       } else {
         is_rightly_lowered((old parts)[i].count.steps, parts[i].count.steps, own, held)
       }
     }
 
-    if row.span.start < from or not uploading.has(number) { continue }
+    if recorded.span.start < from or not uploading.has(owner) { continue }
     spec before = parts
-    lower_record(edit parts, rows, number, lookup.steps_during(row.span))
+    lower_record(edit parts, counts, owner, lookup.steps_during(recorded.span))
 
-    // This row has no part in a better one's time, so that one still fits its allowance.
-    prove every better in 0..number {
-      steps_of_parts(parts, rows[better].span) == steps_of_parts(before, rows[better].span)
+    // This record has no part in a better one's time, so that one still fits its allowance.
+    prove every better in 0..owner {
+      steps_of_parts(parts, counts[better].span) == steps_of_parts(before, counts[better].span)
     } by {
-      span = rows[better].span
+      span = counts[better].span
       sums_match(parts, before, part => part.count.share_during(span))
     }
   }
 }
 
-// `elsewhere` is the steps during the row's time of the entries that aren't ours.
-fn lower_record(edit parts: [Part], rows: [Count], number: Size, elsewhere: i128) {
-  proved require number < rows.size and are_rightly_won(parts, rows)
+// `elsewhere` is the steps during the record's time of the entries that aren't ours.
+fn lower_record(edit parts: [Part], counts: [Count], owner: Size, elsewhere: i128) {
+  proved require owner < counts.size and are_rightly_won(parts, counts)
   claim are_lowered(parts, old parts)
   claim every i in 0..parts.size {
-    if parts[i].row == number {
-      held = steps_of_parts(parts, rows[number].span) + elsewhere
-      is_rightly_lowered((old parts)[i].count.steps, parts[i].count.steps, rows[number], held)
+    if parts[i].owner == owner {
+      held = steps_of_parts(parts, counts[owner].span) + elsewhere
+      is_rightly_lowered((old parts)[i].count.steps, parts[i].count.steps, counts[owner], held)
     } else {
       parts[i] == (old parts)[i]
     }
   }
 
-  row = rows[number]
-  first = parts.partition_point(part => part.count.span.end <= row.span.start)
-  end = parts.partition_point(part => part.count.span.start < row.span.end)
+  recorded = counts[owner]
+  first = parts.partition_point(part => part.count.span.end <= recorded.span.start)
+  end = parts.partition_point(part => part.count.span.start < recorded.span.end)
 
-  // No other part has any of the row's time, so these are all that count.
+  // No other part has any of the record's time, so these are all that count.
   prove every i in 0..parts.size {
-    first <= i < end or not overlap(parts[i].count.span, row.span)
+    first <= i < end or not overlap(parts[i].count.span, recorded.span)
   }
 
-  fit(edit parts[first..end], number, row, elsewhere)
-  proof sum_of_window(parts, first, end, part => part.count.share_during(row.span))
+  fit(edit parts[first..end], owner, recorded, elsewhere)
+  proof sum_of_window(parts, first, end, part => part.count.share_during(recorded.span))
 }
 
-// Lowers the row's own parts, among those in its time, if they don't fit its allowance.
-fn fit(edit parts: [Part], number: Size, row: Count, elsewhere: i128) {
-  proved require every part in parts { part.row != number or row.span.contains(part.count.span) }
+// Lowers the record's own parts, among those in its time, if they don't fit its allowance.
+fn fit(edit parts: [Part], owner: Size, recorded: Count, elsewhere: i128) {
+  proved require every part in parts {
+    part.owner != owner or recorded.span.contains(part.count.span)
+  }
+
   claim are_lowered(parts, old parts)
   claim every i in 0..parts.size {
-    if parts[i].row == number {
-      held = steps_of_parts(parts, row.span) + elsewhere
-      is_rightly_lowered((old parts)[i].count.steps, parts[i].count.steps, row, held)
+    if parts[i].owner == owner {
+      held = steps_of_parts(parts, recorded.span) + elsewhere
+      is_rightly_lowered((old parts)[i].count.steps, parts[i].count.steps, recorded, held)
     } else {
       parts[i] == (old parts)[i]
     }
@@ -130,42 +136,43 @@ fn fit(edit parts: [Part], number: Size, row: Count, elsewhere: i128) {
 
   var own: Steps = 0, taken = elsewhere
   for done, part in parts {
-    invariant taken == elsewhere + rival_steps(parts[..done], number, row.span)
+    invariant taken == elsewhere + rival_steps(parts[..done], owner, recorded.span)
 
-    if part.row == number {
+    if part.owner == owner {
       own += part.count.steps
     } else {
-      taken += part.count.share_during(row.span)
+      taken += part.count.share_during(recorded.span)
     }
   }
 
-  allowance = Int(max(row.steps - taken, 0))
-  if own > allowance { divide(edit parts, number, allowance, own) }
+  allowance = Int(max(recorded.steps - taken, 0))
+  if own > allowance { divide(edit parts, owner, allowance, own) }
 
-  proof sums_match(parts, old parts, part => if part.row == number {
+  proof sums_match(parts, old parts, part => if part.owner == owner {
     0
   } else {
-    part.count.share_during(row.span)
+    part.count.share_during(recorded.span)
   })
 
-  prove steps_of_parts(parts, row.span)
-    == own_steps(parts, number) + rival_steps(parts, number, row.span)
+  prove steps_of_parts(parts, recorded.span)
+    == own_steps(parts, owner) + rival_steps(parts, owner, recorded.span)
 }
 
-// Divides the allowance among the row's parts, in proportion to their steps, which add up to `own`.
-fn divide(edit parts: [Part], number: Size, allowance: Steps, own: Steps) {
-  proved require allowance < own and own == own_steps(parts, number)
-  claim are_lowered(parts, old parts) and own_steps(parts, number) == allowance
-  claim every i in 0..parts.size { parts[i].row == number or parts[i] == (old parts)[i] }
+// Divides the allowance among the record's parts, in proportion to their steps, which add up to
+// `own`.
+fn divide(edit parts: [Part], owner: Size, allowance: Steps, own: Steps) {
+  proved require allowance < own and own == own_steps(parts, owner)
+  claim are_lowered(parts, old parts) and own_steps(parts, owner) == allowance
+  claim every i in 0..parts.size { parts[i].owner == owner or parts[i] == (old parts)[i] }
 
   var counted = 0, given = 0
   for done, edit part in parts {
     invariant are_lowered(parts, old parts)
-    invariant counted == own_steps((old parts)[..done], number)
-    invariant given == own_steps(parts[..done], number)
+    invariant counted == own_steps((old parts)[..done], owner)
+    invariant given == own_steps(parts[..done], owner)
     invariant given * own <= allowance * counted < (given + 1) * own
 
-    if part.row != number { continue }
+    if part.owner != owner { continue }
     counted += part.count.steps
     due = allowance.mul_div(counted, own, :floor) else panic("a share is at most the whole")
     prove due - given <= part.count.steps

@@ -24,19 +24,19 @@ pub spec fn is_within_a_day(span: Span, home: Zone) -> Bool {
 
 pub fn cut_at_midnights(span: Span, home: Zone) -> List<Span> {
   claim tile(result, span)
-  claim every part in result { is_within_a_day(part, home) }
+  claim every segment in result { is_within_a_day(segment, home) }
   claim every j in 0..result.size {
     every i in 0..j { result[i].end <= result[j].start }
   }
 
-  var parts = List<Span>(), start = span.start
+  var segments = List<Span>(), start = span.start
   while start < span.end {
-    invariant if start > span.start { tile(parts, Span { start: span.start, end: start }) }
+    invariant if start > span.start { tile(segments, Span { start: span.start, end: start }) }
 
     end = min(day_at(start, home).end, span.end)
-    parts.push(Span { start, end })
+    segments.push(Span { start, end })
     start = end
   }
 
-  parts
+  segments
 }

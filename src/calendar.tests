@@ -3,11 +3,11 @@ import ./helpers { instant }
 
 fn named(name: Str) -> Zone { tzdata.load(name) else panic("not a time zone") }
 
-// The date and the length of each part.
+// The date and the length of each segment.
 fn days(start: Str, end: Str, zone_name: Str) -> List<(Text, Duration)> {
   home = named(zone_name)
   cut_at_midnights(Span { start: instant(start), end: instant(end) }, home)
-    .map(part => ("{day_at(part.start, home).date}", part.length()))
+    .map(segment => ("{day_at(segment.start, home).date}", segment.length()))
 }
 
 test "a span is cut at the customer's midnight" {

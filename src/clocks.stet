@@ -107,7 +107,7 @@ fn latest_periods_first(offsets: [ClockOffset]) -> List<Period> {
       i < offsets.size and offsets[i].beginning() <= period.offset.true_time(period.shown.start)
     }
 
-    // Only the times that a row can have are kept.
+    // Only the times that a record can have are kept.
     start = max(offset.since else earliest, earliest)
     end = offsets.get(i + 1).map(next => nearest_instant(next.beginning() + offset.ahead()))
       else last_instant

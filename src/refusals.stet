@@ -6,7 +6,7 @@ import ./sweep
 import ./timeline { Record, Source }
 
 pub table Lack  | message: LogLine {
-  no_row        | "was uploaded, but isn't in records/"
+  no_record     | "was uploaded, but isn't in records/"
   too_few_steps | "has fewer steps than were uploaded"
 }
 
@@ -19,7 +19,7 @@ MissingRecord is Shown {
 }
 
 // A file that was moved, lost or cut off would otherwise erase that part of the customer's history,
-// or take it back to an older row.
+// or take it back to an older record.
 pub fn refuse_missing_records(uploads: [Upload], records: [Record]) {
   claim succeeds == every upload in uploads {
     any record in records {
@@ -30,7 +30,7 @@ pub fn refuse_missing_records(uploads: [Upload], records: [Record]) {
   most_steps = most_steps_by_source(records)
   for upload in uploads {
     source = upload.piece.source
-    steps = most_steps.get(source) else fail MissingRecord { source, lack: :no_row }
+    steps = most_steps.get(source) else fail MissingRecord { source, lack: :no_record }
     if steps < upload.piece.count.steps { fail MissingRecord { source, lack: :too_few_steps } }
   }
 }

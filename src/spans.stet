@@ -36,24 +36,25 @@ fn Count.steps_by(self, moment: Instant) -> Steps {
     else panic("a share is at most the whole")
 }
 
-// The steps that fall in one part of the span. Rounding the running count, and not each share, is
-// what makes the shares add up. It also means that a share depends only on its own two ends, so a
-// new cut elsewhere doesn't change an entry that's already uploaded.
-pub fn Count.share(self, part: Span) -> Steps {
-  require @span.contains(part)
+// The steps that fall in one segment of the span. Rounding the running count, and not each share,
+// is what makes the shares add up. It also means that a share depends only on its own two ends, so
+// a new cut elsewhere doesn't change an entry that's already uploaded.
+pub fn Count.share(self, segment: Span) -> Steps {
+  require @span.contains(segment)
 
   // A share is less than one step away from the exact proportion.
   spec whole = @span.length().micros()
-  claim (result - 1) * whole < @steps * part.length().micros() < (result + 1) * whole
+  claim (result - 1) * whole < @steps * segment.length().micros() < (result + 1) * whole
 
-  before = @steps_by(part.start)
-  after = @steps_by(part.end)
-  prove @steps * part.length().micros()
-    == @steps * (part.end - @span.start).micros() - @steps * (part.start - @span.start).micros()
+  before = @steps_by(segment.start)
+  after = @steps_by(segment.end)
+  prove @steps * segment.length().micros()
+    == @steps * (segment.end - @span.start).micros()
+      - @steps * (segment.start - @span.start).micros()
   after - before
 }
 
-// The share of the time between two moments, or 0 if that isn't a part of the span.
+// The share of the time between two moments, or 0 if that isn't a segment of the span.
 pub spec fn Count.share_between(self, start: Instant, end: Instant) -> Int {
   claim result >= 0
 
@@ -81,55 +82,55 @@ pub proof fn shares_join(count: Count, start: Instant, cut: Instant, end: Instan
   claim count.share_between(count.span.start, count.span.end) == count.steps
 }
 
-// Whether each part begins where the one before it ends, and together they make up the whole.
-pub spec fn tile(parts: [Span], whole: Span) -> Bool {
-  parts.size > 0
-    and parts[0].start == whole.start
-    and parts[parts.size - 1].end == whole.end
-    and (every part in parts { whole.contains(part) })
-    and every i in 1..parts.size { parts[i - 1].end == parts[i].start }
+// Whether each segment begins where the one before it ends, and together they make up the whole.
+pub spec fn tile(segments: [Span], whole: Span) -> Bool {
+  segments.size > 0
+    and segments[0].start == whole.start
+    and segments[segments.size - 1].end == whole.end
+    and (every segment in segments { whole.contains(segment) })
+    and every i in 1..segments.size { segments[i - 1].end == segments[i].start }
 }
 
-pub proof fn tiles_leave_no_gap(parts: [Span], whole: Span) {
-  require tile(parts, whole)
+pub proof fn tiles_leave_no_gap(segments: [Span], whole: Span) {
+  require tile(segments, whole)
   claim every moment: Moment {
     if covers(whole, moment) {
-      any part in parts { covers(part, moment) }
+      any segment in segments { covers(segment, moment) }
     }
   }
 
-  prove every n in 0..parts.size {
+  prove every n in 0..segments.size {
     every moment: Moment {
-      if whole.start <= moment < parts[n].end {
-        any part in parts { covers(part, moment) }
+      if whole.start <= moment < segments[n].end {
+        any segment in segments { covers(segment, moment) }
       }
     }
   }
 }
 
 // However an interval is cut, its pieces add up to its whole step count.
-pub proof fn shares_add_up(count: Count, parts: [Span]) {
-  require tile(parts, count.span)
-  claim parts.sum(part => count.share(part)) == count.steps
+pub proof fn shares_add_up(count: Count, segments: [Span]) {
+  require tile(segments, count.span)
+  claim segments.sum(segment => count.share(segment)) == count.steps
 
-  first_shares_add_up(count, parts, parts.size)
+  first_shares_add_up(count, segments, segments.size)
 }
 
 // Each share starts from the running count that the one before it reached.
-proof fn first_shares_add_up(count: Count, parts: [Span], n: Int) {
-  require tile(parts, count.span), 1 <= n <= parts.size
-  claim parts[..n].sum(part => count.share(part)) == count.steps_by(parts[n - 1].end)
+proof fn first_shares_add_up(count: Count, segments: [Span], n: Int) {
+  require tile(segments, count.span), 1 <= n <= segments.size
+  claim segments[..n].sum(segment => count.share(segment)) == count.steps_by(segments[n - 1].end)
 
-  newest = parts[n - 1]
+  newest = segments[n - 1]
   prove count.share(newest) == count.steps_by(newest.end) - count.steps_by(newest.start)
   if n > 1 {
-    first_shares_add_up(count, parts, n - 1)
+    first_shares_add_up(count, segments, n - 1)
 
     // The newest share is added to the earlier ones.
-    prove parts[..n].sum(part => count.share(part))
-      == parts[..n - 1].sum(part => count.share(part)) + count.share(newest)
+    prove segments[..n].sum(segment => count.share(segment))
+      == segments[..n - 1].sum(segment => count.share(segment)) + count.share(newest)
 
     // It begins where they end.
-    prove parts[n - 2].end == newest.start
+    prove segments[n - 2].end == newest.start
   }
 }

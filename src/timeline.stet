@@ -17,7 +17,8 @@ pub const longest_record = 168h
 pub data Record { source: Source, rank: Size, count: Count }
   where count.span.length() <= longest_record
 
-// A part of a record, which lies within one of the customer's days.
+// What one entry gets of a record: a `Part`, with the record's source in place of its position. It
+// lies within one of the customer's days.
 pub data Piece { source: Source, count: Count }
 
 // Whether the record is under the customer's `count_once_from`, whose day begins at `from`.
@@ -26,7 +27,7 @@ spec fn counts_once(record: Record, from: Moment?) -> Bool {
 }
 
 // Whether the piece has its share of the record. Under the setting it may have less, but no more.
-spec fn is_part_of(piece: Piece, record: Record, from: Moment?) -> Bool {
+spec fn is_piece_of(piece: Piece, record: Record, from: Moment?) -> Bool {
   piece.source == record.source
     and record.count.span.contains(piece.count.span)
     and if counts_once(record, from) {
@@ -56,10 +57,10 @@ spec fn saw_every_walk(rank: Int, span: Span, records: [Record]) -> Bool {
   }
 }
 
-// Whether the piece is part of the record, and the record has a right to that time. A row of
+// Whether the piece is part of the record, and the record has a right to that time. A record of
 // 0 steps never hides a walk that its device missed altogether, or one of its own.
 pub spec fn comes_from(piece: Piece, record: Record, records: [Record], from: Moment?) -> Bool {
-  is_part_of(piece, record, from)
+  is_piece_of(piece, record, from)
     and is_best_worn(record.rank, piece.count.span, records)
     and (record.count.steps > 0 or saw_every_walk(record.rank, piece.count.span, records))
 }
@@ -121,7 +122,7 @@ pub fn build(records: [Record], others: [Count], home: Zone, from: Moment?) -> L
 // Whether the piece is part of the record, and overlaps no record of a more preferred device.
 // A zero's doesn't overlap its own device's steps either.
 spec fn is_won_by(piece: Piece, record: Record, records: [Record], from: Moment?) -> Bool {
-  is_part_of(piece, record, from) and every rival in records {
+  is_piece_of(piece, record, from) and every rival in records {
     if (rival.rank, rival.count.steps == 0) < (record.rank, record.count.steps == 0) {
       not overlap(rival.count.span, piece.count.span)
     }
@@ -153,18 +154,18 @@ fn assemble(take records: List<Record>, others: [Count], home: Zone, from: Momen
   }
 
   ranked = best_first(records)
-  rows = ranked.map(record => record.count)
-  var parts = compete(rows, others.map(other => other.span), home)
-  if from is some(start) { allowance.lower(edit parts, rows, others, start) }
-  pieces = parts.map(part => Piece { source: ranked[part.row].source, count: part.count })
-  prove every i in 0..parts.size { is_won_by(pieces[i], ranked[parts[i].row], ranked, from) }
-  prove every row in rows {
-    pieces.sum(piece => piece.count.share_during(row.span))
-      == allowance.steps_of_parts(parts, row.span)
+  counts = ranked.map(record => record.count)
+  var parts = compete(counts, others.map(other => other.span), home)
+  if from is some(start) { allowance.lower(edit parts, counts, others, start) }
+  pieces = parts.map(part => Piece { source: ranked[part.owner].source, count: part.count })
+  prove every i in 0..parts.size { is_won_by(pieces[i], ranked[parts[i].owner], ranked, from) }
+  prove every count in counts {
+    pieces.sum(piece => piece.count.share_during(count.span))
+      == allowance.steps_of_parts(parts, count.span)
   }
 
   prove every i in 0..parts.size {
-    fits_allowance(pieces[i], ranked[parts[i].row], pieces, others, from)
+    fits_allowance(pieces[i], ranked[parts[i].owner], pieces, others, from)
   }
 
   pieces
@@ -174,30 +175,33 @@ spec fn is_in_a_part(moment: Moment, parts: [Part]) -> Bool {
   any part in parts { covers(part.count.span, moment) }
 }
 
-// Gives each moment that isn't reserved to the first of the rows that has it.
-fn compete(rows: [Count], reserved: [Span], home: Zone) -> List<Part> {
-  claim allowance.are_rightly_won(result, rows)
-  claim every part in result { part.count.steps == rows[part.row].share(part.count.span) }
+// Gives each moment that isn't reserved to the first of the counts that has it.
+fn compete(counts: [Count], reserved: [Span], home: Zone) -> List<Part> {
+  claim allowance.are_rightly_won(result, counts)
+  claim every part in result {
+    part.count.steps == counts[part.owner].share(part.count.span)
+  }
+
   claim every part in result { calendar.is_within_a_day(part.count.span, home) }
   claim every part in result {
     every span in reserved { not overlap(span, part.count.span) }
   }
 
-  claim every row in rows {
+  claim every count in counts {
     every moment: Moment {
-      if covers(row.span, moment) {
+      if covers(count.span, moment) {
         is_in_a_part(moment, result) or any span in reserved { covers(span, moment) }
       }
     }
   }
 
-  candidates = reserved + rows.map(row => row.span)
-  prove every i in 0..rows.size { candidates[reserved.size + i] == rows[i].span }
+  candidates = reserved + counts.map(count => count.span)
+  prove every i in 0..counts.size { candidates[reserved.size + i] == counts[i].span }
   stretches = sweep.winning_stretches(candidates)
 
   var parts = List<Part>()
   for done, stretch in stretches {
-    invariant allowance.are_rightly_won(parts, rows)
+    invariant allowance.are_rightly_won(parts, counts)
     invariant every part in parts {
       done > 0 and part.count.span.end <= stretches[done - 1].span.end
     }
@@ -211,21 +215,21 @@ fn compete(rows: [Count], reserved: [Span], home: Zone) -> List<Part> {
     }
 
     if stretch.winner < reserved.size { continue }
-    add_parts(edit parts, rows, stretch.winner - reserved.size, stretch.span, home)
+    add_parts(edit parts, counts, stretch.winner - reserved.size, stretch.span, home)
   }
 
   parts
 }
 
-fn add_parts(edit parts: List<Part>, rows: [Count], row: Size, stretch: Span, home: Zone) {
-  require row < rows.size, rows[row].span.contains(stretch)
+fn add_parts(edit parts: List<Part>, counts: [Count], owner: Size, stretch: Span, home: Zone) {
+  require owner < counts.size, counts[owner].span.contains(stretch)
   claim every moment: Moment {
     if is_in_a_part(moment, old parts) or covers(stretch, moment) { is_in_a_part(moment, parts) }
   }
 
   days = calendar.cut_at_midnights(stretch, home)
   proof spans.tiles_leave_no_gap(days, stretch)
-  parts += days.map(span => Part { row, count: Count { span, steps: rows[row].share(span) } })
+  parts += days.map(span => Part { owner, count: Count { span, steps: counts[owner].share(span) } })
 }
 
 // Among one device's records, steps beat a zero. Otherwise a longer one or a higher count is taken

@@ -54,16 +54,16 @@ test "a record that's sent again counts once, in its longest and highest form" {
 type Minute = Int where 0 <= it < 8
 
 // Drawing none for 0 steps makes those common.
-type Rows = List<(Device, Minute, Minute, u16?)>
+type DrawnRecords = List<(Device, Minute, Minute, u16?)>
 
 // These fall on both sides of a midnight.
-fn near_midnight(drawn: Rows) -> List<Record> {
+fn near_midnight(drawn: DrawnRecords) -> List<Record> {
   drawn.map(((device, start, extra, steps)) => {
     device.recorded(start - 6, start - 5 + extra, steps else 0)
   })
 }
 
-test "the order of the records doesn't matter" (drawn: Rows) {
+test "the order of the records doesn't matter" (drawn: DrawnRecords) {
   records = near_midnight(drawn)
   expect timeline(records) == timeline(records.reversed())
 }
@@ -75,7 +75,7 @@ fn walks_during(span: Span, records: [Record]) -> List<Record> {
   })
 }
 
-test "each minute comes from the best device that has it and is being worn" (drawn: Rows) {
+test "each minute comes from the best device that has it and is being worn" (drawn: DrawnRecords) {
   records = near_midnight(drawn)
   pieces = timeline(records)
   for start in -6..10 {
@@ -94,7 +94,7 @@ test "each minute comes from the best device that has it and is being worn" (dra
   }
 }
 
-test "zeros take nothing from a walk that no better device counted" (drawn: Rows) {
+test "zeros take nothing from a walk that no better device counted" (drawn: DrawnRecords) {
   records = near_midnight(drawn)
   pieces = timeline(records)
   for walk in walks_during(minutes(-6, 10), records) {
@@ -107,8 +107,8 @@ test "zeros take nothing from a walk that no better device counted" (drawn: Rows
   }
 }
 
-test "counting once only lowers, and leaves a row that uploads with at most its count" (
-  drawn: Rows,
+test "counting once only lowers, and leaves a record that uploads with at most its count" (
+  drawn: DrawnRecords,
   typed: List<(Minute, Minute, u16)>,
   first: Minute,
 ) {
@@ -129,14 +129,14 @@ test "counting once only lowers, and leaves a row that uploads with at most its 
       continue
     }
 
-    row = records
+    recorded = records
         .filter(record => record.source == piece.source and record.count.steps > 0)
         .map(record => record.count)
         .max_by(count => (count.span.length(), count.steps))
-      else panic("a piece has a row")
-    held = entries.sum(entry => Int(entry.share_during(row.span)))
-    if piece.count.steps > 0 { expect held <= row.steps }
-    if piece != before[at] { expect held >= row.steps }
+      else panic("a piece has a record")
+    held = entries.sum(entry => Int(entry.share_during(recorded.span)))
+    if piece.count.steps > 0 { expect held <= recorded.steps }
+    if piece != before[at] { expect held >= recorded.steps }
   }
 }
 

@@ -2,11 +2,11 @@
 part of timeline
 
 spec fn steps_kept(record: Record, from: Moment?, pieces: [Piece]) -> Int {
-  pieces.sum(piece => if is_part_of(piece, record, from) { piece.count.steps } else { 0 })
+  pieces.sum(piece => if is_piece_of(piece, record, from) { piece.count.steps } else { 0 })
 }
 
 spec fn steps_taken_off(record: Record, from: Moment?, pieces: [Piece]) -> Int {
-  pieces.sum(piece => if is_part_of(piece, record, from) {
+  pieces.sum(piece => if is_piece_of(piece, record, from) {
     record.count.share(piece.count.span) - piece.count.steps
   } else {
     0
@@ -19,7 +19,7 @@ spec fn steps_displaced(record: Record, from: Moment?, pieces: [Piece], until: I
 
   newest = pieces.last() else return record.count.share_between(record.count.span.start, until)
   earlier = pieces[..pieces.size - 1]
-  if not is_part_of(newest, record, from) { return steps_displaced(record, from, earlier, until) }
+  if not is_piece_of(newest, record, from) { return steps_displaced(record, from, earlier, until) }
   steps_displaced(record, from, earlier, newest.count.span.start)
     + record.count.share_between(newest.count.span.end, until)
 }
@@ -85,7 +85,7 @@ pub proof fn a_winner_keeps_every_step(
 
   if build(records, others, home, from) returns pieces {
     prove every piece in pieces {
-      overlap(piece.count.span, record.count.span) == is_part_of(piece, record, from)
+      overlap(piece.count.span, record.count.span) == is_piece_of(piece, record, from)
     }
 
     no_step_is_lost_or_gained(records, others, home, from, record)
@@ -97,7 +97,7 @@ pub proof fn a_winner_keeps_every_step(
     prove pieces.sum(piece => piece.count.share_during(record.count.span))
       == steps_kept(record, from, pieces)
     prove every piece in pieces {
-      if is_part_of(piece, record, from) and record.count.steps > 0 {
+      if is_piece_of(piece, record, from) and record.count.steps > 0 {
         fits_allowance(piece, record, pieces, others, from)
       }
     }
@@ -111,14 +111,14 @@ pub proof fn a_winner_keeps_every_step(
   }
 }
 
-spec fn has_no_part_after(record: Record, from: Moment?, pieces: [Piece], until: Instant) -> Bool {
+spec fn has_no_piece_after(record: Record, from: Moment?, pieces: [Piece], until: Instant) -> Bool {
   record.count.span.start <= until <= record.count.span.end and every piece in pieces {
-    if is_part_of(piece, record, from) { piece.count.span.end <= until }
+    if is_piece_of(piece, record, from) { piece.count.span.end <= until }
   }
 }
 
 proof fn sums_agree(record: Record, from: Moment?, pieces: [Piece], until: Instant) {
-  require are_in_order(pieces), has_no_part_after(record, from, pieces, until)
+  require are_in_order(pieces), has_no_piece_after(record, from, pieces, until)
   claim steps_kept(record, from, pieces)
       + steps_taken_off(record, from, pieces)
       + steps_displaced(record, from, pieces, until)
@@ -126,7 +126,7 @@ proof fn sums_agree(record: Record, from: Moment?, pieces: [Piece], until: Insta
 
   if pieces.last() is some(newest) {
     earlier = pieces[..pieces.size - 1]
-    if is_part_of(newest, record, from) {
+    if is_piece_of(newest, record, from) {
       span = newest.count.span
       sums_agree(record, from, earlier, span.start)
       spans.shares_join(record.count, record.count.span.start, span.start, span.end)
@@ -138,11 +138,11 @@ proof fn sums_agree(record: Record, from: Moment?, pieces: [Piece], until: Insta
 }
 
 proof fn nothing_is_displaced(record: Record, from: Moment?, pieces: [Piece], until: Instant) {
-  require are_in_order(pieces), has_no_part_after(record, from, pieces, until)
+  require are_in_order(pieces), has_no_piece_after(record, from, pieces, until)
   require every moment: Moment {
     if record.count.span.start <= moment < until {
       any piece in pieces {
-        is_part_of(piece, record, from) and covers(piece.count.span, moment)
+        is_piece_of(piece, record, from) and covers(piece.count.span, moment)
       }
     }
   }
@@ -151,7 +151,7 @@ proof fn nothing_is_displaced(record: Record, from: Moment?, pieces: [Piece], un
 
   if pieces.last() is some(newest) {
     earlier = pieces[..pieces.size - 1]
-    if is_part_of(newest, record, from) {
+    if is_piece_of(newest, record, from) {
       prove newest.count.span.end == until
       nothing_is_displaced(record, from, earlier, newest.count.span.start)
     } else {

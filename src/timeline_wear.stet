@@ -1,5 +1,5 @@
-// Decides when a device wasn't worn, so that its rows of 0 steps say nothing about that time.
-// A walk is any record with steps, and a device is known by its rank.
+// Decides when a device wasn't worn, so that its zeros say nothing about that time. A zero is a
+// record of 0 steps, a walk is any record with steps, and a device is known by its rank.
 part of timeline
 
 spec fn has_steps_during(rank: Int, span: Span, records: [Record]) -> Bool {
@@ -19,37 +19,40 @@ spec fn is_unworn(rank: Int, moment: Moment, records: [Record]) -> Bool {
   }
 }
 
-// Whether `part` is all or some of a record of 0 steps, and its device was worn throughout.
-spec fn is_worn_zero(part: Record, records: [Record]) -> Bool {
-  part.count.steps == 0
+// Whether the remnant is all or some of a zero, and its device was worn throughout.
+spec fn is_worn_zero(remnant: Record, records: [Record]) -> Bool {
+  remnant.count.steps == 0
     and (any zero in records {
-      (zero.source, zero.rank, zero.count.steps) == (part.source, part.rank, 0)
-        and zero.count.span.contains(part.count.span)
+      (zero.source, zero.rank, zero.count.steps) == (remnant.source, remnant.rank, 0)
+        and zero.count.span.contains(remnant.count.span)
     })
     and every walk in records {
-      if was_missed(walk, part.rank, records) { not overlap(walk.count.span, part.count.span) }
+      if was_missed(walk, remnant.rank, records) {
+        not overlap(walk.count.span, remnant.count.span)
+      }
     }
 }
 
-// Whether the parts have all of the zero's time in which its device was worn.
-spec fn is_kept_while_worn(zero: Record, parts: [Record], records: [Record]) -> Bool {
+// Whether the kept records have all of the zero's time in which its device was worn.
+spec fn is_kept_while_worn(zero: Record, kept: [Record], records: [Record]) -> Bool {
   every moment: Moment {
     if covers(zero.count.span, moment) {
-      is_unworn(zero.rank, moment, records)
-        or any part in parts { part.rank == zero.rank and covers(part.count.span, moment) }
+      is_unworn(zero.rank, moment, records) or any remnant in kept {
+        remnant.rank == zero.rank and covers(remnant.count.span, moment)
+      }
     }
   }
 }
 
-spec fn are_contenders(parts: [Record], records: [Record]) -> Bool {
-  (every part in parts {
-    (part.count.steps > 0 and records.has(part)) or is_worn_zero(part, records)
+spec fn are_contenders(kept: [Record], records: [Record]) -> Bool {
+  (every contender in kept {
+    (contender.count.steps > 0 and records.has(contender)) or is_worn_zero(contender, records)
   })
     and every record in records {
       if record.count.steps > 0 {
-        parts.has(record)
+        kept.has(record)
       } else {
-        is_kept_while_worn(record, parts, records)
+        is_kept_while_worn(record, kept, records)
       }
     }
 }
@@ -76,7 +79,7 @@ fn contenders(records: [Record]) -> List<Record> {
 }
 
 fn worn_zeros(rank: Size, records: [Record]) -> List<Record> {
-  claim every part in result { is_worn_zero(part, records) }
+  claim every remnant in result { is_worn_zero(remnant, records) }
   claim every zero in records {
     if zero.rank == rank and zero.count.steps == 0 { is_kept_while_worn(zero, result, records) }
   }
@@ -87,12 +90,12 @@ fn worn_zeros(rank: Size, records: [Record]) -> List<Record> {
 
 // What's left of the zeros without these spans.
 fn cut_out(spans: [Span], zeros: [Record]) -> List<Record> {
-  claim every part in result {
-    part.count.steps == 0
-      and (every span in spans { not overlap(span, part.count.span) })
+  claim every remnant in result {
+    remnant.count.steps == 0
+      and (every span in spans { not overlap(span, remnant.count.span) })
       and any zero in zeros {
-        (zero.source, zero.rank) == (part.source, part.rank)
-          and zero.count.span.contains(part.count.span)
+        (zero.source, zero.rank) == (remnant.source, remnant.rank)
+          and zero.count.span.contains(remnant.count.span)
       }
   }
 
@@ -100,27 +103,28 @@ fn cut_out(spans: [Span], zeros: [Record]) -> List<Record> {
     every moment: Moment {
       if covers(zero.count.span, moment) {
         (any span in spans { covers(span, moment) })
-          or any part in result { covers(part.count.span, moment) }
+          or any remnant in result { covers(remnant.count.span, moment) }
       }
     }
   }
 
   candidates = spans + zeros.map(zero => zero.count.span)
   stretches = sweep.winning_stretches(candidates)
-  var parts = List<Record>()
+  var kept = List<Record>()
   for done, stretch in stretches {
     invariant every i in 0..done {
-      stretches[i].winner < spans.size or any part in parts { part.count.span == stretches[i].span }
+      stretches[i].winner < spans.size
+        or any remnant in kept { remnant.count.span == stretches[i].span }
     }
 
     if stretch.winner < spans.size { continue }
-    parts.push(Record {
+    kept.push(Record {
       ..zeros[stretch.winner - spans.size],
       count: Count { span: stretch.span, steps: 0 },
     })
   }
 
-  parts
+  kept
 }
 
 fn missed_walks(rank: Size, records: [Record]) -> List<Span> {

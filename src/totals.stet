@@ -48,8 +48,8 @@ fn Totals.add(edit self, start: Instant, contributor: Contributor, steps: Steps)
 
 // An entry that crosses midnight is divided as a record is.
 fn Totals.add_divided(edit self, count: Count, contributor: Contributor) {
-  for part in calendar.cut_at_midnights(count.span, @home) {
-    @add(part.start, contributor, count.share(part))
+  for segment in calendar.cut_at_midnights(count.span, @home) {
+    @add(segment.start, contributor, count.share(segment))
   }
 }
 
