@@ -47,15 +47,15 @@ spec fn rival_steps(parts: [Part], owner: Int, span: Span) -> Int {
   parts.sum(part => if part.owner == owner { 0 } else { part.count.share_during(span) })
 }
 
-// Lowers the parts of each record that starts at `from` or later. `others` are the entries that
-// aren't ours.
-pub fn lower(edit parts: List<Part>, counts: [Count], others: [Count], from: Moment) {
+// Lowers the parts of each record that starts at `count_once_from` or later. `others` are the
+// entries that aren't ours.
+pub fn lower(edit parts: List<Part>, counts: [Count], others: [Count], count_once_from: Moment) {
   proved require are_rightly_won(parts, counts)
   claim are_lowered(parts, old parts)
   claim every i in 0..parts.size {
     recorded = counts[parts[i].owner]
     held = steps_of_parts(parts, recorded.span) + steps_during(others, recorded.span)
-    if recorded.span.start < from {
+    if recorded.span.start < count_once_from {
       parts[i] == (old parts)[i]
     } else {
       is_rightly_lowered((old parts)[i].count.steps, parts[i].count.steps, recorded, held)
@@ -71,14 +71,14 @@ pub fn lower(edit parts: List<Part>, counts: [Count], others: [Count], from: Mom
     invariant every i in 0..parts.size {
       own = counts[parts[i].owner]
       held = steps_of_parts(parts, own.span) + steps_during(others, own.span)
-      if parts[i].owner >= owner or own.span.start < from {
+      if parts[i].owner >= owner or own.span.start < count_once_from {
         parts[i] == (old parts)[i]
       } else {
         is_rightly_lowered((old parts)[i].count.steps, parts[i].count.steps, own, held)
       }
     }
 
-    if recorded.span.start < from or not uploading.has(owner) { continue }
+    if recorded.span.start < count_once_from or not uploading.has(owner) { continue }
     spec before = parts
     lower_record(edit parts, counts, owner, lookup.steps_during(recorded.span))
 

@@ -5,13 +5,13 @@ fn lowered(
   counts: [Count],
   won: [(Size, Int, Int)],
   others: [Count] = [],
-  from: Int = 0,
+  count_once_from: Int = 0,
 ) -> List<Int> {
   var parts = won.map(((owner, start, end)) => {
     Part { owner, count: counted(start, end, counts[owner].share(minutes(start, end))) }
   })
 
-  lower(edit parts, counts, others, minute(from))
+  lower(edit parts, counts, others, minute(count_once_from))
   parts.map(part => Int(part.count.steps))
 }
 
@@ -41,8 +41,8 @@ test "an entry that's partly inside counts by its share of time" {
 test "a record that starts too early isn't lowered, but lowers a later one" {
   counts = [counted(0, 10, 900), counted(0, 30, 900), counted(1, 60, 1500)]
   won: [(Size, Int, Int)] = [(0, 0, 10), (1, 10, 30), (2, 30, 60)]
-  expect lowered(counts, won, from: 1) == [900, 600, 90]
-  expect lowered(counts, won, from: 2) == [900, 600, 763]
+  expect lowered(counts, won, count_once_from: 1) == [900, 600, 90]
+  expect lowered(counts, won, count_once_from: 2) == [900, 600, 763]
 }
 
 test "the largest counts don't overflow" {
@@ -59,7 +59,7 @@ test "the lookup misses no entry, however they overlap" (
   start: Minute,
   extra: Minute,
 ) {
-  entries = drawn.map(((from, more, steps)) => counted(from, from + 1 + more, steps))
+  entries = drawn.map(((at, more, steps)) => counted(at, at + 1 + more, steps))
   span = minutes(start, start + 1 + extra)
   expect Lookup(entries).steps_during(span) == entries.sum(entry => i128(entry.share_during(span)))
 }

@@ -94,7 +94,7 @@ fn run(options: Options) {
   // Reading only now keeps a run that had to wait from undoing a newer one's work.
   known = history.read(folder) catch e { fail Trouble.bad_input.because("{e}") }
   remote = service.connect(known.customer.id) catch e { fail Trouble.bad_setting.because("{e}") }
-  totals = (if options.preview {
+  output = (if options.preview {
     sync.preview(remote, known, our_turn, options.delete_missing)
   } else {
     order: Order = if options.newest_first { :newest_first } else { :oldest_first }
@@ -109,7 +109,7 @@ fn run(options: Options) {
     }
   }
 
-  io.write_stdout(totals) catch e {
+  io.write_stdout(output) catch e {
     fail Trouble.output_lost.because("can't print the totals: {e}")
   }
 }

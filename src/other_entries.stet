@@ -30,10 +30,10 @@ pub fn timeline_for(known: History, holdings: Holdings) -> List<Piece> {
     }
   }
 
-  spec from = known.customer.count_once_from
+  spec count_once_from = known.customer.count_once_from
   claim every piece in result {
     any record in known.records {
-      timeline.comes_from(piece, record, known.records, from)
+      timeline.comes_from(piece, record, known.records, count_once_from)
         and timeline.fits_allowance(
           piece,
           record,
@@ -41,7 +41,7 @@ pub fn timeline_for(known: History, holdings: Holdings) -> List<Piece> {
           holdings.others
             .filter(entry => not is_another_apps_zero(entry))
             .filter_map(entry => entry.count()),
-          from,
+          count_once_from,
         )
     }
   }

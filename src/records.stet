@@ -6,12 +6,12 @@ import ./timeline { Record, Source, longest_record }
 
 data Row is csv.Csv { device: Text, start: Instant, end: Instant, steps: Steps }
 
-pub table Problem | message: LogLine {
-  bad_header      | "the header needs device, start, end and steps"
-  unknown_device  | "the device isn't in customer.json"
-  no_length       | "the end has to be after the start"
-  out_of_range    | "the corrected time isn't in the years 1 to 9998"
-  too_long        | "a record can't be longer than 7 days"
+pub table Problem     | message: LogLine {
+  bad_header          | "the header needs device, start, end and steps"
+  unknown_device      | "the device isn't in customer.json"
+  end_not_after_start | "the end has to be after the start"
+  out_of_range        | "the corrected time isn't in the years 1 to 9998"
+  too_long            | "a record can't be longer than 7 days"
 }
 
 pub data BadRow { line: Int, problem: Problem }
@@ -59,7 +59,7 @@ fn corrected(row: Row, devices: [Device]) -> Record {
 
   rank = devices.find_where(device => device.name == row.device) else fail Problem.unknown_device
   clock = devices[rank].clock
-  if not clock.has_in_order(row.start, row.end) { fail Problem.no_length }
+  if not clock.has_in_order(row.start, row.end) { fail Problem.end_not_after_start }
 
   span = clock.true_span(row.start, row.end) else fail Problem.out_of_range
   if span.length() > longest_record { fail Problem.too_long }

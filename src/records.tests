@@ -50,7 +50,7 @@ test "a row that makes no sense is refused, with its line" {
 
   expect parse_row("clip,2027-01-05T00:10:00Z,2027-01-05T00:10:00Z,7") fails BadRow {
     line: 2,
-    problem: :no_length,
+    problem: :end_not_after_start,
   }
 
   expect parse_row("clip,2027-01-05T00:10:00Z,2027-01-05T00:20:00Z,-7") fails csv.RecordError {

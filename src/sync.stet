@@ -27,8 +27,8 @@ pub fn upload(
   // It only succeeds with the totals of a try that finished, after which nothing is sent.
   claim if succeeds { last try_upload returned some(report) and result == report }
   claim never uses network except [try_upload]
-  claim before try_upload(_, from, _, may_delete, each_order, _) {
-    identical(from, known) and may_delete == delete_missing and each_order == order
+  claim before try_upload(_, each_history, _, may_delete, each_order, _) {
+    identical(each_history, known) and may_delete == delete_missing and each_order == order
   }
 
   var progress = Progress()

@@ -21,16 +21,16 @@ pub data Record { source: Source, rank: Size, count: Count }
 // lies within one of the customer's days.
 pub data Piece { source: Source, count: Count }
 
-// Whether the record is under the customer's `count_once_from`, whose day begins at `from`.
-spec fn counts_once(record: Record, from: Moment?) -> Bool {
-  from is some(start) and start <= record.count.span.start
+// Whether the record is under the customer's setting. `count_once_from` is when its day begins.
+spec fn counts_once(record: Record, count_once_from: Moment?) -> Bool {
+  count_once_from is some(start) and start <= record.count.span.start
 }
 
 // Whether the piece has its share of the record. Under the setting it may have less, but no more.
-spec fn is_piece_of(piece: Piece, record: Record, from: Moment?) -> Bool {
+spec fn is_piece_of(piece: Piece, record: Record, count_once_from: Moment?) -> Bool {
   piece.source == record.source
     and record.count.span.contains(piece.count.span)
-    and if counts_once(record, from) {
+    and if counts_once(record, count_once_from) {
       piece.count.steps <= record.count.share(piece.count.span)
     } else {
       piece.count.steps == record.count.share(piece.count.span)
@@ -59,8 +59,13 @@ spec fn saw_every_walk(rank: Int, span: Span, records: [Record]) -> Bool {
 
 // Whether the piece is part of the record, and the record has a right to that time. A record of
 // 0 steps never hides a walk that its device missed altogether, or one of its own.
-pub spec fn comes_from(piece: Piece, record: Record, records: [Record], from: Moment?) -> Bool {
-  is_piece_of(piece, record, from)
+pub spec fn comes_from(
+  piece: Piece,
+  record: Record,
+  records: [Record],
+  count_once_from: Moment?,
+) -> Bool {
+  is_piece_of(piece, record, count_once_from)
     and is_best_worn(record.rank, piece.count.span, records)
     and (record.count.steps > 0 or saw_every_walk(record.rank, piece.count.span, records))
 }
@@ -72,12 +77,12 @@ pub spec fn fits_allowance(
   record: Record,
   pieces: [Piece],
   others: [Count],
-  from: Moment?,
+  count_once_from: Moment?,
 ) -> Bool {
   span = record.count.span
   held = pieces.sum(entry => entry.count.share_during(span)) + steps_during(others, span)
   share = record.count.share_during(piece.count.span)
-  not counts_once(record, from)
+  not counts_once(record, count_once_from)
     or allowance.is_rightly_lowered(share, piece.count.steps, record.count, held)
 }
 
@@ -92,14 +97,20 @@ pub spec fn is_in_a_piece(moment: Moment, pieces: [Piece]) -> Bool {
 }
 
 // `others` are the entries that aren't ours to change, whose time is counted already. A record that
-// starts at `from` or later only adds the steps that other entries don't have during its time.
-pub fn build(records: [Record], others: [Count], home: Zone, from: Moment?) -> List<Piece> {
+// starts at `count_once_from` or later only adds the steps that other entries don't have during its
+// time.
+pub fn build(
+  records: [Record],
+  others: [Count],
+  home: Zone,
+  count_once_from: Moment?,
+) -> List<Piece> {
   claim are_in_order(result)
   claim every piece in result { calendar.is_within_a_day(piece.count.span, home) }
   claim every piece in result {
     any record in records {
-      comes_from(piece, record, records, from)
-        and fits_allowance(piece, record, result, others, from)
+      comes_from(piece, record, records, count_once_from)
+        and fits_allowance(piece, record, result, others, count_once_from)
     }
   }
 
@@ -116,13 +127,18 @@ pub fn build(records: [Record], others: [Count], home: Zone, from: Moment?) -> L
     }
   }
 
-  assemble(contenders(records), others, home, from)
+  assemble(contenders(records), others, home, count_once_from)
 }
 
 // Whether the piece is part of the record, and overlaps no record of a more preferred device.
 // A zero's doesn't overlap its own device's steps either.
-spec fn is_won_by(piece: Piece, record: Record, records: [Record], from: Moment?) -> Bool {
-  is_piece_of(piece, record, from) and every rival in records {
+spec fn is_won_by(
+  piece: Piece,
+  record: Record,
+  records: [Record],
+  count_once_from: Moment?,
+) -> Bool {
+  is_piece_of(piece, record, count_once_from) and every rival in records {
     if (rival.rank, rival.count.steps == 0) < (record.rank, record.count.steps == 0) {
       not overlap(rival.count.span, piece.count.span)
     }
@@ -131,13 +147,18 @@ spec fn is_won_by(piece: Piece, record: Record, records: [Record], from: Moment?
 
 // Gives each moment that no other entry has to the best record that has it, and lowers
 // the records that count once.
-fn assemble(take records: List<Record>, others: [Count], home: Zone, from: Moment?) -> List<Piece> {
+fn assemble(
+  take records: List<Record>,
+  others: [Count],
+  home: Zone,
+  count_once_from: Moment?,
+) -> List<Piece> {
   claim are_in_order(result)
   claim every piece in result { calendar.is_within_a_day(piece.count.span, home) }
   claim every piece in result {
     any record in old records {
-      is_won_by(piece, record, old records, from)
-        and fits_allowance(piece, record, result, others, from)
+      is_won_by(piece, record, old records, count_once_from)
+        and fits_allowance(piece, record, result, others, count_once_from)
     }
   }
 
@@ -156,16 +177,19 @@ fn assemble(take records: List<Record>, others: [Count], home: Zone, from: Momen
   ranked = best_first(records)
   counts = ranked.map(record => record.count)
   var parts = compete(counts, others.map(other => other.span), home)
-  if from is some(start) { allowance.lower(edit parts, counts, others, start) }
+  if count_once_from is some(start) { allowance.lower(edit parts, counts, others, start) }
   pieces = parts.map(part => Piece { source: ranked[part.owner].source, count: part.count })
-  prove every i in 0..parts.size { is_won_by(pieces[i], ranked[parts[i].owner], ranked, from) }
+  prove every i in 0..parts.size {
+    is_won_by(pieces[i], ranked[parts[i].owner], ranked, count_once_from)
+  }
+
   prove every count in counts {
     pieces.sum(piece => piece.count.share_during(count.span))
       == allowance.steps_of_parts(parts, count.span)
   }
 
   prove every i in 0..parts.size {
-    fits_allowance(pieces[i], ranked[parts[i].owner], pieces, others, from)
+    fits_allowance(pieces[i], ranked[parts[i].owner], pieces, others, count_once_from)
   }
 
   pieces

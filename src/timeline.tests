@@ -115,16 +115,16 @@ test "counting once only lowers, and leaves a record that uploads with at most i
   records = near_midnight(drawn)
   others =
     typed.map(((start, extra, steps)) => counted(2 * start - 8, 2 * start - 7 + extra, steps))
-  from = minute(first - 6)
+  count_once_from = minute(first - 6)
   before = build(records, others, Zone.new_utc(), none)
-  after = build(records, others, Zone.new_utc(), from)
+  after = build(records, others, Zone.new_utc(), count_once_from)
   entries = after.map(piece => piece.count) + others
 
   expect after.size == before.size
   for at, piece in after {
     expect piece.source == before[at].source and piece.count.span == before[at].count.span
     expect piece.count.steps <= before[at].count.steps
-    if piece.source.start < from or before[at].count.steps == 0 {
+    if piece.source.start < count_once_from or before[at].count.steps == 0 {
       expect piece == before[at]
       continue
     }
