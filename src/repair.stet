@@ -20,9 +20,7 @@ pub fn Plan.new(uploads: [Upload], wanted: [Piece]) -> Plan {
   proved require are_in_order(wanted)
 
   // Every upload is either kept or deleted.
-  claim every upload in uploads { result.kept.has(upload) or result.stale.has(upload) }
   claim is_permutation(result.kept + result.stale, uploads)
-  claim every upload in result.stale { uploads.has(upload) }
 
   // A delete goes by id, so it can't take a kept upload with it.
   claim if have_distinct_ids(uploads) {
@@ -113,18 +111,20 @@ pub type Order = oldest_first | newest_first
 
 type Change = delete(Upload) | add(Piece)
 
-// An entry is deleted at its start and added at its end, and an add wins a tie. So each stale entry
-// goes as late as it can, and a repair that's cut short leaves only a small hole.
-fn Change.place_in_time(self) -> (Instant, Bool) {
+// Orders changes forward in time. A delete sorts by its entry's start and an add by its end, and an
+// add wins a tie. So each stale entry goes just before the first add that it could overlap, and a
+// repair that's cut short leaves only a small hole.
+fn Change.sort_key(self) -> (Instant, Bool) {
   match self {
     :add(piece) => (piece.count.span.end, false)
     :delete(upload) => (upload.piece.count.span.start, true)
   }
 }
 
-// The change belongs to the day that has this moment. After a change of time zone, an upload can
-// cross midnight. It goes with its last day, where it's first in the way.
-fn Change.moment(self) -> Instant {
+// Says which day the change belongs to. A piece lies within one day, so any of its moments will do.
+// An upload can cross midnight after a change of time zone. It goes with its last day, since that's
+// where a run that takes the newest first finds it in the way.
+fn Change.moment_in_its_day(self) -> Instant {
   match self {
     :add(piece) => piece.count.span.start
     :delete(upload) => upload.piece.count.span.last_moment()
@@ -162,9 +162,9 @@ fn Plan.changes(self, order: Order, home: Zone) -> List<Change> {
   claim every j in 0..result.size {
     every i in 0..j {
       match order {
-        :oldest_first => result[i].place_in_time() <= result[j].place_in_time()
-        :newest_first => if calendar.day_at(result[i].moment(), home) returns day {
-          result[j].moment() < day.end
+        :oldest_first => result[i].sort_key() <= result[j].sort_key()
+        :newest_first => if calendar.day_at(result[i].moment_in_its_day(), home) returns day {
+          result[j].moment_in_its_day() < day.end
         }
       }
     }
@@ -172,26 +172,33 @@ fn Plan.changes(self, order: Order, home: Zone) -> List<Change> {
 
   unsorted = @stale.map(upload => Change.delete(upload)) + @missing.map(piece => Change.add(piece))
 
-  // A change's day is told by how many of these have passed. With none, time alone sets the order.
+  // A delete has to come before each add that it overlaps, so a later moment must never sort into
+  // an earlier day. That isn't proved of `day_at`, which depends on a time zone's rules. So instead
+  // of sorting by day, this counts the midnights that have passed, which can only grow with time.
+  // Oldest first needs none, since `sort_key` alone gives that order.
   midnights: List<Moment> = match order {
     :oldest_first => []
-    :newest_first => unsorted.map(change => calendar.day_at(change.moment(), home).end).sorted()
+    :newest_first =>
+      unsorted.map(change => calendar.day_at(change.moment_in_its_day(), home).end).sorted()
   }
 
   prove midnights.is_sorted()
   prove every a in unsorted {
     every b in unsorted {
       if clears_the_way_for(a, b) {
-        count_passed(midnights, a.moment()) >= count_passed(midnights, b.moment())
-          and a.place_in_time() < b.place_in_time()
+        day_number(midnights, a.moment_in_its_day()) >= day_number(midnights, b.moment_in_its_day())
+          and a.sort_key() < b.sort_key()
       }
     }
   }
 
-  unsorted.sorted_by(change => (-count_passed(midnights, change.moment()), change.place_in_time()))
+  unsorted.sorted_by(
+    change => (-day_number(midnights, change.moment_in_its_day()), change.sort_key())
+  )
 }
 
-fn count_passed(midnights: [Moment], moment: Moment) -> Int {
+// How many of the midnights have passed by this moment.
+fn day_number(midnights: [Moment], moment: Moment) -> Int {
   claim 0 <= result <= midnights.size
   claim result == 0 or midnights[result - 1] <= moment
   claim if midnights.is_sorted() {
@@ -201,6 +208,7 @@ fn count_passed(midnights: [Moment], moment: Moment) -> Int {
   midnights.partition_point(midnight => midnight <= moment)
 }
 
+// Whether each change that has been confirmed is in the plan.
 spec fn Plan.is_followed(self) -> Bool {
   (every Service.add(_, piece) returned _ { @missing.has(piece) })
     and every Service.delete(_, upload) returned _ { @stale.has(upload) }
@@ -246,6 +254,7 @@ pub fn Plan.carry_out(self, remote: Service, order: Order, home: Zone) {
   }
 
   // It makes the plan's changes and no others.
+  claim @is_followed()
   claim before Service.add(_, piece) { @missing.has(piece) }
   claim before Service.delete(_, upload) { @stale.has(upload) }
   claim if succeeds {
@@ -255,9 +264,6 @@ pub fn Plan.carry_out(self, remote: Service, order: Order, home: Zone) {
   claim if succeeds {
     every upload in @stale { Service.delete(_, upload) returned _ }
   }
-
-  claim every Service.add(_, piece) returned _ { @missing.has(piece) }
-  claim every Service.delete(_, upload) returned _ { @stale.has(upload) }
 
   // It doesn't hide a call that's in doubt, or touch the marker that says there may be one.
   claim if succeeds { Service.add never failed and Service.delete never failed }
