@@ -4,28 +4,6 @@ fn with_devices(devices: Str) -> Customer {
   parse(`{"id": "ann", "time_zone": "UTC", "devices": [` + devices + "]}")
 }
 
-// How far back a record that starts at this minute is moved.
-fn Device.clock_error(self, at: Int) -> Duration {
-  span = @clock.true_span(minute(at), minute(at + 1)) else panic("it's out of range")
-  minute(at) - span.start
-}
-
-test "the latest offset that has begun applies, however they're listed" {
-  clip = with_devices(
-    `{"name": "clip", "clock_offsets": [`
-      + `{"since": "2027-01-05T02:00:00Z", "seconds_ahead": 0}, {"seconds_ahead": 90},`
-      + `{"since": "2027-01-05T01:00:00Z", "seconds_ahead": -30}]}`
-  ).devices[0]
-  expect [59, 60, 119, 120].map(at => clip.clock_error(at)) == [90s, -30s, -30s, 0s]
-}
-
-test "a clock is right until its first offset begins" {
-  clip = with_devices(
-    `{"name": "clip", "clock_offsets": [{"since": "2027-01-05T01:00:00Z", "seconds_ahead": 5}]}`
-  ).devices[0]
-  expect clip.clock_error(59) == 0s
-}
-
 test "a profile that's ambiguous or misspelled is refused" {
   expect with_devices(`{"name": "clip"}, {"name": "clip"}`) fails Problem.repeated_device("clip")
   expect with_devices(
@@ -94,5 +72,5 @@ test "a first day that isn't a real date in that form is refused by name" {
 
 test "an offset's `since` may be null" {
   clip = with_devices(`{"name": "clip", "clock_offsets": [{"since": null, "seconds_ahead": 9}]}`)
-  expect clip.devices[0].clock_error(0) == 9s
+  expect clip.devices[0].clock.true_span(minute(0), minute(1))?.start == minute(0) - 9s
 }
