@@ -4,7 +4,7 @@
 // STEPS_URL says where the service is, and STEPS_TOKEN is its token.
 import cli
 import io
-import ./history
+import ./customer_folder { CustomerFolder }
 import ./refusals
 import ./repair { Order }
 import ./service
@@ -17,7 +17,14 @@ claim never uses network except [service.connect, service.Service.list, repair.P
 // So the claims of `try_upload` and `preview` cover every call to the service, and every change to
 // the marker.
 claim never uses network except [service.connect, sync.try_upload, sync.preview]
-claim never uses files except [turn.wait_for, history.read, sync.try_upload, sync.preview]
+
+claim never uses files except [
+  customer_folder.open,
+  turn.wait_for,
+  CustomerFolder.read_history,
+  sync.try_upload,
+  sync.preview,
+]
 
 // Uploads a customer's step records as one timeline, and repairs earlier uploads.
 data Options {
@@ -49,7 +56,7 @@ fn Trouble.because(self, take message: LogLine) -> Failure { Failure { trouble: 
 fn run(options: Options) {
   // There's one turn. It begins before the folder is read, and lasts while the upload borrows it.
   claim turn.wait_for.calls.size <= 1
-  claim before history.read(folder) { turn.wait_for(folder) returned _ }
+  claim before CustomerFolder.read_history(folder) { turn.wait_for(folder) returned _ }
   claim before sync.try_upload(_, _, our_turn, _, _, _) {
     turn.wait_for returned _ and our_turn.settle_time == options.settle_time
   }
@@ -74,25 +81,28 @@ fn run(options: Options) {
   claim if succeeds { io.write_stdout returned _ }
   claim never uses Stdout except [io.write_stdout]
   claim before sync.upload(_, known, _, delete_missing, order) {
-    last history.read returned read
+    last CustomerFolder.read_history returned read
       and identical(known, read)
       and delete_missing == options.delete_missing
       and (order is :newest_first) == options.newest_first
   }
 
   claim before sync.preview(_, known, _, delete_missing) {
-    last history.read returned read
+    last CustomerFolder.read_history returned read
       and identical(known, read)
       and delete_missing == options.delete_missing
   }
 
-  folder = options.folder.path()
+  folder = customer_folder.open(options.folder.path()) catch e {
+    fail Trouble.bad_input.because("{e}")
+  }
+
   our_turn = turn.wait_for(folder, options.settle_time) catch e {
     fail Trouble.bad_input.because("{e}")
   }
 
   // Reading only now keeps a run that had to wait from undoing a newer one's work.
-  known = history.read(folder) catch e { fail Trouble.bad_input.because("{e}") }
+  known = folder.read_history() catch e { fail Trouble.bad_input.because("{e}") }
   remote = service.connect(known.customer.id) catch e { fail Trouble.bad_setting.because("{e}") }
   output = (if options.preview {
     sync.preview(remote, known, our_turn, options.delete_missing)

@@ -1,6 +1,6 @@
 // Fits the timeline around the entries that aren't ours, which the customer typed in or another app
 // sent.
-import ./history { History }
+import ./customer_folder { History }
 import ./service { Holdings, OtherEntry }
 import ./spans { covers }
 import ./timeline { Piece }

@@ -4,7 +4,7 @@ part sync_rules
 import error
 import io
 import ./calendar
-import ./history { History }
+import ./customer_folder { History }
 import ./other_entries { timeline_for }
 import ./progress { Progress, needs_a_fresh_look }
 import ./refusals { is_under_a_long_entry }

@@ -4,12 +4,13 @@
 // The service can't tell a repeated entry from a new one. So if a run listed the entries while an
 // earlier call had yet to take effect, it would add that entry a second time.
 import io
+import ./customer_folder { CustomerFolder }
 
 // The right to change one customer's entries, which lasts until it's dropped.
 pub type Turn { lock: io.Lock, marker: Path, pub readonly settle_time: Duration }
 
 // `settle_time` is how long after it was sent a call may still take effect.
-pub fn wait_for(folder: Path, settle_time: Duration) -> Turn {
+pub fn wait_for(folder: CustomerFolder, settle_time: Duration) -> Turn {
   claim if succeeds { result.settle_time == settle_time }
 
   // It keeps out every other run, and leaves an earlier one's marker where it is.
@@ -19,14 +20,9 @@ pub fn wait_for(folder: Path, settle_time: Duration) -> Turn {
 
   claim never uses files except [files.read, io.make_folders, io.lock]
 
-  if not io.exists(folder) { fail io.error(folder, :missing) }
-
-  // Nothing is made in a folder that was named by mistake.
-  profile: Path = "{folder}/customer.json"
-  if io.stat(profile) is none { fail io.error(profile, :missing) }
-
-  io.make_folders("{folder}/state")
-  Turn { lock: io.lock("{folder}/state/"), marker: "{folder}/state/unconfirmed", settle_time }
+  state = folder.state_path()
+  io.make_folders(state)
+  Turn { lock: io.lock("{state}/"), marker: "{state}/unconfirmed", settle_time }
 }
 
 // Whether the marker has been looked for and, if it was there, the whole wait has passed since.

@@ -151,3 +151,8 @@ profile["devices"] = [{"name": "phone", "clock_offsets": offsets}]
 pathlib.Path("ann/customer.json").write_text(json.dumps(profile))
 deliver("phone.csv", "phone", ((shown(at), shown(at + 1)) for at in range(DAYS * 1440)), 7)
 assert [line.split()[1:] for line in preview()] == [["0", "->", "10080"]] * DAYS
+
+# state/ may be a link to somewhere else.
+os.rename("ann/state", "elsewhere")
+os.symlink("../elsewhere", "ann/state")
+assert len(preview()) == DAYS
