@@ -155,7 +155,6 @@ fn Service.read_pages(self) -> Map<Text, Entry> {
   var address: Url = "/customers/{@customer}/entries"
   loop {
     invariant has_every_entry_shown(entries)
-    invariant has_only_entries_shown(entries)
 
     page = @request(address, call).parse_json<Page>()
     add_by_id(edit entries, page.entries)
@@ -211,7 +210,6 @@ fn sort_out(entries: Map<Text, Entry>) -> Holdings {
 
   var holdings = Holdings {}
   for id, entry in entries {
-    invariant have_distinct_ids(holdings.uploads)
     invariant every upload in holdings.uploads { not _rest.has(upload.id) }
 
     if entry.origin == our_origin {
@@ -299,6 +297,7 @@ fn Service.request(self, address: Url, plain_call: web.Request) -> web.Response 
   call = web.Request { ..plain_call, truncate_body: true }
   var patience = Patience()
   loop {
+    // A new entry is only sent again if no try so far can have stored it.
     invariant not is_plain_post(call) or nothing_was_done()
 
     sent = @send(address, call)

@@ -174,6 +174,7 @@ proof fn nothing_is_displaced(
   if pieces.last() is some(newest) {
     earlier = pieces[..pieces.size - 1]
     if is_piece_of(newest, record, count_once_from) {
+      // Some piece has the moment just before `until`, and it can only be the newest.
       prove newest.count.span.end == until
       nothing_is_displaced(record, count_once_from, earlier, newest.count.span.start)
     } else {

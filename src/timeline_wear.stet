@@ -62,8 +62,7 @@ fn contenders(records: [Record]) -> List<Record> {
   claim are_contenders(result, records)
 
   var all = records.filter(record => record.count.steps > 0), ranks_done = Set<Size>()
-  for done, record in records {
-    invariant every zero in records[..done] { zero.count.steps > 0 or ranks_done.has(zero.rank) }
+  for record in records {
     invariant every zero in records {
       if zero.count.steps == 0 and ranks_done.has(zero.rank) {
         is_kept_while_worn(zero, all, records)

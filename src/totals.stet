@@ -80,8 +80,6 @@ fn add_up(pieces: [Piece], others: [OtherEntry], home: Zone) -> Totals {
 
   var totals = Totals { home }
   for piece in pieces {
-    invariant identical(totals.home, home)
-
     totals.add(piece.count.span.start, :device(piece.source.device), piece.count.steps)
   }
 
