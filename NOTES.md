@@ -43,8 +43,6 @@
 - Where the clock never showed a record's start, or didn't run up to its end after that, the offset
   with the latest `since` that the time has reached applies. A record that this would leave no
   length keeps its own.
-- A row whose end, as written, isn't after its start is refused, unless the clock showed or ran up
-  to that end after it last showed that start.
 
 ### Who gets each stretch
 - An interval includes its start but not its end.
