@@ -83,7 +83,7 @@ fn try_upload(
       and not is_needed(upload, timeline_for(known, holdings), holdings.uploads)
   }
 
-  // Unless it was asked for, no entry is deleted that has more steps than every row of its record.
+  // Unless it was asked for, no upload is deleted whose record is gone or has fewer steps.
   claim before Service.delete(_, upload) {
     delete_missing or any record in known.records {
       record.source == upload.piece.source and record.count.steps >= upload.piece.count.steps
